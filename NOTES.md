@@ -1,0 +1,15 @@
+# Notes
+
+## Open questions about the spec
+- **What is a footprint?** It's taken to be the 4 KiB pages that hold any part of a live block, averaged over a trial. The other reading is the highest offset in use, but then one long-lived block near the top would make every policy tie.
+- **How do search costs count?** Only a smaller footprint earns a switch. A search that costs too much more takes the win away, and a cheaper one settles a tie between rivals.
+- **Whose policy changes?** Only that of the zone which was auditioned, since a trial says nothing about another zone's requests.
+
+## Rules that must always hold
+1. No two live blocks overlap, and a request is only refused when its zone has no gap that's large enough.
+2. My blocks never move, and neither the heap nor a ghost ever changes what I wrote in them.
+3. The ghosts stay in their slice of the region, which is never larger than the budget that I gave.
+4. A ghost that runs the zone's current policy gets exactly the zone's real offsets.
+5. A policy only changes after one rival has won by the margin in the required number of trials in a row.
+6. Every switch is in the log, with the trials that earned it.
+7. Freeing something that isn't a live block is refused, and changes nothing.

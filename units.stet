@@ -1,0 +1,26 @@
+// The units that the heap measures memory in. Callers count bytes, and everything inside a zone
+// counts granules from the zone's start.
+
+// Every block's offset and size is a multiple of this many bytes.
+pub const granule_size = 16
+
+// A footprint is counted in pages of this many bytes.
+pub const page_size = 4096
+pub const granules_per_page = page_size / granule_size
+
+// A chunk is the run of granules that one word of a bitmap covers.
+pub const granules_per_chunk = 64
+pub const chunks_per_page = granules_per_page / granules_per_chunk
+
+// Positions and sizes are stored in 32 bits, which limits a zone to 32 GiB.
+pub const max_granules = 1 << 31
+pub const max_pages = max_granules / granules_per_page
+
+pub type Granules = Int where 0 <= it <= max_granules
+pub type Pages = Int where 1 <= it <= max_pages
+pub type Chunk = Int where 0 <= it <= max_granules / granules_per_chunk
+
+pub fn chunk_of(position: Granules) -> Chunk { position >> 6 }
+
+// Returns a position's bit in its chunk's word.
+pub fn bit_of(position: Granules) -> u64 { u64(1) << (position & 63) }

@@ -1,0 +1,202 @@
+// Where a zone's holes are. This knows nothing of contents, so the same map serves a real zone and
+// a ghost of one.
+//
+// A hole is a gap below `top`, the end of the highest block. Holes never touch each other or the
+// top, since a release merges them. The map's memory has a record for each chunk, and then the
+// summary tree. A record has:
+// - 64 edge bits, one of which is set where a hole starts or ends.
+// - A tag. If a hole crosses from one chunk to another, its size is the tag of the chunk after its
+//   start, and of the chunk that has its end. Every other tag is 0.
+//
+// So an edit writes the same few words however large the hole is.
+import ./summaries { Summary, Tree, Want }
+import ./units { Chunk, Granules, Pages, bit_of, chunk_of, granules_per_chunk, granules_per_page }
+
+const tag_at = 8
+const record_size = 12
+
+data Hole { start: Granules, size: Granules }
+
+fn Hole.end(self) -> Granules { @start + @size }
+
+fn Hole.whole_pages(self) -> Size {
+  max(@end() / granules_per_page - @start.ceil_div(granules_per_page), 0)
+}
+
+// Each method takes the map's memory, which is `memory_size()` bytes that are zeros at first.
+pub type HoleMap {
+  capacity: Granules,
+  tree: Tree,
+  tree_at: Size,
+  top: Granules = 0,
+  empty_pages: Size = 0,         // The pages that are wholly inside a hole.
+  pub readonly steps: Size = 0,  // The tree nodes and holes that searches have looked at.
+}
+
+pub fn HoleMap.new(pages: Pages) -> HoleMap {
+  chunks = pages * units.chunks_per_page
+  HoleMap {
+    capacity: pages * granules_per_page,
+    tree: Tree.new(chunks),
+    tree_at: chunks * record_size,
+  }
+}
+
+pub fn HoleMap.memory_size(self) -> Size { @tree_at + @tree.size }
+
+// Returns the number of pages that hold part of a block.
+pub fn HoleMap.footprint(self) -> Size { @top.ceil_div(granules_per_page) - @empty_pages }
+
+// Finds room for a block, and returns its start. The block goes at the bottom of a hole, or on the
+// top if no hole is large enough. If it doesn't fit there either, nothing changes.
+pub simd fn HoleMap.place(edit self, edit memory: [u8], size: Granules) -> Granules? {
+  require size >= 1
+
+  if size > @tree.root.largest {
+    if size > @capacity - @top { return none }
+    @top += size
+    return @top - size
+  }
+
+  var steps = @steps
+  hole = @lowest(memory, :at_least(size), edit steps)
+  @steps = steps
+
+  rest = Hole { start: hole.start + size, size: hole.size - size }
+  @erase(edit memory, hole)
+  if rest.size > 0 {
+    @write(edit memory, rest)
+    if chunk_of(rest.start) != chunk_of(hole.start) { @announce(edit memory, rest) }
+  }
+
+  @summarize(edit memory, chunk_of(hole.start))
+  hole.start
+}
+
+// Gives a block's room back. The caller has to know that there's such a block.
+pub simd fn HoleMap.release(edit self, edit memory: [u8], start: Granules, size: Granules) {
+  require size >= 1, start + size <= @top
+
+  end = start + size
+  below = hole_ending_at(memory, start)
+  if below is some(hole) { @erase(edit memory, hole) }
+  bottom = below?.start else start
+
+  if end == @top {
+    @top = bottom
+    if below is not none { @summarize(edit memory, chunk_of(bottom)) }
+    return
+  }
+
+  above = hole_starting_at(memory, end)
+  if above is some(hole) { @erase(edit memory, hole) }
+  merged = Hole { start: bottom, size: end - bottom + (above?.size else 0) }
+  @write(edit memory, merged)
+
+  // The merged hole goes in first, so that summaries high in the tree don't dip and rise again.
+  if below is none {
+    @announce(edit memory, merged)
+  } else {
+    @summarize(edit memory, chunk_of(bottom))
+  }
+
+  if above is not none and (below is none or chunk_of(end) != chunk_of(bottom)) {
+    @summarize(edit memory, chunk_of(end))
+  }
+}
+
+// Returns the lowest such hole, which the tree's root has to show that there is.
+inline fn HoleMap.lowest(self, memory: [u8], want: Want, edit steps: Size) -> Hole {
+  lowest_in(memory, @tree.first(memory[@tree_at..], want, edit steps), want, edit steps)
+}
+
+inline fn lowest_in(memory: [u8], chunk: Chunk, want: Want, edit steps: Size) -> Hole {
+  for hole in holes_in(memory, chunk) {
+    steps += 1
+    if want.accepts(hole.size) { return hole }
+  }
+
+  panic("a summary promised a hole that its chunk doesn't have")
+}
+
+// `write` and `erase` leave the tree to the caller, who then calls `announce` or `summarize`.
+inline fn HoleMap.write(edit self, edit memory: [u8], hole: Hole) {
+  mark(edit memory, hole, u32(hole.size))
+  @empty_pages += hole.whole_pages()
+}
+
+inline fn HoleMap.erase(edit self, edit memory: [u8], hole: Hole) {
+  mark(edit memory, hole, 0)
+  @empty_pages -= hole.whole_pages()
+}
+
+// Tells the tree of a new hole.
+inline fn HoleMap.announce(edit self, edit memory: [u8], hole: Hole) {
+  @tree.add(edit memory[@tree_at..], chunk_of(hole.start), Summary.of_hole(hole.size))
+}
+
+// Works out a chunk's summary again, after it has lost a hole.
+inline fn HoleMap.summarize(edit self, edit memory: [u8], chunk: Chunk) {
+  var summary = Summary {}
+  for hole in holes_in(memory, chunk) { summary = summary.merged(Summary.of_hole(hole.size)) }
+  @tree.set(edit memory[@tree_at..], chunk, summary)
+}
+
+// Flips a hole's two edges, and sets its tags if it has any.
+inline fn mark(edit memory: [u8], hole: Hole, tag: u32) {
+  first = chunk_of(hole.start)
+  last = chunk_of(hole.end())
+  memory.store_le64(first * record_size, edges_of(memory, first) ^ bit_of(hole.start))
+  memory.store_le64(last * record_size, edges_of(memory, last) ^ bit_of(hole.end()))
+  if first != last {
+    memory.store_le32((first + 1) * record_size + tag_at, tag)
+    memory.store_le32(last * record_size + tag_at, tag)
+  }
+}
+
+inline fn edges_of(memory: [u8], chunk: Chunk) -> u64 { memory.load_le64(chunk * record_size) }
+
+inline fn tag_of(memory: [u8], chunk: Chunk) -> Granules {
+  Int(memory.load_le32(chunk * record_size + tag_at))
+}
+
+// `end` is where a block starts, so an edge there can only be a hole's end.
+inline fn hole_ending_at(memory: [u8], end: Granules) -> Hole? {
+  edges = edges_of(memory, chunk_of(end))
+  if (edges & bit_of(end)) == 0 { return none }
+  lower = edges & (bit_of(end) - 1)
+  size = if lower == 0 { tag_of(memory, chunk_of(end)) } else { (end & 63) + 1 - lower.bit_width() }
+  Hole { start: end - size, size }
+}
+
+// `start` is where a block ends, so an edge there can only be a hole's start.
+inline fn hole_starting_at(memory: [u8], start: Granules) -> Hole? {
+  edges = edges_of(memory, chunk_of(start)) >> (start & 63)
+  if (edges & 1) == 0 { return none }
+  size = if edges == 1 { tag_of(memory, chunk_of(start) + 1) } else { (edges - 1).trailing_zeros() }
+  Hole { start, size }
+}
+
+// The holes that start in one chunk, lowest first.
+type ChunkHoles { memory: [u8], chunk: Chunk, edges: u64 }
+
+inline fn holes_in(memory: [u8], chunk: Chunk) -> ChunkHoles {
+  var edges = edges_of(memory, chunk)
+
+  // If the chunk has a tag, its first edge ends a hole that started in an earlier one.
+  if tag_of(memory, chunk) != 0 { edges = without_lowest_bit(edges) }
+  ChunkHoles { memory, chunk, edges }
+}
+
+ChunkHoles is Iterator {
+  inline fn next(edit self) -> Hole? {
+    if @edges == 0 { return none }
+    low = @edges.trailing_zeros()
+    @edges = without_lowest_bit(@edges)
+    size = if @edges == 0 { tag_of(@memory, @chunk + 1) } else { @edges.trailing_zeros() - low }
+    @edges = without_lowest_bit(@edges)
+    Hole { start: @chunk * granules_per_chunk + low, size }
+  }
+}
+
+inline fn without_lowest_bit(word: u64) -> u64 { word & (word -% 1) }

@@ -1,0 +1,52 @@
+// A slow and obvious zone for the tests to compare with. It only keeps a list of blocks, counts in
+// bytes, and calls nothing of the package's.
+import random
+
+pub data Span { start: Int, size: Int }
+
+// The blocks are in order of address.
+pub data PlainZone { capacity: Int, blocks: List<Span> = [] }
+
+fn PlainZone.holes(self) -> List<Span> {
+  var holes = List<Span>(), end = 0
+  for block in @blocks {
+    if block.start > end { holes.push(Span { start: end, size: block.start - end }) }
+    end = block.start + block.size
+  }
+
+  holes
+}
+
+pub fn PlainZone.place(edit self, asked: Int) -> Int? {
+  size = max(asked, 1).round_up(16)
+  top = @blocks.last().map(block => block.start + block.size) else 0
+  start = @holes().first_where(hole => hole.size >= size)?.start else top
+  if start + size > @capacity { return none }
+  @blocks.insert(@blocks.count(block => block.start < start), Span { start, size })
+  start
+}
+
+pub fn PlainZone.release(edit self, start: Int) { @blocks.retain(block => block.start != start) }
+
+// Returns the bytes of the pages that hold part of a block.
+pub fn PlainZone.footprint(self) -> Int {
+  var pages = List<Int>()
+  for block in @blocks {
+    for page in block.start / 4096..=(block.start + block.size - 1) / 4096 {
+      if pages.last() != page { pages.push(page) }
+    }
+  }
+
+  pages.size * 4096
+}
+
+// Returns a size in bytes that's often tiny, and sometimes lines up with a chunk or a page.
+pub fn mixed_size(edit rng: random.Rng) -> Int {
+  match rng.below(8) {
+    0..=2 => rng.below(65)
+    3 | 4 => rng.below(700)
+    5 => 1024 * rng.between(1, 4)
+    6 => rng.between(512, 640)
+    else => rng.below(9000)
+  }
+}

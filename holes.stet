@@ -9,11 +9,16 @@
 //   start, and of the chunk that has its end. Every other tag is 0.
 //
 // So an edit writes the same few words however large the hole is.
-import ./summaries { Summary, Tree, Want }
+import ./policies { Policy }
+import ./summaries { Summary, Tree, Want, class_of }
 import ./units { Chunk, Granules, Pages, bit_of, chunk_of, granules_per_chunk, granules_per_page }
 
 const tag_at = 8
 const record_size = 12
+
+// A request's own size class may have any number of holes that are just too small. Best fit moves
+// on after this many, so that every search stays logarithmic.
+const max_misfits = 8
 
 data Hole { start: Granules, size: Granules }
 
@@ -29,6 +34,7 @@ pub type HoleMap {
   tree: Tree,
   tree_at: Size,
   top: Granules = 0,
+  rover: Granules = 0,           // The end of the last block that was placed, under any policy.
   empty_pages: Size = 0,         // The pages that are wholly inside a hole.
   pub readonly steps: Size = 0,  // The tree nodes and holes that searches have looked at.
 }
@@ -49,18 +55,25 @@ pub fn HoleMap.footprint(self) -> Size { @top.ceil_div(granules_per_page) - @emp
 
 // Finds room for a block, and returns its start. The block goes at the bottom of a hole, or on the
 // top if no hole is large enough. If it doesn't fit there either, nothing changes.
-pub simd fn HoleMap.place(edit self, edit memory: [u8], size: Granules) -> Granules? {
+pub simd fn HoleMap.place(
+  edit self,
+  edit memory: [u8],
+  policy: Policy,
+  size: Granules,
+) -> Granules? {
   require size >= 1
 
   if size > @tree.root.largest {
     if size > @capacity - @top { return none }
     @top += size
+    @rover = @top
     return @top - size
   }
 
   var steps = @steps
-  hole = @lowest(memory, :at_least(size), edit steps)
+  hole = @choose(memory, policy, size, edit steps)
   @steps = steps
+  @rover = hole.start + size
 
   rest = Hole { start: hole.start + size, size: hole.size - size }
   @erase(edit memory, hole)
@@ -103,6 +116,63 @@ pub simd fn HoleMap.release(edit self, edit memory: [u8], start: Granules, size:
   if above is not none and (below is none or chunk_of(end) != chunk_of(bottom)) {
     @summarize(edit memory, chunk_of(end))
   }
+}
+
+// Some hole has to be large enough.
+inline fn HoleMap.choose(
+  self,
+  memory: [u8],
+  policy: Policy,
+  size: Granules,
+  edit steps: Size,
+) -> Hole {
+  preferred = match policy {
+    :first_fit => none
+    :next_fit => @lowest_from(memory, :at_least(size), @rover, edit steps)
+    :best_fit => @snuggest(memory, size, edit steps)
+    :worst_fit => some(@lowest(memory, :at_least(@tree.root.largest), edit steps))
+  }
+
+  preferred else @lowest(memory, :at_least(size), edit steps)
+}
+
+// Returns a hole of the smallest class that fits. It's none if the only holes that fit are in the
+// request's own class, behind too many that don't.
+inline fn HoleMap.snuggest(self, memory: [u8], size: Granules, edit steps: Size) -> Hole? {
+  class = class_of(size)
+  classes = @tree.root.classes >> class
+  if (classes & 1) != 0 {
+    var hole = @lowest(memory, :in_class(class), edit steps)
+    for _ in 1..max_misfits {
+      if hole.size >= size { break }
+      hole = @lowest_from(memory, :in_class(class), hole.end(), edit steps) else break
+    }
+
+    if hole.size >= size { return hole }
+  }
+
+  larger = classes >> 1
+  if larger == 0 { return none }
+  @lowest(memory, :in_class(class + 1 + larger.trailing_zeros()), edit steps)
+}
+
+// Returns the lowest such hole that starts at or above `from`.
+inline fn HoleMap.lowest_from(
+  self,
+  memory: [u8],
+  want: Want,
+  from: Granules,
+  edit steps: Size,
+) -> Hole? {
+  if from >= @top { return none }
+  for hole in holes_in(memory, chunk_of(from)) {
+    if hole.start < from { continue }
+    steps += 1
+    if want.accepts(hole.size) { return hole }
+  }
+
+  chunk = try @tree.next(memory[@tree_at..], want, chunk_of(from), edit steps)
+  lowest_in(memory, chunk, want, edit steps)
 }
 
 // Returns the lowest such hole, which the tree's root has to show that there is.

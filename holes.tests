@@ -9,10 +9,60 @@ fn Rig.new(pages: Pages) -> Rig {
   Rig { map, memory: List.filled(map.memory_size(), 0) }
 }
 
-fn Rig.place(edit self, size: Granules) -> Granules? { @map.place(edit @memory, size) }
+fn Rig.place(edit self, size: Granules, policy: Policy = :first_fit) -> Granules? {
+  @map.place(edit @memory, policy, size)
+}
 
 fn Rig.release(edit self, start: Granules, size: Granules) {
   @map.release(edit @memory, start, size)
+}
+
+// Returns a zone with holes of these sizes, each of which has a block of one granule above it.
+fn with_holes(sizes: [Int]) -> Rig {
+  var rig = Rig.new(512), start = 0
+  for size in sizes { _ = rig.place(size + 1) }
+  for size in sizes {
+    rig.release(start, size)
+    start += size + 1
+  }
+
+  rig
+}
+
+test "each policy takes its own hole" {
+  for (policy, start) in [
+    (Policy.first_fit, 3),
+    (:next_fit, 74),
+    (:best_fit, 39),
+    (:worst_fit, 9),
+  ] {
+    var rig = with_holes([2, 5, 29, 4, 36])
+    expect rig.place(30) == 44  // This leaves a hole of 6, where next fit carries on.
+    expect rig.place(4, policy) == start
+  }
+}
+
+test "best fit passes over seven holes that are just too small, but not eight" {
+  var seven = with_holes([100] + [32].repeat(7) + [33])
+  expect seven.place(33, :best_fit) == 101 + 7 * 33
+  var eight = with_holes([100] + [32].repeat(8) + [33])
+  expect eight.place(33, :best_fit) == 0
+
+  // It still takes such a hole when there's no other.
+  var only = with_holes([32].repeat(20) + [33])
+  expect only.place(33, :best_fit) == 20 * 33
+}
+
+test "every policy finds the only hole that fits a huge block" {
+  var rig = with_holes([9000, 20_000, 10_000])
+  expect rig.place(15_000, each(Policy.all)) == 9001
+}
+
+test "a search counts the nodes and holes that it looks at" {
+  var rig = with_holes([1, 1, 5])
+  expect rig.map.steps == 0
+  _ = rig.place(5)
+  expect rig.map.steps == 3 + 3  // The tree of 2,048 chunks has three levels.
 }
 
 test "a freed block merges with the holes on both sides" {
@@ -40,17 +90,19 @@ test "a page only counts while a block is on it" {
   expect rig.map.footprint() == 2
 }
 
-test "the map places blocks as a plain list does" (seed: u32) {
+test "the map places blocks as a plain list does, while the policy changes" (seed: u32) {
   for pages in [2, 5, 70] {
     var rng = random.new(seed), rig = Rig.new(pages), model = PlainZone { capacity: pages * 4096 }
 
     // The zone mostly fills at first, then holds steady, and then empties.
-    var step = 0
+    var step = 0, policy = Policy.first_fit
     while step < 300 or not model.blocks.is_empty() {
       step += 1
       if step < 300 and rng.chance(if step < 150 { 0.8 } else { 0.5 }) {
         size = max(plain.mixed_size(edit rng), 1)
-        expect rig.place(size.ceil_div(16)).map(start => start * 16) == model.place(size)
+        if rng.chance(0.1) { policy = Policy.all[rng.below(4)] }
+        start = rig.place(size.ceil_div(16), policy)
+        expect start.map(granules => granules * 16) == model.place(policy, size)
       } else if rng.choice(model.blocks) is some(block) {
         rig.release(block.start / 16, block.size / 16)
         model.release(block.start)

@@ -1,11 +1,12 @@
 // A slow and obvious zone for the tests to compare with. It only keeps a list of blocks, counts in
 // bytes, and calls nothing of the package's.
 import random
+import ./policies { Policy }
 
 pub data Span { start: Int, size: Int }
 
 // The blocks are in order of address.
-pub data PlainZone { capacity: Int, blocks: List<Span> = [] }
+pub data PlainZone { capacity: Int, blocks: List<Span> = [], last_end: Int = 0 }
 
 fn PlainZone.holes(self) -> List<Span> {
   var holes = List<Span>(), end = 0
@@ -17,12 +18,40 @@ fn PlainZone.holes(self) -> List<Span> {
   holes
 }
 
-pub fn PlainZone.place(edit self, asked: Int) -> Int? {
+// Returns the smallest size that's in the same class.
+fn class_floor(size: Int) -> Int {
+  if size < 512 { return size }
+  if size >= 128 * 1024 { return 128 * 1024 }
+  var power = 512
+  while power * 2 <= size { power *= 2 }
+  size - size % (power / 4)
+}
+
+fn PlainZone.choose(self, policy: Policy, size: Int) -> Span? {
+  holes = @holes()
+  fits = holes.filter(hole => hole.size >= size)
+  preferred = match policy {
+    :first_fit => fits
+    :next_fit => fits.filter(hole => hole.start >= @last_end)
+    :worst_fit => fits.sorted_by(hole => -hole.size)
+    :best_fit => {
+      own = holes.filter(hole => class_floor(hole.size) == class_floor(size))
+      larger = holes.filter(hole => class_floor(hole.size) > class_floor(size))
+      own.first_items(8).filter(hole => hole.size >= size)
+        + larger.sorted_by(hole => class_floor(hole.size))
+    }
+  }
+
+  (preferred + fits).first()
+}
+
+pub fn PlainZone.place(edit self, policy: Policy, asked: Int) -> Int? {
   size = max(asked, 1).round_up(16)
   top = @blocks.last().map(block => block.start + block.size) else 0
-  start = @holes().first_where(hole => hole.size >= size)?.start else top
+  start = @choose(policy, size)?.start else top
   if start + size > @capacity { return none }
   @blocks.insert(@blocks.count(block => block.start < start), Span { start, size })
+  @last_end = start + size
   start
 }
 

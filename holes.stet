@@ -50,6 +50,17 @@ pub fn HoleMap.new(pages: Pages) -> HoleMap {
 
 pub fn HoleMap.memory_size(self) -> Size { @tree_at + @tree.size }
 
+// Becomes a copy of a map of the same size, with no steps counted. A map's memory is all zeros
+// above its top, so the time that this takes depends on the two tops and not on the zone's size.
+pub fn HoleMap.copy_from(edit self, edit memory: [u8], source: HoleMap, source_memory: [u8]) {
+  require @capacity == source.capacity
+
+  chunks = max(@top, source.top).ceil_div(granules_per_chunk)
+  memory[..chunks * record_size].copy_from(source_memory[..chunks * record_size])
+  @tree.copy_from(edit memory[@tree_at..], source.tree, source_memory[@tree_at..], chunks)
+  self = HoleMap { ..source, tree: @tree, steps: 0 }
+}
+
 // Returns the number of pages that hold part of a block.
 pub fn HoleMap.footprint(self) -> Size { @top.ceil_div(granules_per_page) - @empty_pages }
 

@@ -69,6 +69,47 @@ pub fn PlainZone.footprint(self) -> Int {
   pages.size * 4096
 }
 
+// `starts` goes from each live block's real start to its start in this copy.
+data PlainGhost {
+  policy: Policy,
+  zone: PlainZone?,
+  starts: Map<Int, Int>,
+  footprints: List<Int> = [],
+}
+
+// Runs a whole copy of a zone under each policy.
+pub type PlainTrial { ghosts: List<PlainGhost> }
+
+pub fn PlainTrial.new(zone: PlainZone) -> PlainTrial {
+  starts = Map.of(zone.blocks, block => (block.start, block.start))
+  PlainTrial { ghosts: Policy.all.map(policy => PlainGhost { policy, zone, starts }) }
+}
+
+pub fn PlainTrial.place(edit self, real_start: Int, size: Int) {
+  for edit ghost in @ghosts {
+    edit zone = ghost.zone else continue
+    if zone.place(ghost.policy, size) is some(start) {
+      ghost.starts[real_start] = start
+      ghost.footprints.push(zone.footprint())
+    } else {
+      ghost.zone = none
+    }
+  }
+}
+
+pub fn PlainTrial.release(edit self, real_start: Int) {
+  for edit ghost in @ghosts {
+    edit zone = ghost.zone else continue
+    zone.release(ghost.starts.swap_remove(real_start) else panic("the block is live"))
+    ghost.footprints.push(zone.footprint())
+  }
+}
+
+// Returns each policy's mean footprint, or none if it ran out of room.
+pub fn PlainTrial.footprints(self) -> List<Int?> {
+  @ghosts.map(ghost => ghost.zone.map(_ => ghost.footprints.sum() / ghost.footprints.size))
+}
+
 // Returns a size in bytes that's often tiny, and sometimes lines up with a chunk or a page.
 pub fn mixed_size(edit rng: random.Rng) -> Int {
   match rng.below(8) {

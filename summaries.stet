@@ -65,6 +65,25 @@ pub fn Tree.new(chunks: Chunk) -> Tree {
   }
 }
 
+// Becomes a copy of a tree of the same shape. Neither may have a hole past the first `chunks`.
+pub fn Tree.copy_from(
+  edit self,
+  edit memory: [u8],
+  source: Tree,
+  source_memory: [u8],
+  chunks: Chunk,
+) {
+  var entries: Int = chunks
+  for level in 0..@depth {
+    entries = entries.ceil_div(fanout)
+    at = @node_at(level, 0)
+    end = at + entries * node_size
+    memory[at..end].copy_from(source_memory[at..end])
+  }
+
+  @root = source.root
+}
+
 // Returns the position of the node that holds an entry.
 inline fn Tree.node_at(self, level: Int, entry: Chunk) -> Size {
   Int(@level_at[level]) + entry / fanout * node_size

@@ -1,0 +1,73 @@
+import random
+import ./plain { PlainTrial, PlainZone }
+
+// A real zone and its ghosts.
+type Stage { real: HoleMap, real_memory: List<u8>, ghosts: Ghosts, memory: List<u8> }
+
+fn Stage.new(pages: Pages, trial_length: TrialLength) -> Stage {
+  real = HoleMap.new(pages)
+  Stage {
+    real,
+    real_memory: List.filled(real.memory_size(), 0),
+    ghosts: Ghosts.new(pages, trial_length),
+    memory: List.filled(memory_size(pages, trial_length), 0),
+  }
+}
+
+fn Stage.begin(edit self, policy: Policy) {
+  @ghosts.begin(edit @memory, @real, @real_memory, policy)
+}
+
+test "a ghost that runs out of room has no score" {
+  var stage = Stage.new(1, 2)
+  for size in [100, 1, 50, 105] {
+    _ = stage.real.place(edit stage.real_memory, :best_fit, size)
+  }
+
+  stage.real.release(edit stage.real_memory, 0, 100)
+  stage.real.release(edit stage.real_memory, 101, 50)
+
+  stage.begin(:best_fit)
+  stage.ghosts.allocate(edit stage.memory, 101, 50)
+  stage.ghosts.allocate(edit stage.memory, 0, 100)
+  expect Policy.all.filter(policy => stage.ghosts.trial().score(policy) is not none) == [:best_fit]
+}
+
+// Each round has a different zone, so the ghosts' memory is full of the last one's holes.
+test "every ghost scores what a plain copy of the zone would" (seed: u32) {
+  var rng = random.new(seed), stage = Stage.new(12, 40)
+  for policy in Policy.all {
+    stage.real = HoleMap.new(12)
+    stage.real_memory.fill(0)
+    var model = PlainZone { capacity: 12 * 4096 }, expected: PlainTrial? = none
+    var lead_in = rng.below(150)
+    while expected is none or not stage.ghosts.is_done() {
+      if lead_in == 0 {
+        stage.begin(policy)
+        expected = PlainTrial.new(model)
+      }
+
+      lead_in -= 1
+      if rng.chance(0.6) {
+        size = max(plain.mixed_size(edit rng), 1)
+        start = model.place(policy, size) else continue
+        _ = stage.real.place(edit stage.real_memory, policy, size.ceil_div(16))
+        if edit expected is some(trial) {
+          trial.place(start, size)
+          stage.ghosts.allocate(edit stage.memory, start / 16, size.ceil_div(16))
+        }
+      } else if rng.choice(model.blocks) is some(block) {
+        model.release(block.start)
+        stage.real.release(edit stage.real_memory, block.start / 16, block.size / 16)
+        if edit expected is some(trial) {
+          trial.release(block.start)
+          stage.ghosts.release(edit stage.memory, block.start / 16, block.size / 16)
+        }
+      }
+    }
+
+    footprints: List<Int?> =
+      stage.ghosts.trial().scores.map(score => score.map(got => Int(got.footprint)))
+    expect expected.map(trial => trial.footprints()) == footprints
+  }
+}

@@ -1,17 +1,33 @@
-// An allocator that hands out blocks of one fixed region.
+// An allocator that hands out blocks of one fixed region, and changes its placement policy when
+// another would have kept a smaller footprint.
+//
+// Every so often it copies one zone's block boundaries into a ghost for each policy, and feeds the
+// ghosts that zone's requests. A rival that wins several such trials in a row takes the zone over.
+// That only affects where later blocks go, so nothing moves.
 
 pub module
 
+import ./ghosts { Ghosts }
 import ./holes { HoleMap }
+import ./judge { Judge }
 import ./ledger
 import ./plan { Plan }
 import ./policies
 import ./units { Granules, granule_size, page_size }
 
-pub type ZoneCount = plan.ZoneCount
 pub type Policy = policies.Policy
+pub type Rules = judge.Rules
+pub type Percent = judge.Percent
+pub type WinCount = judge.WinCount
+pub type Trial = judge.Trial
+pub type Score = judge.Score
+pub type TrialLength = ghosts.TrialLength
+pub type ZoneCount = plan.ZoneCount
 pub type SetupError = plan.SetupError
+pub type RestLength = Size where it >= 1
+pub type Patience = u16 where it >= 1
 
+// Time is counted in requests, which are the allocations and frees that succeed.
 pub data Options {
   // The region is split into this many equal zones. Each has its own policy, so give one to each
   // part of a program that has its own habits.
@@ -19,7 +35,23 @@ pub data Options {
 
   // The policy that every zone starts with.
   policy: Policy = :first_fit,
+
+  // A trial lasts for this many of its zone's requests.
+  trial_length: TrialLength = 20_000,
+
+  // The heap serves this many requests before each trial.
+  rest_length: RestLength = 180_000,
+
+  // A trial is dropped once it has taken this many times as long as it would if every zone were
+  // equally busy, so that a quiet zone can't keep the ghosts from the others.
+  patience: Patience = 16,
+
+  rules: Rules = Rules {},
 }
+
+// An entry in the log. `request` counts the heap's requests up to the switch, and `trials` are the
+// ones that `to` won, oldest first.
+pub data Switch { request: Size, zone: Size, from: Policy, to: Policy, trials: List<Trial> }
 
 // A request that's refused changes nothing.
 pub type Refusal = no_such_zone | zone_full | not_a_block
@@ -34,21 +66,43 @@ Refusal is Shown {
   }
 }
 
-type Zone { holes: HoleMap, policy: Policy }
+// A zone is busy if it has had a request since its last trial ended.
+type Zone { holes: HoleMap, judge: Judge, is_busy: Bool = false, last_trial: Trial? = none }
 
 // Where a live block is, within its zone.
 data Block { zone: Size, start: Granules, size: Granules }
 
-pub type Heap { region: List<u8>, plan: Plan, zones: List<Zone> }
+type Request = allocation | release
 
-// Makes a heap in a new region of at most `region_size` bytes, which also holds its bookkeeping.
-pub fn Heap.new(region_size: Size, options: Options = Options {}) -> Heap fails SetupError {
-  layout = Plan.new(region_size, options.zones)
-  zone = Zone { holes: HoleMap.new(layout.pages), policy: options.policy }
+pub type Heap {
+  region: List<u8>,
+  plan: Plan,
+  options: Options,
+  zones: List<Zone>,
+  ghosts: Ghosts,
+  is_in_trial: Bool = false,
+  auditioned: Size,       // The zone of the current trial, or else of the last.
+  phase_began: Size = 0,  // The number of requests when the current trial or rest began.
+  pub readonly requests: Size = 0,
+  pub readonly finished_trials: Size = 0,
+  pub readonly dropped_trials: Size = 0,
+  pub readonly log: List<Switch> = [],
+}
+
+// Makes a heap in a new region of at most `region_size` bytes. That includes its bookkeeping, and a
+// slice of at most `ghost_budget` bytes for the ghosts. They need about a tenth of one zone's size,
+// and 30 bytes for each request of a trial.
+pub fn Heap.new(region_size: Size, ghost_budget: Size, options: Options = Options {}) -> Heap
+    fails SetupError {
+  layout = Plan.new(region_size, ghost_budget, options.zones, options.trial_length)
+  zone = Zone { holes: HoleMap.new(layout.pages), judge: Judge.new(options.rules, options.policy) }
   Heap {
     region: List.filled(layout.size, 0),
     plan: layout,
+    options,
     zones: List.filled(options.zones, zone),
+    ghosts: Ghosts.new(layout.pages, options.trial_length),
+    auditioned: options.zones - 1,
   }
 }
 
@@ -61,9 +115,10 @@ pub fn Heap.allocate(edit self, size: Size, zone: Int = 0) -> Size fails Refusal
 
   map_at = @plan.map_at(zone)
   ledger_at = @plan.ledger_at(zone)
-  start =
-    home.holes.place(edit @region[map_at..ledger_at], home.policy, granules) else fail :zone_full
+  start = home.holes.place(edit @region[map_at..ledger_at], home.judge.policy, granules)
+    else fail :zone_full
   ledger.toggle(edit @region[ledger_at..ledger_at + @plan.ledger_size], start, granules)
+  @audition(:allocation, Block { zone, start, size: granules })
   zone * @plan.zone_size + start * granule_size
 }
 
@@ -74,6 +129,7 @@ pub fn Heap.free(edit self, offset: Int) fails Refusal {
   ledger_at = @plan.ledger_at(block.zone)
   ledger.toggle(edit @region[ledger_at..ledger_at + @plan.ledger_size], block.start, block.size)
   @zones[block.zone].holes.release(edit @region[map_at..ledger_at], block.start, block.size)
+  @audition(:release, block)
 }
 
 // Returns a live block's contents, to read or to change. Their size is what was asked for, rounded
@@ -86,12 +142,21 @@ pub fn Heap.bytes(self, offset: Int) -> edit [u8] fails Refusal {
 // Returns how many bytes of blocks each zone can hold.
 pub fn Heap.zone_size(self) -> Size { @plan.zone_size }
 
-pub fn Heap.policy(self, zone: Int = 0) -> Policy fails Refusal { @zone(zone).policy }
+// Returns the size of the ghosts' slice of the region, which never changes.
+pub fn Heap.ghost_size(self) -> Size { @region.size - @plan.ghosts_at }
+
+pub fn Heap.policy(self, zone: Int = 0) -> Policy fails Refusal { @zone(zone).judge.policy }
 
 // Returns the bytes of the 4 KiB pages that hold part of a zone's live blocks.
 pub fn Heap.footprint(self, zone: Int = 0) -> Size fails Refusal {
   @zone(zone).holes.footprint() * page_size
 }
+
+// Returns a zone's latest finished trial, whether or not it led to a switch.
+pub fn Heap.last_trial(self, zone: Int = 0) -> Trial? fails Refusal { @zone(zone).last_trial }
+
+// Removes the log's entries and returns them, oldest first. The heap never drops one itself.
+pub fn Heap.take_log(edit self) -> List<Switch> { replace(edit @log, []) }
 
 fn Heap.zone(self, zone: Int) -> read Zone fails Refusal {
   @zones.get(zone) else fail :no_such_zone
@@ -104,4 +169,69 @@ inline fn Heap.block_at(self, offset: Int) -> Block fails Refusal {
   at = @plan.ledger_at(zone)
   size = ledger.size_of(@region[at..at + @plan.ledger_size], start) else fail :not_a_block
   Block { zone, start, size }
+}
+
+// Moves the auditions on by a request that has just been served.
+inline fn Heap.audition(edit self, request: Request, block: Block) {
+  @requests += 1
+  @zones[block.zone].is_busy = true
+  elapsed = @requests - @phase_began
+
+  if not @is_in_trial {
+    if elapsed >= @options.rest_length { @begin_trial() }
+  } else if block.zone == @auditioned {
+    edit memory = @region[@plan.ghosts_at..]
+    match request {
+      :allocation => @ghosts.allocate(edit memory, block.start, block.size)
+      :release => @ghosts.release(edit memory, block.start, block.size)
+    }
+
+    if @ghosts.is_done() { @finish_trial() }
+  } else if elapsed / @options.zones >= @options.trial_length * @options.patience {
+    @drop_trial()
+  }
+}
+
+// The busy zones take turns. There's always one, since a request has just been served.
+fn Heap.begin_trial(edit self) {
+  later = @zones[@auditioned + 1..].find_where(zone => zone.is_busy).map(at => @auditioned + 1 + at)
+  @auditioned = later else @zones.find_where(zone => zone.is_busy) else panic("a zone is busy")
+  @is_in_trial = true
+  @phase_began = @requests
+
+  real = @zones[@auditioned]
+  at = @plan.map_at(@auditioned)
+  @region.edit_split(@plan.ghosts_at, (edit rest, edit memory) => {
+    @ghosts.begin(edit memory, real.holes, rest[at..at + @plan.map_size], real.judge.policy)
+  })
+}
+
+fn Heap.finish_trial(edit self) {
+  trial = @ghosts.trial()
+  edit zone = @zones[@auditioned]
+  zone.last_trial = trial
+  if zone.judge.hear(trial) is some(verdict) {
+    @log.push(Switch {
+      request: @requests,
+      zone: @auditioned,
+      from: verdict.from,
+      to: verdict.to,
+      trials: verdict.trials,
+    })
+  }
+
+  @finished_trials += 1
+  @begin_rest()
+}
+
+fn Heap.drop_trial(edit self) {
+  @zones[@auditioned].judge.end_streaks()
+  @dropped_trials += 1
+  @begin_rest()
+}
+
+fn Heap.begin_rest(edit self) {
+  @zones[@auditioned].is_busy = false
+  @is_in_trial = false
+  @phase_began = @requests
 }

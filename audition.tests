@@ -1,8 +1,12 @@
 import random
 import ./plain { PlainZone }
 
+const quick = Options { trial_length: 8, rest_length: 4 }
+
+fn small_heap(options: Options = quick) -> Heap { Heap.new(1 << 17, 1 << 14, options) }
+
 test "a block keeps what's written in it" {
-  var heap = Heap.new(1 << 16)
+  var heap = small_heap()
   note = heap.allocate(5)
   heap.bytes(note)[..5].copy_from("hello")
   heap.free(heap.allocate(100))
@@ -10,12 +14,12 @@ test "a block keeps what's written in it" {
 }
 
 test "an empty block has an offset of its own" {
-  var heap = Heap.new(1 << 16)
+  var heap = small_heap()
   expect heap.allocate(0) == 0 and heap.allocate(0) == 16
 }
 
 test "a zone that's full or missing refuses a request" {
-  var heap = Heap.new(1 << 16, Options { zones: 2 })
+  var heap = small_heap(Options { ..quick, zones: 2 })
   expect heap.allocate(1 << 56) fails :zone_full
   expect heap.allocate(heap.zone_size()) == 0
   expect heap.allocate(1) fails :zone_full
@@ -28,7 +32,7 @@ test "a zone that's full or missing refuses a request" {
 }
 
 test "only the start of a live block can be freed or read" {
-  var heap = Heap.new(1 << 16)
+  var heap = small_heap()
   live = heap.allocate(3000)
   freed = heap.allocate(64)
   _ = heap.allocate(64)
@@ -47,7 +51,8 @@ test "each zone behaves as a plain one, and no block loses its contents" (
   seed: u32,
   policy: Policy,
 ) {
-  var rng = random.new(seed), heap = Heap.new(1 << 17, Options { zones: 3, policy })
+  var rng = random.new(seed)
+  var heap = small_heap(Options { ..quick, zones: 3, policy, rest_length: 1000 })
   var models = List.filled(3, PlainZone { capacity: heap.zone_size() }), marks = Map<Int, u8>()
   for step in 0..300 {
     zone = rng.below(3)
@@ -71,4 +76,65 @@ test "each zone behaves as a plain one, and no block loses its contents" (
 
     expect heap.footprint(zone) == model.footprint()
   }
+}
+
+// Leaves a hole of four pages, and above it one of 32 bytes. First fit puts a small block on an
+// empty page, and best fit doesn't. This takes six requests.
+fn dig_holes(edit heap: Heap, zone: Int) {
+  blocks = [4 * 4096, 16, 32, 16].map(size => heap.allocate(size, zone))
+  heap.free(blocks[0])
+  heap.free(blocks[2])
+}
+
+// Makes an even number of requests, and leaves the zone as it was.
+fn churn(edit heap: Heap, zone: Int, requests: Int) {
+  for _ in 0..requests / 2 { heap.free(heap.allocate(32, zone)) }
+}
+
+test "a rival takes over after its third win, and the log has the trials" {
+  var heap = small_heap(Options { ..quick, rest_length: 6 })
+  dig_holes(edit heap, 0)
+  churn(edit heap, 0, 8 + 6 + 8 + 6 + 6)
+  expect heap.policy() == :first_fit and heap.log.is_empty() and heap.finished_trials == 2
+
+  churn(edit heap, 0, 2)
+  expect heap.policy() == :best_fit and heap.allocate(32) == 4 * 4096 + 16
+  [switch] = heap.take_log() else panic("there's one switch")
+  expect switch is Switch { request: 42, zone: 0, from: :first_fit, to: :best_fit, .. }
+  expect switch.trials.map(trial => trial.score(:first_fit)?.footprint) == [6144, 6144, 6144]
+  expect switch.trials.map(trial => trial.score(:best_fit)?.footprint) == [4096, 4096, 4096]
+  expect heap.log.is_empty()
+}
+
+test "an idle zone is passed over, and keeps its policy" {
+  var heap = small_heap(Options { ..quick, zones: 3, rest_length: 6 })
+  dig_holes(edit heap, 1)
+  churn(edit heap, 1, 36)
+  expect heap.dropped_trials == 0 and heap.last_trial(0) is none and heap.last_trial(2) is none
+  expect [0, 1, 2].map(zone => heap.policy(zone)) == [:first_fit, :best_fit, :first_fit]
+}
+
+test "a zone that goes quiet loses its trial and its streak" {
+  var heap = small_heap(Options { ..quick, zones: 2, rest_length: 6, patience: 2 })
+  dig_holes(edit heap, 0)
+  churn(edit heap, 0, 8 + 6 + 8 + 6)  // It has won twice, and its third trial has begun.
+  churn(edit heap, 1, 30)
+  expect heap.dropped_trials == 0
+  churn(edit heap, 1, 2 + 6 + 8)
+  expect heap.dropped_trials == 1 and heap.last_trial(1) is not none
+
+  churn(edit heap, 0, 2 * (6 + 8))
+  expect heap.policy(0) == :first_fit
+  churn(edit heap, 0, 6 + 8)
+  expect heap.policy(0) == :best_fit
+}
+
+test "a refusal during a trial changes nothing" {
+  var heap = small_heap()
+  dig_holes(edit heap, 0)
+  before = copy heap
+  expect heap.is_in_trial
+  expect heap.allocate(heap.zone_size() - 4096) fails :zone_full
+  expect heap.free(0) fails :not_a_block
+  expect heap == before
 }

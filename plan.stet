@@ -1,18 +1,21 @@
-// Divides a region. Every zone's contents come first, so that a block's offset gives its zone, and
-// then each zone's books, which are its map of holes and its ledger.
+// Divides a region. Every zone's contents come first, so that a block's offset gives its zone. Then
+// come each zone's books, which are its map of holes and its ledger, and last the ghosts' slice.
+import ./ghosts { TrialLength }
 import ./holes { HoleMap }
 import ./ledger
 import ./units { Pages, page_size }
 
 pub type ZoneCount = Size where it >= 1
 
-pub type SetupError = region_too_small | zone_too_large
+pub type SetupError = region_too_small | zone_too_large | ghosts_need(Size)
 
 SetupError is Shown {
   fn text(self) -> Text {
     match self {
-      :region_too_small => "the region is too small to give each zone a page"
+      :region_too_small => "the region is too small for the ghosts and a page in each zone"
       :zone_too_large => "a zone can't be larger than 32 GiB, so the region needs more zones"
+      :ghosts_need(bytes) =>
+        "the ghosts need a budget of {bytes} bytes, or else more zones or shorter trials"
     }
   }
 }
@@ -23,35 +26,57 @@ pub type Plan {
   pub readonly books_at: Size,
   pub readonly map_size: Size,
   pub readonly ledger_size: Size,
+  pub readonly ghosts_at: Size,
   pub readonly size: Size,
 }
 
-// Makes the zones as large as the region allows.
-pub fn Plan.new(region_size: Size, zones: ZoneCount) -> Plan fails SetupError {
+// Makes the zones as large as the region allows. The budget only decides whether that's refused, so
+// the one that `ghosts_need` names is always enough.
+pub fn Plan.new(
+  region_size: Size,
+  ghost_budget: Size,
+  zones: ZoneCount,
+  trial_length: TrialLength,
+) -> Plan fails SetupError {
   most_pages = region_size / zones / page_size
   if most_pages > units.max_pages { fail :zone_too_large }
-  if most_pages == 0 or bytes_needed(1, zones) > region_size { fail :region_too_small }
+  if most_pages == 0 or bytes_needed(1, zones, trial_length) > region_size {
+    fail :region_too_small
+  }
 
   var pages = 1, too_many = most_pages + 1
   while too_many - pages > 1 {
     decreases too_many - pages
 
     middle = (pages + too_many) / 2
-    if bytes_needed(middle, zones) <= region_size { pages = middle } else { too_many = middle }
+    if bytes_needed(middle, zones, trial_length) <= region_size {
+      pages = middle
+    } else {
+      too_many = middle
+    }
   }
 
+  ghost_size = ghosts.memory_size(pages, trial_length)
+  if ghost_size > ghost_budget { fail :ghosts_need(ghost_size) }
+
+  map_size = HoleMap.new(pages).memory_size()
+  ledger_size = ledger.memory_size(pages)
+  books_at = zones * pages * page_size
+  ghosts_at = books_at + zones * (map_size + ledger_size)
   Plan {
     pages,
     zone_size: pages * page_size,
-    books_at: zones * pages * page_size,
-    map_size: HoleMap.new(pages).memory_size(),
-    ledger_size: ledger.memory_size(pages),
-    size: bytes_needed(pages, zones),
+    books_at,
+    map_size,
+    ledger_size,
+    ghosts_at,
+    size: ghosts_at + ghost_size,
   }
 }
 
-fn bytes_needed(pages: Pages, zones: ZoneCount) -> Int {
-  zones * (pages * page_size + HoleMap.new(pages).memory_size() + ledger.memory_size(pages))
+fn bytes_needed(pages: Pages, zones: ZoneCount, trial_length: TrialLength) -> Int {
+  per_zone = pages * page_size + HoleMap.new(pages).memory_size() + ledger.memory_size(pages)
+  zones * per_zone + ghosts.memory_size(pages, trial_length)
 }
 
 pub fn Plan.map_at(self, zone: Size) -> Size { @books_at + zone * (@map_size + @ledger_size) }

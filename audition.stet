@@ -13,6 +13,7 @@ import ./judge { Judge }
 import ./ledger
 import ./plan { Plan }
 import ./policies
+import ./switches
 import ./units { Granules, granule_size, page_size }
 
 pub type Policy = policies.Policy
@@ -21,6 +22,7 @@ pub type Percent = judge.Percent
 pub type WinCount = judge.WinCount
 pub type Trial = judge.Trial
 pub type Score = judge.Score
+pub type Switch = switches.Switch
 pub type TrialLength = ghosts.TrialLength
 pub type ZoneCount = plan.ZoneCount
 pub type SetupError = plan.SetupError
@@ -48,10 +50,6 @@ pub data Options {
 
   rules: Rules = Rules {},
 }
-
-// An entry in the log. `request` counts the heap's requests up to the switch, and `trials` are the
-// ones that `to` won, oldest first.
-pub data Switch { request: Size, zone: Size, from: Policy, to: Policy, trials: List<Trial> }
 
 // A request that's refused changes nothing.
 pub type Refusal = no_such_zone | zone_full | not_a_block
@@ -216,6 +214,7 @@ fn Heap.finish_trial(edit self) {
       zone: @auditioned,
       from: verdict.from,
       to: verdict.to,
+      rules: zone.judge.rules,
       trials: verdict.trials,
     })
   }

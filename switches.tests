@@ -1,0 +1,3 @@
+test "any entry can be printed" (switch: Switch) {
+  expect "{switch}".lines().size == 1 + switch.trials.size
+}

@@ -105,7 +105,7 @@ test "a rival takes over after its third win, and the log has the trials" {
   expect switch.trials.map(trial => trial.score(:best_fit)?.footprint) == [4096, 4096, 4096]
   expect heap.log.is_empty()
   expect "{switch}" == """
-    request 42: zone 0 switched from first_fit to best_fit, which won 3 trials in a row by at least 3%
+    request 42: zone 0 switched from first_fit to best_fit, which won 3 trials in a row by at least 2%
       4.0 KiB against 6.0 KiB (33.3% less), with 3.0 steps per allocation against 3.0
       4.0 KiB against 6.0 KiB (33.3% less), with 3.0 steps per allocation against 3.0
       4.0 KiB against 6.0 KiB (33.3% less), with 3.0 steps per allocation against 3.0

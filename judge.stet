@@ -7,7 +7,7 @@ pub type WinCount = Size where it >= 2
 // What a rival has to do to take over a zone.
 pub data Rules {
   // To win a trial, its footprint has to be smaller than the current policy's by this much.
-  margin_percent: Percent = 3,
+  margin_percent: Percent = 2,
 
   // Its searches also mustn't take more than this many extra steps for each allocation, on average.
   extra_steps: u16 = 16,

@@ -44,8 +44,8 @@ test "an unfinished trial ends a streak" {
 }
 
 test "the margin is met exactly, or not at all" {
-  expect policies_after([trial_of([1000, 970, 1000, 1000])].repeat(3)).last() == :next_fit
-  expect policies_after([trial_of([1000, 971, 1000, 1000])].repeat(3)).last() == :first_fit
+  expect policies_after([trial_of([1000, 980, 1000, 1000])].repeat(3)).last() == :next_fit
+  expect policies_after([trial_of([1000, 981, 1000, 1000])].repeat(3)).last() == :first_fit
 }
 
 test "a tie never wins, even in an empty zone or with no margin" {

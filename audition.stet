@@ -86,12 +86,22 @@ pub type Heap {
   pub readonly dropped_trials: Size = 0,
   pub readonly log: List<Switch> = [],
 }
+  // The region and its division are fixed for good.
+  claim every pub method except [bytes] { @plan == old @plan and @region.size == old @region.size }
+  // No call changes any zone's contents, apart from what a caller writes through `bytes`.
+  claim every pub method except [bytes] { @contents() == (old self).contents() }
 
 // Makes a heap in a new region of at most `region_size` bytes. That includes its bookkeeping, and a
 // slice of at most `ghost_budget` bytes for the ghosts. They need about a tenth of one zone's size,
 // and 30 bytes for each request of a trial.
 pub fn Heap.new(region_size: Size, ghost_budget: Size, options: Options = Options {}) -> Heap
     fails SetupError {
+  claim if succeeds {
+    result.region.size <= region_size and result.ghost_size() <= ghost_budget
+  }
+
+  claim if succeeds { result.contents().size == options.zones * result.zone_size() }
+
   layout = Plan.new(region_size, ghost_budget, options.zones, options.trial_length)
   zone = Zone { holes: HoleMap.new(layout.pages), judge: Judge.new(options.rules, options.policy) }
   Heap {
@@ -107,6 +117,8 @@ pub fn Heap.new(region_size: Size, ghost_budget: Size, options: Options = Option
 // Returns the offset of a new block of at least `size` bytes, which is a multiple of 16. The block
 // isn't cleared, so it may hold what an earlier one did.
 pub fn Heap.allocate(edit self, size: Size, zone: Int = 0) -> Size fails Refusal {
+  claim logs_its_switches(old self, self)
+
   edit home = @zones.get(zone) else fail :no_such_zone
   if size > @plan.zone_size { fail :zone_full }
   granules = max(size.ceil_div(granule_size), 1)
@@ -122,6 +134,9 @@ pub fn Heap.allocate(edit self, size: Size, zone: Int = 0) -> Size fails Refusal
 
 // Frees the block that starts at `offset`. A later block may be given the same offset.
 pub fn Heap.free(edit self, offset: Int) fails Refusal {
+  claim if fails { identical(self, old self) }
+  claim logs_its_switches(old self, self)
+
   block = @block_at(offset)
   map_at = @plan.map_at(block.zone)
   ledger_at = @plan.ledger_at(block.zone)
@@ -171,6 +186,11 @@ inline fn Heap.block_at(self, offset: Int) -> Block fails Refusal {
 
 // Moves the auditions on by a request that has just been served.
 inline fn Heap.audition(edit self, request: Request, block: Block) {
+  // Nothing in the region changes but the ghosts' slice.
+  claim @region.first_items(@plan.ghosts_at) == (old @region).first_items(@plan.ghosts_at)
+  claim @plan == old @plan and @region.size == old @region.size
+  claim logs_its_switches(old self, self)
+
   @requests += 1
   @zones[block.zone].is_busy = true
   elapsed = @requests - @phase_began
@@ -233,4 +253,28 @@ fn Heap.begin_rest(edit self) {
   @zones[@auditioned].is_busy = false
   @is_in_trial = false
   @phase_began = @requests
+}
+
+// The claims above are written in terms of these definitions, which are never compiled.
+
+// The part of the region that blocks are handed out from.
+pub spec fn Heap.contents(self) -> [u8] { @region[..min(@plan.books_at, @region.size)] }
+
+// Either every policy and the log are as they were, or the log has one more entry. That tells of
+// the only change of policy, and has trials that earned it under the zone's rules.
+pub spec fn logs_its_switches(before: Heap, after: Heap) -> Bool {
+  after.zones.size == before.zones.size
+    and if after.log == before.log {
+      every k, zone in before.zones { after.zones[k].judge.policy == zone.judge.policy }
+    } else {
+      after.log.last() is some(entry)
+        and after.log[..after.log.size - 1] == before.log
+        and entry.zone < before.zones.size
+        and entry.from == before.zones[entry.zone].judge.policy
+        and entry.rules == before.zones[entry.zone].judge.rules
+        and judge.has_earned(entry.rules, entry.trials, entry.from, entry.to)
+        and every k, zone in before.zones {
+          after.zones[k].judge.policy == if k == entry.zone { entry.to } else { zone.judge.policy }
+        }
+    }
 }

@@ -29,6 +29,7 @@ pub type Plan {
   pub readonly ghosts_at: Size,
   pub readonly size: Size,
 }
+  claim @books_at <= @ghosts_at <= @size
 
 // Makes the zones as large as the region allows. The budget only decides whether that's refused, so
 // the one that `ghosts_need` names is always enough.
@@ -38,6 +39,12 @@ pub fn Plan.new(
   zones: ZoneCount,
   trial_length: TrialLength,
 ) -> Plan fails SetupError {
+  claim if succeeds {
+    result.size <= region_size and result.size - result.ghosts_at <= ghost_budget
+  }
+
+  claim if succeeds { result.books_at == zones * result.zone_size }
+
   most_pages = region_size / zones / page_size
   if most_pages > units.max_pages { fail :zone_too_large }
   if most_pages == 0 or bytes_needed(1, zones, trial_length) > region_size {

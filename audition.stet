@@ -169,7 +169,11 @@ pub fn Heap.footprint(self, zone: Int = 0) -> Size fails Refusal {
 pub fn Heap.last_trial(self, zone: Int = 0) -> Trial? fails Refusal { @zone(zone).last_trial }
 
 // Removes the log's entries and returns them, oldest first. The heap never drops one itself.
-pub fn Heap.take_log(edit self) -> List<Switch> { replace(edit @log, []) }
+pub fn Heap.take_log(edit self) -> List<Switch> {
+  claim result == old @log and identical(self, Heap { ..old self, log: [] })
+
+  replace(edit @log, [])
+}
 
 fn Heap.zone(self, zone: Int) -> read Zone fails Refusal {
   @zones.get(zone) else fail :no_such_zone

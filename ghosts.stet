@@ -43,6 +43,8 @@ pub fn Ghosts.begin(
   real_memory: [u8],
   incumbent: Policy,
 ) {
+  require real_memory.size == @map_size
+
   for k, edit ghost in @each {
     ghost.holes.copy_from(edit memory.chunk(k, @map_size), real, real_memory)
     ghost.total_pages = 0

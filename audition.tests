@@ -144,3 +144,49 @@ test "a refusal during a trial changes nothing" {
   expect heap.free(0) fails :not_a_block
   expect heap == before
 }
+
+type Call = allocate(size: u16, zone: u8) | allocate_any(Size, Int) | free_live(u8) | free_any(Int)
+
+test "no options or calls make the heap panic" (
+  trial_length: u8,
+  rest_length: u8,
+  patience: Patience,
+  rules: Rules,
+  calls: List<Call>,
+) {
+  options = Options {
+    zones: 2,
+    trial_length: 1 + Int(trial_length % 4),
+    rest_length: 1 + Int(rest_length % 4),
+    patience,
+    rules,
+  }
+
+  var heap = small_heap(options), live = List<Size>()
+  for call in calls.repeat(10) {
+    match call {
+      :allocate(size, zone) =>
+        live.push(heap.allocate(size, zone % 2) catch :zone_full { continue })
+      :allocate_any(size, zone) => live.push(heap.allocate(size, zone) catch _ { continue })
+      :free_live(pick) => if not live.is_empty() {
+        heap.free(live.swap_remove(Int(pick) % live.size))
+      }
+      :free_any(offset) => if live.find_where(block => block == offset) is some(at) {
+        heap.free(live.swap_remove(at))
+      } else {
+        expect heap.free(offset) fails :not_a_block
+      }
+    }
+  }
+
+  for block in live { heap.free(block) }
+  expect heap.footprint(0) == 0 and heap.footprint(1) == 0
+}
+
+test "each failure says what's wrong" {
+  expect "{Refusal.zone_full}" == "the zone has no gap that's large enough"
+
+  // That is four maps of 2,832 bytes, and a table of 13 slots.
+  expect Heap.new(1 << 17, 1000, quick) fails :ghosts_need(11_588)
+  expect "{SetupError.ghosts_need(11_588)}".contains("a budget of 11588 bytes")
+}

@@ -13,3 +13,15 @@
 5. A policy only changes after one rival has won by the margin in the required number of trials in a row.
 6. Every switch is in the log, with the trials that earned it.
 7. Freeing something that isn't a live block is refused, and changes nothing.
+
+## Other rules
+- The caller picks a block's zone, and a full zone doesn't borrow from another.
+- A block of 0 bytes takes 16, so it has an offset of its own.
+- A refused request isn't counted, and isn't fed to the ghosts.
+- Zones take turns at trials, and one that has had no request since its last trial is passed over.
+- A tie is never a win, even with a margin of 0.
+- A rival that runs out of room for a block that the real zone could place loses that trial.
+- If several rivals complete a streak at once, the smallest footprint in the latest trial wins, then the fewest steps, and then the order first, next, best, worst.
+- A switch or a dropped trial ends all of that zone's streaks.
+- From 512 bytes up, best fit goes by size class. It looks at no more than eight holes of the request's own class before it tries a larger class, and falls back on first fit if there's none.
+- The footprint is only a measure. Empty pages aren't handed back to the operating system.

@@ -69,7 +69,7 @@ A request takes time that's logarithmic in the zone's size, under every policy. 
 
 These hold for every call that returns.
 
-- A policy changes exactly when one rival has won each of the required number of trials in a row, by the margin and within the search allowance. Measuring a trial, and choosing among several such rivals, are only tested.
+- Given a zone's trials one by one, the judge changes its policy exactly when one rival has won the required number in a row, by the margin and within the search allowance. Measuring each trial and giving it to that zone's judge, ending streaks when one is dropped, and choosing among several such rivals are only tested.
 - An allocation or a free that changes a policy adds a log entry that names the zone, both policies and trials that meet the rules. No other entry is added, and only `take_log` removes any.
 - Allocating, freeing and holding auditions never change a byte of any zone's contents.
 - Auditions change nothing in the region but the ghosts' slice, which is within the budget and never grows.

@@ -86,8 +86,12 @@ pub type Heap {
   pub readonly dropped_trials: Size = 0,
   pub readonly log: List<Switch> = [],
 }
-  // The region and its division are fixed for good.
-  claim every pub method except [bytes] { @plan == old @plan and @region.size == old @region.size }
+  // Every zone is judged by the caller's rules.
+  claim every zone in @zones { zone.judge.rules == @options.rules }
+  // The options, the region and its division are fixed for good.
+  claim every pub method except [bytes] {
+    @options == old @options and @plan == old @plan and @region.size == old @region.size
+  }
   // No call changes any zone's contents, apart from what a caller writes through `bytes`.
   claim every pub method except [bytes] { @contents() == (old self).contents() }
 
@@ -101,6 +105,16 @@ pub fn Heap.new(region_size: Size, ghost_budget: Size, options: Options = Option
   }
 
   claim if succeeds { result.contents().size == options.zones * result.zone_size() }
+
+  // Each zone starts on the caller's policy, and no rival has a head start.
+  claim if succeeds {
+    result.options == options
+      and result.zones.size == options.zones
+      and result.log.is_empty()
+      and every zone in result.zones {
+        zone.judge.policy == options.policy and zone.judge.recent.is_empty()
+      }
+  }
 
   layout = Plan.new(region_size, ghost_budget, options.zones, options.trial_length)
   zone = Zone { holes: HoleMap.new(layout.pages), judge: Judge.new(options.rules, options.policy) }
@@ -117,6 +131,7 @@ pub fn Heap.new(region_size: Size, ghost_budget: Size, options: Options = Option
 // Returns the offset of a new block of at least `size` bytes, which is a multiple of 16. The block
 // isn't cleared, so it may hold what an earlier one did.
 pub fn Heap.allocate(edit self, size: Size, zone: Int = 0) -> Size fails Refusal {
+  claim if fails { identical(self, old self) }
   claim logs_its_switches(old self, self)
 
   edit home = @zones.get(zone) else fail :no_such_zone
@@ -192,7 +207,7 @@ inline fn Heap.block_at(self, offset: Int) -> Block fails Refusal {
 inline fn Heap.audition(edit self, request: Request, block: Block) {
   // Nothing in the region changes but the ghosts' slice.
   claim @region.first_items(@plan.ghosts_at) == (old @region).first_items(@plan.ghosts_at)
-  claim @plan == old @plan and @region.size == old @region.size
+  claim @options == old @options and @plan == old @plan and @region.size == old @region.size
   claim logs_its_switches(old self, self)
 
   @requests += 1
@@ -265,7 +280,7 @@ fn Heap.begin_rest(edit self) {
 pub spec fn Heap.contents(self) -> [u8] { @region[..min(@plan.books_at, @region.size)] }
 
 // Either every policy and the log are as they were, or the log has one more entry. That tells of
-// the only change of policy, and has trials that earned it under the zone's rules.
+// the only change of policy, and has trials that earned it under the caller's rules.
 pub spec fn logs_its_switches(before: Heap, after: Heap) -> Bool {
   after.zones.size == before.zones.size
     and if after.log == before.log {
@@ -275,7 +290,7 @@ pub spec fn logs_its_switches(before: Heap, after: Heap) -> Bool {
         and after.log[..after.log.size - 1] == before.log
         and entry.zone < before.zones.size
         and entry.from == before.zones[entry.zone].judge.policy
-        and entry.rules == before.zones[entry.zone].judge.rules
+        and entry.rules == before.options.rules
         and judge.has_earned(entry.rules, entry.trials, entry.from, entry.to)
         and every k, zone in before.zones {
           after.zones[k].judge.policy == if k == entry.zone { entry.to } else { zone.judge.policy }

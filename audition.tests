@@ -112,6 +112,34 @@ test "a rival takes over after its third win, and the log has the trials" {
     """
 }
 
+// Returns a zone's policy after `trials` trials in which best fit's footprint is a third smaller.
+fn policy_after(trials: Int, rules: Rules) -> Policy {
+  var heap = small_heap(Options { ..quick, zones: 2, rest_length: 6, rules })
+  dig_holes(edit heap, 1)
+  churn(edit heap, 1, trials * (8 + 6))
+  expect heap.finished_trials == trials and heap.log.all(entry => entry.rules == rules)
+  heap.policy(1)
+}
+
+test "a zone is judged by the caller's margin and streak" {
+  expect policy_after(3, Rules { margin_percent: 33 }) == :best_fit
+  expect policy_after(9, Rules { margin_percent: 34 }) == :first_fit
+  expect policy_after(4, Rules { wins_needed: 5 }) == :first_fit
+  expect policy_after(5, Rules { wins_needed: 5 }) == :best_fit
+}
+
+test "a zone is judged by the caller's allowance for searches" {
+  for (extra_steps, expected) in [(u16(1), Policy.first_fit), (2, :best_fit)] {
+    var heap = small_heap(Options { ..quick, rest_length: 10, rules: Rules { extra_steps } })
+
+    // Best fit looks at two holes that are too small before it finds the one that fits.
+    blocks = [4 * 4096, 16, 16, 16, 16, 16, 32, 16].map(size => heap.allocate(size))
+    for k in [0, 2, 4, 6] { heap.free(blocks[k]) }
+    churn(edit heap, 0, 5 * (8 + 10))
+    expect heap.policy() == expected
+  }
+}
+
 test "an idle zone is passed over, and keeps its policy" {
   var heap = small_heap(Options { ..quick, zones: 3, rest_length: 6 })
   dig_holes(edit heap, 1)

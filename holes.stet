@@ -73,6 +73,7 @@ pub simd fn HoleMap.place(
   size: Granules,
 ) -> Granules? {
   require size >= 1
+  claim if result is none { identical(self, old self) and memory == old memory }
 
   if size > @tree.root.largest {
     if size > @capacity - @top { return none }

@@ -86,6 +86,7 @@ pub type Heap {
   pub readonly dropped_trials: Size = 0,
   pub readonly log: List<Switch> = [],
 }
+  claim @zones.size == @options.zones and @auditioned < @zones.size
   // Every zone is judged by the caller's rules.
   claim every zone in @zones { zone.judge.rules == @options.rules }
   // The options, the region and its division are fixed for good.
@@ -108,12 +109,9 @@ pub fn Heap.new(region_size: Size, ghost_budget: Size, options: Options = Option
 
   // Each zone starts on the caller's policy, and no rival has a head start.
   claim if succeeds {
-    result.options == options
-      and result.zones.size == options.zones
-      and result.log.is_empty()
-      and every zone in result.zones {
-        zone.judge.policy == options.policy and zone.judge.recent.is_empty()
-      }
+    result.options == options and result.log.is_empty() and every zone in result.zones {
+      zone.judge.policy == options.policy and zone.judge.recent.is_empty()
+    }
   }
 
   layout = Plan.new(region_size, ghost_budget, options.zones, options.trial_length)
@@ -132,6 +130,7 @@ pub fn Heap.new(region_size: Size, ghost_budget: Size, options: Options = Option
 // isn't cleared, so it may hold what an earlier one did.
 pub fn Heap.allocate(edit self, size: Size, zone: Int = 0) -> Size fails Refusal {
   claim if fails { identical(self, old self) }
+  claim if succeeds { takes_turns(old self, self, zone) }
   claim logs_its_switches(old self, self)
 
   edit home = @zones.get(zone) else fail :no_such_zone
@@ -150,6 +149,7 @@ pub fn Heap.allocate(edit self, size: Size, zone: Int = 0) -> Size fails Refusal
 // Frees the block that starts at `offset`. A later block may be given the same offset.
 pub fn Heap.free(edit self, offset: Int) fails Refusal {
   claim if fails { identical(self, old self) }
+  claim if succeeds { takes_turns(old self, self, offset / @zone_size()) }
   claim logs_its_switches(old self, self)
 
   block = @block_at(offset)
@@ -208,6 +208,7 @@ inline fn Heap.audition(edit self, request: Request, block: Block) {
   // Nothing in the region changes but the ghosts' slice.
   claim @region.first_items(@plan.ghosts_at) == (old @region).first_items(@plan.ghosts_at)
   claim @options == old @options and @plan == old @plan and @region.size == old @region.size
+  claim takes_turns(old self, self, block.zone)
   claim logs_its_switches(old self, self)
 
   @requests += 1
@@ -278,6 +279,39 @@ fn Heap.begin_rest(edit self) {
 
 // The part of the region that blocks are handed out from.
 pub spec fn Heap.contents(self) -> [u8] { @region[..min(@plan.books_at, @region.size)] }
+
+// What a request that's served in zone `served` does to the turns. The zone stays busy until a
+// trial of its own ends. Once a rest is over, the first busy zone after the last one is auditioned,
+// going round in a circle, and it keeps the ghosts until that trial ends.
+pub spec fn takes_turns(before: Heap, after: Heap, served: Int) -> Bool {
+  has_begun = not before.is_in_trial and after.is_in_trial
+  has_ended = before.is_in_trial and not after.is_in_trial
+  after.zones.size == before.zones.size
+    and after.requests == before.requests + 1
+    and after.phase_began
+      == (if has_begun or has_ended { after.requests } else { before.phase_began })
+    and has_begun
+      == (not before.is_in_trial
+        and after.requests - before.phase_began >= before.options.rest_length)
+    and (every k, zone in before.zones {
+      after.zones[k].is_busy
+        == ((zone.is_busy or k == served) and not (has_ended and k == before.auditioned))
+    })
+    and if has_begun {
+      after.zones[after.auditioned].is_busy and every k, zone in after.zones {
+        if zone.is_busy {
+          before.place_in_line(after.auditioned) <= before.place_in_line(k)
+        }
+      }
+    } else {
+      after.auditioned == before.auditioned
+    }
+}
+
+// This is 1 for the zone after the one that was last auditioned, and highest for that one itself.
+pub spec fn Heap.place_in_line(self, zone: Int) -> Int {
+  if zone > @auditioned { zone - @auditioned } else { zone + @zones.size - @auditioned }
+}
 
 // Either every policy and the log are as they were, or the log has one more entry. That tells of
 // the only change of policy, and has trials that earned it under the caller's rules.

@@ -148,6 +148,21 @@ test "an idle zone is passed over, and keeps its policy" {
   expect [0, 1, 2].map(zone => heap.policy(zone)) == [:first_fit, :best_fit, :first_fit]
 }
 
+test "busy zones take turns, whichever zones are idle" {
+  mask = each(1..32)
+  busy = [0, 1, 2, 3, 4].filter(zone => (mask >> zone) & 1 == 1)
+  var heap = small_heap(Options { ..quick, zones: 5, rest_length: 12 }), turns = List<Int>()
+  while turns.size < 3 * busy.size {
+    for zone in busy {
+      finished = heap.finished_trials
+      churn(edit heap, zone, 2)
+      if heap.finished_trials > finished { turns.push(zone) }
+    }
+  }
+
+  expect turns == busy.repeat(3) and heap.dropped_trials == 0
+}
+
 test "a zone that goes quiet loses its trial and its streak" {
   var heap = small_heap(Options { ..quick, zones: 2, rest_length: 6, patience: 2 })
   dig_holes(edit heap, 0)

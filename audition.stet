@@ -87,6 +87,7 @@ pub type Heap {
   pub readonly log: List<Switch> = [],
 }
   claim @zones.size == @options.zones and @auditioned < @zones.size
+  claim @ghosts.trial_length == @options.trial_length
   // Every zone is judged by the caller's rules.
   claim every zone in @zones { zone.judge.rules == @options.rules }
   // The options, the region and its division are fixed for good.
@@ -130,7 +131,10 @@ pub fn Heap.new(region_size: Size, ghost_budget: Size, options: Options = Option
 // isn't cleared, so it may hold what an earlier one did.
 pub fn Heap.allocate(edit self, size: Size, zone: Int = 0) -> Size fails Refusal {
   claim if fails { identical(self, old self) }
-  claim if succeeds { takes_turns(old self, self, zone) }
+  claim if succeeds {
+    takes_turns(old self, self, zone) and judges_its_trials(old self, self, zone)
+  }
+
   claim logs_its_switches(old self, self)
 
   edit home = @zones.get(zone) else fail :no_such_zone
@@ -149,7 +153,12 @@ pub fn Heap.allocate(edit self, size: Size, zone: Int = 0) -> Size fails Refusal
 // Frees the block that starts at `offset`. A later block may be given the same offset.
 pub fn Heap.free(edit self, offset: Int) fails Refusal {
   claim if fails { identical(self, old self) }
-  claim if succeeds { takes_turns(old self, self, offset / @zone_size()) }
+  spec zone = offset / (old self).zone_size()
+
+  claim if succeeds {
+    takes_turns(old self, self, zone) and judges_its_trials(old self, self, zone)
+  }
+
   claim logs_its_switches(old self, self)
 
   block = @block_at(offset)
@@ -208,7 +217,7 @@ inline fn Heap.audition(edit self, request: Request, block: Block) {
   // Nothing in the region changes but the ghosts' slice.
   claim @region.first_items(@plan.ghosts_at) == (old @region).first_items(@plan.ghosts_at)
   claim @options == old @options and @plan == old @plan and @region.size == old @region.size
-  claim takes_turns(old self, self, block.zone)
+  claim takes_turns(old self, self, block.zone) and judges_its_trials(old self, self, block.zone)
   claim logs_its_switches(old self, self)
 
   @requests += 1
@@ -313,6 +322,44 @@ pub spec fn Heap.place_in_line(self, zone: Int) -> Int {
   if zone > @auditioned { zone - @auditioned } else { zone + @zones.size - @auditioned }
 }
 
+// What a request that's served in zone `served` does to the trials. A trial starts from nothing,
+// and measures each request of its own zone and no other. It's finished after `trial_length` of
+// those, and then that zone's judge hears what the ghosts measured. If it runs out of patience
+// first, it's dropped, and that zone's streaks end. Nothing else reaches a judge.
+pub spec fn judges_its_trials(before: Heap, after: Heap, served: Int) -> Bool {
+  options = before.options
+  is_fed = before.is_in_trial and served == before.auditioned
+  is_finished = is_fed and after.ghosts.requests >= options.trial_length
+  is_dropped = before.is_in_trial
+    and not is_fed
+    and (after.requests - before.phase_began) / options.zones
+      >= options.trial_length * options.patience
+
+  after.zones.size == before.zones.size
+    and after.finished_trials == before.finished_trials + Int(is_finished)
+    and after.dropped_trials == before.dropped_trials + Int(is_dropped)
+    and (not before.is_in_trial or after.is_in_trial == not (is_finished or is_dropped))
+    and (if is_fed {
+      ghosts.has_measured(before.ghosts, after.ghosts)
+    } else if not before.is_in_trial and after.is_in_trial {
+      after.ghosts.is_fresh()
+    } else {
+      identical(after.ghosts, before.ghosts)
+    })
+    and every k, was in before.zones {
+      now = after.zones[k]
+      if k == before.auditioned and is_finished {
+        now.last_trial is some(trial)
+          and after.ghosts.reports(trial)
+          and judge.has_heard(was.judge, trial, now.judge)
+      } else if k == before.auditioned and is_dropped {
+        now.last_trial == was.last_trial and now.judge.recent.is_empty()
+      } else {
+        now.last_trial == was.last_trial and now.judge == was.judge
+      }
+    }
+}
+
 // Either every policy and the log are as they were, or the log has one more entry. That tells of
 // the only change of policy, and has trials that earned it under the caller's rules.
 pub spec fn logs_its_switches(before: Heap, after: Heap) -> Bool {
@@ -325,6 +372,10 @@ pub spec fn logs_its_switches(before: Heap, after: Heap) -> Bool {
         and entry.zone < before.zones.size
         and entry.from == before.zones[entry.zone].judge.policy
         and entry.rules == before.options.rules
+        and entry.request == after.requests
+        and entry.zone == before.auditioned
+        and after.zones[entry.zone].last_trial is some(latest)
+        and entry.trials == before.zones[entry.zone].judge.recent + [latest]
         and judge.has_earned(entry.rules, entry.trials, entry.from, entry.to)
         and every k, zone in before.zones {
           after.zones[k].judge.policy == if k == entry.zone { entry.to } else { zone.judge.policy }

@@ -18,11 +18,12 @@ type Ghost { holes: HoleMap, total_pages: Size = 0, ran_out: Bool = false }
 pub type Ghosts {
   each: [Ghost; policy_count],
   map_size: Size,
-  trial_length: TrialLength,
+  pub readonly trial_length: TrialLength,
   incumbent: Policy = :first_fit,
-  requests: Size = 0,
+  pub readonly requests: Size = 0,
   allocations: Size = 0,
 }
+  claim every method { @trial_length == old @trial_length }
 
 // The ghosts' memory is this many bytes, which are zeros at first. It's enough for any trial,
 // however fragmented the zone is.
@@ -44,6 +45,7 @@ pub fn Ghosts.begin(
   incumbent: Policy,
 ) {
   require real_memory.size == @map_size
+  claim @is_fresh()
 
   for k, edit ghost in @each {
     ghost.holes.copy_from(edit memory.chunk(k, @map_size), real, real_memory)
@@ -60,6 +62,7 @@ pub fn Ghosts.begin(
 // Feeds the ghosts an allocation, which the real zone put at `real_start`.
 pub fn Ghosts.allocate(edit self, edit memory: [u8], real_start: Granules, size: Granules) {
   require not @is_done()
+  claim has_measured(old self, self) and @allocations == old @allocations + 1
 
   var starts = [u32(0); policy_count]
   for k, edit ghost in @each {
@@ -86,6 +89,7 @@ pub fn Ghosts.allocate(edit self, edit memory: [u8], real_start: Granules, size:
 // Feeds the ghosts the release of the block that's really at `real_start`.
 pub fn Ghosts.release(edit self, edit memory: [u8], real_start: Granules, size: Granules) {
   require not @is_done()
+  claim has_measured(old self, self) and @allocations == old @allocations
 
   starts = forwarding.get(memory[policy_count * @map_size..], real_start)
   for k, edit ghost in @each {
@@ -101,6 +105,7 @@ pub fn Ghosts.is_done(self) -> Bool { @requests >= @trial_length }
 
 pub fn Ghosts.trial(self) -> Trial {
   require @is_done()
+  claim @reports(result)
 
   var trial = Trial { allocations: @allocations, scores: [none; policy_count] }
   for k, ghost in @each {
@@ -111,4 +116,34 @@ pub fn Ghosts.trial(self) -> Trial {
   }
 
   trial
+}
+
+// Nothing has been measured yet.
+pub spec fn Ghosts.is_fresh(self) -> Bool {
+  @requests == 0 and @allocations == 0 and every ghost in @each {
+    not ghost.ran_out and ghost.total_pages == 0 and ghost.holes.steps == 0
+  }
+}
+
+// One more request has been counted, and each ghost that's still running has added the footprint
+// that it left.
+pub spec fn has_measured(before: Ghosts, after: Ghosts) -> Bool {
+  after.requests == before.requests + 1 and every k, ghost in after.each {
+    ghost.ran_out
+      or not before.each[k].ran_out
+        and ghost.total_pages == before.each[k].total_pages + ghost.holes.footprint()
+  }
+}
+
+// Each policy's score is its own ghost's mean footprint and count of steps.
+pub spec fn Ghosts.reports(self, trial: Trial) -> Bool {
+  @requests > 0 and trial.allocations == @allocations and every k, ghost in @each {
+    if trial.scores[k] is some(score) {
+      not ghost.ran_out
+        and score.footprint == ghost.total_pages * page_size / @requests
+        and score.steps == ghost.holes.steps
+    } else {
+      ghost.ran_out
+    }
+  }
 }

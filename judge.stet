@@ -62,6 +62,11 @@ pub fn Judge.hear(edit self, trial: Trial) -> Verdict? {
     @policy == incumbent
   }
 
+  // Of several such rivals, it's the best in this trial, and the first of those.
+  claim every rival in Policy.all {
+    if has_earned(@rules, heard, incumbent, rival) { ranks_no_lower(trial, @policy, rival) }
+  }
+
   // No trial is skipped, and none counts toward two switches.
   claim @recent
     == if result is none { heard[max(heard.size + 1 - @rules.wins_needed, 0)..] } else { [] }
@@ -120,5 +125,23 @@ pub spec fn has_earned(rules: Rules, trials: [Trial], incumbent: Policy, rival: 
       and offered.footprint < held.footprint
       and 100 * offered.footprint <= (100 - rules.margin_percent) * held.footprint
       and offered.steps <= held.steps + rules.extra_steps * trial.allocations
+  }
+}
+
+// A smaller footprint ranks higher, then a cheaper search, and then the order of the policies.
+pub spec fn ranks_no_lower(trial: Trial, policy: Policy, other: Policy) -> Bool {
+  trial.scores[Int(policy)] is some(ours)
+    and trial.scores[Int(other)] is some(theirs)
+    and (ours.footprint, ours.steps, Int(policy)) <= (theirs.footprint, theirs.steps, Int(other))
+}
+
+// What hearing one trial does to a judge, for the claims of its callers.
+pub spec fn has_heard(before: Judge, trial: Trial, after: Judge) -> Bool {
+  heard = before.recent + [trial]
+  if Policy.all.any(rival => has_earned(before.rules, heard, before.policy, rival)) {
+    has_earned(before.rules, heard, before.policy, after.policy) and after.recent.is_empty()
+  } else {
+    after.policy == before.policy
+      and after.recent == heard[max(heard.size + 1 - before.rules.wins_needed, 0)..]
   }
 }

@@ -66,8 +66,6 @@ test "every ghost scores what a plain copy of the zone would" (seed: u32) {
       }
     }
 
-    footprints: List<Int?> =
-      stage.ghosts.trial().scores.map(score => score.map(got => Int(got.footprint)))
-    expect expected.map(trial => trial.footprints()) == footprints
+    expect expected is some(trial) and trial.matches(stage.ghosts.trial())
   }
 }

@@ -65,6 +65,19 @@ test "a search counts the nodes and holes that it looks at" {
   expect rig.map.steps == 3 + 3  // The tree of 2,048 chunks has three levels.
 }
 
+test "next fit counts the holes beside its rover, and the nodes on its way up and down" {
+  var rig = with_holes([9, 1, 1, 2000, 3000])
+  expect rig.place(8) == 0  // This leaves the rover at a hole of 1.
+
+  // It sees four holes, goes up two levels and down one, and finds one more.
+  var before = rig.map.steps
+  expect rig.place(2500, :next_fit) == 2015 and rig.map.steps - before == 4 + 2 + 1 + 1
+
+  // It sees one hole, finds nothing on three levels, and starts again from the root.
+  before = rig.map.steps
+  expect rig.place(1000, :next_fit) == 14 and rig.map.steps - before == 1 + 3 + 3 + 4
+}
+
 test "a freed block merges with the holes on both sides" {
   var rig = Rig.new(1)
   for size in [10, 100, 10, 1] { _ = rig.place(size) }
@@ -108,7 +121,7 @@ test "the map places blocks as a plain list does, while the policy changes" (see
         model.release(block.start)
       }
 
-      expect rig.map.footprint() * 4096 == model.footprint()
+      expect rig.map.footprint() * 4096 == model.footprint() and rig.map.steps == model.steps
     }
 
     expect rig.memory.all(byte => byte == 0)

@@ -3,8 +3,8 @@ import random
 import ./audition { Heap, Options, Policy, Rules }
 import ./plain { PlainTrial, PlainZone }
 
-// Search costs depend on the real index, so these rules never hold them against a rival.
-const options = Options {
+// These rules never hold a search's cost against a rival.
+const lenient = Options {
   zones: 2,
   policy: :worst_fit,  // It never earns a zone on this load, so it's given them to start with.
   trial_length: 60,
@@ -13,20 +13,35 @@ const options = Options {
   rules: Rules { margin_percent: 1, wins_needed: 2, extra_steps: 65_535 },
 }
 
+// These often do, and have zones that can be passed over.
+const strict = Options {
+  ..lenient,
+  zones: 4,
+  trial_length: 30,
+  rules: Rules { margin_percent: 1, wins_needed: 2, extra_steps: 0 },
+}
+
 data ModelZone {
   blocks: PlainZone,
-  policy: Policy = :worst_fit,
+  policy: Policy,
   streaks: [Int; 4] = [0; 4],
   is_busy: Bool = false,
 }
 
+// `vetoes` counts the wins that were lost to a costly search, and `skips` the trials that began by
+// passing over an idle zone to reach a higher one.
 data Model {
+  options: Options,
   zones: List<ModelZone>,
-  auditioned: Int = 1,
+  auditioned: Int,
   trial: PlainTrial? = none,
   elapsed: Int = 0,
   fed: Int = 0,
-  switches: Int = 0,
+  switches: List<(Policy, Policy)> = [],
+  finished: Int = 0,
+  dropped: Int = 0,
+  vetoes: Int = 0,
+  skips: Int = 0,
 }
 
 // Follows a request that the heap has served. `size` is none for a free.
@@ -34,8 +49,14 @@ fn Model.follow(edit self, heap: Heap, zone: Int, start: Int, size: Int?) {
   @zones[zone].is_busy = true
   @elapsed += 1
   edit trial = @trial else {
-    if @elapsed == 3 {
-      if @zones[1 - @auditioned].is_busy { @auditioned = 1 - @auditioned }
+    if @elapsed == @options.rest_length {
+      last = @auditioned
+      loop {
+        @auditioned = (@auditioned + 1) % @zones.size
+        if @zones[@auditioned].is_busy { break }
+      }
+
+      if @auditioned > last + 1 { @skips += 1 }
       @trial = PlainTrial.new(@zones[@auditioned].blocks)
       (@elapsed, @fed) = (0, 0)
     }
@@ -44,13 +65,15 @@ fn Model.follow(edit self, heap: Heap, zone: Int, start: Int, size: Int?) {
   }
 
   if zone != @auditioned {
-    if @elapsed < 60 * 2 * 2 { return }
+    if @elapsed < @options.trial_length * @zones.size * @options.patience { return }
+    @dropped += 1
     @zones[@auditioned].streaks = [0; 4]
   } else {
     if size is some(bytes) { trial.place(start, bytes) } else { trial.release(start) }
     @fed += 1
-    if @fed < 60 { return }
-    @judge(heap, trial.footprints())
+    if @fed < @options.trial_length { return }
+    @finished += 1
+    @judge(heap, trial)
   }
 
   @zones[@auditioned].is_busy = false
@@ -58,46 +81,55 @@ fn Model.follow(edit self, heap: Heap, zone: Int, start: Int, size: Int?) {
   @elapsed = 0
 }
 
-fn Model.judge(edit self, heap: Heap, footprints: List<Int?>) {
+fn Model.judge(edit self, heap: Heap, trial: PlainTrial) {
   reported = heap.last_trial(@auditioned) else panic("a trial has ended")
-  for policy in Policy.all {
-    expect reported.score(policy).map(score => Int(score.footprint)) == footprints[Int(policy)]
-  }
+  expect trial.matches(reported)
 
   edit zone = @zones[@auditioned]
-  held = footprints[Int(zone.policy)] else panic("the real zone had room")
-  for k, footprint in footprints {
-    has_won = footprint is some(offered) and offered < held and offered * 100 <= held * 99
-    zone.streaks[k] = if has_won { zone.streaks[k] + 1 } else { 0 }
+  rules = @options.rules
+  scores = trial.scores()
+  (held, held_steps) = scores[Int(zone.policy)] else panic("the real zone had room")
+  for k, score in scores {
+    (offered, steps) = score else (held, held_steps)
+    is_smaller = offered < held and offered * 100 <= held * (100 - rules.margin_percent)
+    is_cheap = steps - held_steps <= rules.extra_steps * trial.allocations
+    if is_smaller and not is_cheap { @vetoes += 1 }
+    zone.streaks[k] = if is_smaller and is_cheap { zone.streaks[k] + 1 } else { 0 }
   }
 
-  winners = Policy.all.filter(policy => zone.streaks[Int(policy)] == 2)
-  winner = winners.min_by(policy => {
-    score = reported.score(policy) else panic("a winner has a score")
-    (score.footprint, score.steps)
-  }) else return
+  winners = Policy.all.filter(policy => zone.streaks[Int(policy)] == rules.wins_needed)
+  winner =
+    winners.min_by(policy => scores[Int(policy)] else panic("a winner has a score")) else return
 
   entry = heap.log.last() else panic("the switch is in the log")
   expect entry.request == heap.requests and entry.zone == @auditioned
   expect entry.from == zone.policy and entry.to == winner
-  expect entry.trials.size == 2 and entry.trials[1] == reported
+  expect entry.rules == rules
+  expect entry.trials.size == rules.wins_needed and entry.trials.last() == reported
+  @switches.push((zone.policy, winner))
   zone.policy = winner
   zone.streaks = [0; 4]
-  @switches += 1
 }
 
 // Each block is filled with a byte of its own, which is checked when it's freed and at the end.
-fn compare_with_model(seed: Int, steps: Int) -> Heap {
-  var rng = random.new(seed), heap = Heap.new(1 << 17, 1 << 14, options), marks = Map<Int, u8>()
-  blank = ModelZone { blocks: PlainZone { capacity: heap.zone_size() } }
-  var model = Model { zones: [blank, blank] }, share = 0.5, target = 60
+fn compare_with_model(options: Options, seed: Int, steps: Int) -> Model {
+  var heap = Heap.new(options.zones << 16, 1 << 14, options), marks = Map<Int, u8>()
+  blank = ModelZone { blocks: PlainZone { capacity: heap.zone_size() }, policy: options.policy }
+  zones = List.filled(options.zones, blank)
+  var model = Model { options, zones, auditioned: options.zones - 1 }
+  var rng = random.new(seed), share = 0.5, target = 60, low = 0, high = options.zones - 1
   for step in 0..steps {
     // The number of blocks keeps rising and falling, since every policy ties in a full zone.
     if step % 400 == 399 {
       (share, target) = (rng.float(), [6, 12, 20, 60][rng.below(4)])
+
+      // Only two zones are in use at a time.
+      if options.zones > 2 {
+        (low, high) = (rng.below(options.zones), rng.below(options.zones))
+      }
     }
 
-    zone = Int(rng.chance(share))
+    zone = if rng.chance(share) { high } else { low }
     base = zone * heap.zone_size()
     if rng.chance(if model.zones[zone].blocks.blocks.size < target { 0.8 } else { 0.2 }) {
       size = plain.mixed_size(edit rng)
@@ -119,18 +151,50 @@ fn compare_with_model(seed: Int, steps: Int) -> Heap {
       model.follow(heap, zone, block.start, none)
     }
 
-    expect heap.policy(zone) == model.zones[zone].policy and heap.log.size == model.switches
+    expect heap.policy(zone) == model.zones[zone].policy and heap.log.size == model.switches.size
+    expect heap.finished_trials == model.finished and heap.dropped_trials == model.dropped
     expect heap.footprint(zone) == model.zones[zone].blocks.footprint()
   }
 
   for offset, mark in marks { expect heap.bytes(offset).all(byte => byte == mark) }
-  heap
+  model
 }
 
-test "the heap agrees with the model" (seed: u32) { _ = compare_with_model(seed, 1000) }
+test "the heap agrees with the model" (seed: u32) { _ = compare_with_model(lenient, seed, 1000) }
+
+test "the heap agrees with the model under any options" (
+  seed: u32,
+  policy: Policy,
+  zones: u8,
+  trial_length: u8,
+  rest_length: u8,
+  margin: u8,
+  extra_steps: u8,
+  wins: u8,
+) {
+  options = Options {
+    zones: 1 + Int(zones % 5),
+    policy,
+    trial_length: 1 + Int(trial_length % 40),
+    rest_length: 1 + Int(rest_length % 20),
+    patience: 1,
+    rules: Rules {
+      margin_percent: Int(margin % 12),
+      extra_steps: extra_steps % 3,
+      wins_needed: 2 + Int(wins % 2),
+    },
+  }
+
+  _ = compare_with_model(options, seed, 1000)
+}
 
 test "the heap agrees with the model through many switches and dropped trials" {
-  heap = compare_with_model(1, 150_000)
-  expect heap.log.size >= 20 and heap.dropped_trials >= 20
-  expect Policy.all.all(policy => heap.log.any(entry => entry.from == policy))
+  model = compare_with_model(lenient, 1, 150_000)
+  expect model.switches.size >= 20 and model.dropped >= 20
+  expect Policy.all.all(policy => model.switches.any(((from, _)) => from == policy))
+}
+
+test "the heap agrees with the model when searches cost wins, and zones are idle" {
+  model = compare_with_model(strict, 1, 100_000)
+  expect model.switches.size >= 5 and model.vetoes >= 20 and model.skips >= 20
 }

@@ -10,7 +10,7 @@ pub module
 import ./ghosts { Ghosts }
 import ./holes { HoleMap }
 import ./judge { Judge }
-import ./ledger
+import ./ledger { Ledger }
 import ./plan { Plan }
 import ./policies
 import ./switches
@@ -65,7 +65,13 @@ Refusal is Shown {
 }
 
 // A zone is busy if it has had a request since its last trial ended.
-type Zone { holes: HoleMap, judge: Judge, is_busy: Bool = false, last_trial: Trial? = none }
+type Zone {
+  holes: HoleMap,
+  ledger: Ledger,
+  judge: Judge,
+  is_busy: Bool = false,
+  last_trial: Trial? = none,
+}
 
 // Where a live block is, within its zone.
 data Block { zone: Size, start: Granules, size: Granules }
@@ -116,7 +122,12 @@ pub fn Heap.new(region_size: Size, ghost_budget: Size, options: Options = Option
   }
 
   layout = Plan.new(region_size, ghost_budget, options.zones, options.trial_length)
-  zone = Zone { holes: HoleMap.new(layout.pages), judge: Judge.new(options.rules, options.policy) }
+  zone = Zone {
+    holes: HoleMap.new(layout.pages),
+    ledger: Ledger.new(),
+    judge: Judge.new(options.rules, options.policy),
+  }
+
   Heap {
     region: List.filled(layout.size, 0),
     plan: layout,
@@ -145,7 +156,7 @@ pub fn Heap.allocate(edit self, size: Size, zone: Int = 0) -> Size fails Refusal
   ledger_at = @plan.ledger_at(zone)
   start = home.holes.place(edit @region[map_at..ledger_at], home.judge.policy, granules)
     else fail :zone_full
-  ledger.toggle(edit @region[ledger_at..ledger_at + @plan.ledger_size], start, granules)
+  home.ledger.enter(edit @region[ledger_at..ledger_at + @plan.ledger_size], start, granules)
   @audition(:allocation, Block { zone, start, size: granules })
   zone * @plan.zone_size + start * granule_size
 }
@@ -164,8 +175,13 @@ pub fn Heap.free(edit self, offset: Int) fails Refusal {
   block = @block_at(offset)
   map_at = @plan.map_at(block.zone)
   ledger_at = @plan.ledger_at(block.zone)
-  ledger.toggle(edit @region[ledger_at..ledger_at + @plan.ledger_size], block.start, block.size)
-  @zones[block.zone].holes.release(edit @region[map_at..ledger_at], block.start, block.size)
+  edit home = @zones[block.zone]
+  home.ledger.strike_out(
+    edit @region[ledger_at..ledger_at + @plan.ledger_size],
+    block.start,
+    block.size,
+  )
+  home.holes.release(edit @region[map_at..ledger_at], block.start, block.size)
   @audition(:release, block)
 }
 
@@ -208,7 +224,8 @@ inline fn Heap.block_at(self, offset: Int) -> Block fails Refusal {
   zone = offset / @plan.zone_size
   start = offset % @plan.zone_size / granule_size
   at = @plan.ledger_at(zone)
-  size = ledger.size_of(@region[at..at + @plan.ledger_size], start) else fail :not_a_block
+  size =
+    @zones[zone].ledger.size_of(@region[at..at + @plan.ledger_size], start) else fail :not_a_block
   Block { zone, start, size }
 }
 

@@ -24,3 +24,9 @@ pub fn chunk_of(position: Granules) -> Chunk { position >> 6 }
 
 // Returns a position's bit in its chunk's word.
 pub fn bit_of(position: Granules) -> u64 { u64(1) << (position & 63) }
+
+pub proof fn flips_one_bit(word: u64, position: Granules) {
+  claim every k in 0..64 {
+    has_bit(word ^ bit_of(position), k) == (has_bit(word, k) != (k == position % 64))
+  }
+}

@@ -1,0 +1,81 @@
+// How the proofs read a ledger's memory, and the lemmas about that.
+part of ledger
+
+spec fn chunks_in(memory: [u8]) -> Int { memory.size / record_size }
+
+spec fn starts_in(memory: [u8], chunk: Int) -> u64 {
+  opaque
+  if 0 <= chunk < chunks_in(memory) { memory.load_le64(chunk * record_size) } else { 0 }
+}
+
+spec fn lasts_in(memory: [u8], chunk: Int) -> u64 {
+  opaque
+  if 0 <= chunk < chunks_in(memory) { memory.load_le64(chunk * record_size + lasts_at) } else { 0 }
+}
+
+spec fn is_start(memory: [u8], at: Int) -> Bool {
+  opaque
+  has_bit(starts_in(memory, at / 64), at % 64)
+}
+
+spec fn is_last(memory: [u8], at: Int) -> Bool {
+  opaque
+  has_bit(lasts_in(memory, at / 64), at % 64)
+}
+
+spec fn overhang(memory: [u8], chunk: Int) -> u32 {
+  opaque
+  if 0 <= chunk < chunks_in(memory) {
+    memory.load_le32(chunk * record_size + overhang_at)
+  } else {
+    0
+  }
+}
+
+pub proof fn zeros_are_sound(ledger: Ledger, memory: [u8]) {
+  require every byte in memory { byte == 0 }
+  require every at: Int { not ledger.blocks.covers(at) }
+  claim ledger.is_sound(memory)
+
+  prove every chunk in 0..chunks_in(memory) { starts_in(memory, chunk) == 0 }
+  prove every chunk in 0..chunks_in(memory) { lasts_in(memory, chunk) == 0 }
+  prove every at in 0..64 * chunks_in(memory) {
+    not is_start(memory, at) and not is_last(memory, at)
+  }
+
+  prove every chunk in 0..chunks_in(memory) { overhang(memory, chunk) == 0 }
+}
+
+// `lasts` has the bits from `start` up. The first of them ends the block, or else it runs on.
+proof fn first_last_ends_the_block(ledger: Ledger, memory: [u8], start: Granules, lasts: u64) {
+  require ledger.is_sound(memory) and start / 64 < chunks_in(memory)
+  require lasts == lasts_in(memory, start / 64) >> (start % 64)
+  claim if ledger.blocks.covering(start) is some(block) and block.start == start {
+    block.size
+      == if lasts == 0 { Int(overhang(memory, start / 64)) } else { lasts.trailing_zeros() + 1 }
+  }
+
+  prove every k in 0..64 - start % 64 { has_bit(lasts, k) == is_last(memory, start + k) }
+  prove every k in 64 - start % 64..64 { not has_bit(lasts, k) }
+
+  if ledger.blocks.covering(start) is some(block) and block.start == start {
+    prove every k in 0..min(block.size - 1, 64) { not has_bit(lasts, k) }
+    if start % 64 + block.size <= 64 {
+      prove has_bit(lasts, block.size - 1)
+      prove lasts != 0 and lasts.trailing_zeros() == block.size - 1
+    } else {
+      prove every k in 0..64 { not has_bit(lasts, k) }
+      prove lasts == 0
+      prove overhang(memory, start / 64) == block.size
+    }
+  }
+}
+
+// No other block that starts in the same chunk can run on too.
+proof fn overhang_is_its_own(ledger: Ledger, memory: [u8], start: Granules, size: Granules) {
+  require ledger.is_sound(memory)
+  claim if start / 64 < chunks_in(memory) and start % 64 + size > 64 {
+    (not ledger.blocks.has(start, size) or overhang(memory, start / 64) == size)
+      and (not ledger.blocks.is_clear(start, start + size) or overhang(memory, start / 64) == 0)
+  }
+}

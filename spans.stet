@@ -1,0 +1,93 @@
+// A set of spans that don't overlap, such as a zone's blocks or its holes. It's only kept for the
+// proofs, which say that the real bitmaps agree with it, so it takes no time or memory.
+
+pub spec data Span { start: Int, size: Int }
+
+pub spec fn Span.end(self) -> Int { @start + @size }
+
+pub spec fn Span.covers(self, at: Int) -> Bool { @start <= at < @start + @size }
+
+pub spec fn Span.is_apart_from(self, other: Span) -> Bool {
+  @start + @size <= other.start or other.start + other.size <= @start
+}
+
+pub type Spans { all: ProofOnly<List<Span>> = proof_only([]) }
+  claim every span in @all { span.start >= 0 and span.size >= 1 }
+  claim every a in @all {
+    every b in @all { a == b or a.is_apart_from(b) }
+  }
+
+// There's nothing to compare as the program runs, so claims have to use `identical`.
+pub Spans is Equal {
+  fn equals(self, _other: Spans) -> Bool { true }
+}
+
+pub fn Spans.new() -> Spans {
+  claim every at: Int { result.covering(at) is none }
+
+  proof unfold Spans.covering
+  Spans {}
+}
+
+// The span that a position is in.
+pub spec fn Spans.covering(self, at: Int) -> Span? {
+  opaque
+
+  claim if result is some(span) { span.start >= 0 and span.covers(at) }
+
+  @all.first_where(span => span.covers(at))
+}
+
+pub spec fn Spans.covers(self, at: Int) -> Bool { @covering(at) is not none }
+
+pub spec fn Spans.has(self, start: Int, size: Int) -> Bool {
+  @covering(start) == Span { start, size }
+}
+
+pub spec fn Spans.starts_at(self, at: Int) -> Bool {
+  @covering(at) is some(span) and span.start == at
+}
+
+pub spec fn Spans.is_with(self, before: Spans, start: Int, size: Int) -> Bool {
+  every at: Int {
+    @covering(at)
+      == if start <= at < start + size { Span { start, size } } else { before.covering(at) }
+  }
+}
+
+pub spec fn Spans.is_without(self, before: Spans, start: Int, size: Int) -> Bool {
+  every at: Int {
+    @covering(at) == if start <= at < start + size { none } else { before.covering(at) }
+  }
+}
+
+pub spec fn Spans.is_clear(self, start: Int, end: Int) -> Bool {
+  every at in start..end { @covering(at) is none }
+}
+
+// All of a span's positions are in that span, and so in no other.
+pub proof fn spans_are_whole(spans: Spans, at: Int, other: Int) {
+  about spans.covering(at), spans.covering(other)
+  claim if spans.covering(at) is some(span) and span.covers(other) { spans.covering(other) == span }
+
+  unfold spans.covering(at)
+  unfold spans.covering(other)
+}
+
+pub inline fn Spans.add(edit self, start: Size, size: Size) {
+  proved require size >= 1 and @is_clear(start, start + size)
+  claim @is_with(old self, start, size)
+
+  prove every span in @all { span.is_apart_from(Span { start, size }) } by {
+    unfold @covering(max(span.start, start))
+  }
+
+  @all = proof_only(@all + [Span { start, size }])
+}
+
+pub inline fn Spans.remove(edit self, start: Size, size: Size) {
+  proved require @has(start, size)
+  claim @is_without(old self, start, size)
+
+  @all = proof_only(@all.filter(span => span != Span { start, size }))
+}

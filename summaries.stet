@@ -3,6 +3,8 @@
 // Its shape depends only on the number of chunks, so it fits in a fixed slice of memory, and is all
 // zeros when there are no holes. A node has 16 children, and stores their largest holes side by
 // side and then their size classes, so that a few vector instructions test them all.
+part proofs/summaries
+
 import ./units { Chunk, Granules }
 
 const fanout = 16
@@ -26,15 +28,21 @@ pub fn class_of(size: Granules) -> Class {
 pub data Summary { largest: u32 = 0, classes: u64 = 0 }
 
 pub fn Summary.of_hole(size: Granules) -> Summary {
+  require size >= 1
+  claim every want: Want { result.offers(want) == want.accepts(size) }
+
   Summary { largest: u32(size), classes: u64(1) << class_of(size) }
 }
 
 pub fn Summary.merged(self, other: Summary) -> Summary {
+  claim every want: Want { result.offers(want) == (@offers(want) or other.offers(want)) }
+
   Summary { largest: max(@largest, other.largest), classes: @classes | other.classes }
 }
 
 // The kind of hole that a search is for.
-pub type Want = at_least(Granules) | in_class(Class)
+pub type Want = at_least(HoleSize) | in_class(Class)
+pub type HoleSize = Granules where it >= 1
 
 pub inline fn Want.accepts(self, size: Granules) -> Bool {
   match self {
@@ -43,25 +51,47 @@ pub inline fn Want.accepts(self, size: Granules) -> Bool {
   }
 }
 
+// Whether a summary says that there's such a hole.
+pub spec fn Summary.offers(self, want: Want) -> Bool {
+  opaque
+  match want {
+    :at_least(least) => @largest >= least
+    :in_class(class) => has_bit(@classes, class)
+  }
+}
+
 // Level 0 has an entry for each chunk, and the last level is a single node.
 pub type Tree {
+  pub readonly chunks: Chunk,
   level_at: [u32; max_depth],
   depth: Int,
   pub readonly size: Size,
   pub readonly root: Summary = Summary {},
 } where 1 <= depth <= max_depth
+  claim @chunks >= 1 and is_depth(@chunks, @depth) and @size == level_start(@chunks, @depth)
+  claim every level in 0..max_depth {
+    @level_at[level] == if level < @depth { level_start(@chunks, level) } else { 0 }
+  }
 
 // The tree's memory is `size` bytes, which have to be zeros at first.
 pub fn Tree.new(chunks: Chunk) -> Tree {
+  require chunks >= 1
+  claim result.chunks == chunks and result.root == Summary {}
+
   var level_at = [u32(0); max_depth], depth = 0, size = 0, entries: Int = chunks
   loop {
     decreases max_depth - depth
+    invariant entries == entries_at(chunks, depth) and size == level_start(chunks, depth)
+    invariant every level in 1..=depth { entries_at(chunks, level) > 1 }
+    invariant every level in 0..max_depth {
+      level_at[level] == if level < depth { level_start(chunks, level) } else { 0 }
+    }
 
     level_at[depth] = u32(size)
     depth += 1
     entries = entries.ceil_div(fanout)
     size += entries * node_size
-    if entries <= 1 { return Tree { level_at, depth, size } }
+    if entries <= 1 { return Tree { chunks, level_at, depth, size } }
   }
 }
 
@@ -73,8 +103,21 @@ pub fn Tree.copy_from(
   source_memory: [u8],
   chunks: Chunk,
 ) {
+  proved require @chunks == source.chunks and chunks <= @chunks
+  proved require @is_sound(memory) and @is_blank_from(memory, chunks)
+  proved require source.is_sound(source_memory) and source.is_blank_from(source_memory, chunks)
+  claim self == source and memory == source_memory
+
+  proof same_shape(self, source)
   var entries: Int = chunks
   for level in 0..@depth {
+    invariant entries == entries_at(chunks, level) and memory.size == @size
+    invariant every i in 0..@size {
+      memory[i] == if i < level_start(@chunks, level) { source_memory[i] } else { (old memory)[i] }
+    }
+
+    proof unused_nodes_are_zeros(self, old memory, chunks, level)
+    proof unused_nodes_are_zeros(source, source_memory, chunks, level)
     entries = entries.ceil_div(fanout)
     at = @node_at(level, 0)
     end = at + entries * node_size
@@ -91,13 +134,30 @@ inline fn Tree.node_at(self, level: Int, entry: Chunk) -> Size {
 
 // Replaces a chunk's summary.
 pub inline fn Tree.set(edit self, edit memory: [u8], chunk: Chunk, summary: Summary) {
+  proved require @is_sound(memory) and chunk < @chunks
+  claim @is_sound(memory) and @chunks == old @chunks
+  claim has_new_leaf(@chunks, old memory, memory, chunk, summary)
+
   var entry = chunk, latest = summary
   for level in 0..@depth {
+    invariant entry < entries_at(@chunks, level) and @awaits(memory, level, entry, latest)
+    invariant if level == 0 {
+      memory == old memory and entry == chunk and latest == summary
+    } else {
+      has_new_leaf(@chunks, old memory, memory, chunk, summary)
+    }
+
+    spec before = memory
+    spec written = latest
+    proof reads_its_node(self, memory, level, entry)
     at = @node_at(level, entry)
     edit node = memory[at..at + node_size]
     if child(node, entry) == latest { return }
     set_child(edit node, entry, latest)
     latest = all_children(node)
+    proof writes_one_entry(self, before, memory, level, entry, written)
+    proof sums_up_its_node(self, memory, level, entry)
+    proof moves_up(self, before, memory, level, entry, written, latest)
     entry /= fanout
   }
 
@@ -106,13 +166,31 @@ pub inline fn Tree.set(edit self, edit memory: [u8], chunk: Chunk, summary: Summ
 
 // Adds to a chunk's summary. This is quicker than `set`, since no sibling has to be read.
 pub inline fn Tree.add(edit self, edit memory: [u8], chunk: Chunk, summary: Summary) {
+  spec merged = (old self).leaf(old memory, chunk).merged(summary)
+
+  proved require @is_sound(memory) and chunk < @chunks
+  claim @is_sound(memory) and @chunks == old @chunks
+  claim has_new_leaf(@chunks, old memory, memory, chunk, merged)
+
   var entry = chunk
   for level in 0..@depth {
+    invariant entry < entries_at(@chunks, level)
+    invariant @awaits(memory, level, entry, @stored(memory, level, entry).merged(summary))
+    invariant if level == 0 {
+      memory == old memory and entry == chunk
+    } else {
+      has_new_leaf(@chunks, old memory, memory, chunk, merged)
+    }
+
+    spec earlier = memory
+    proof reads_its_node(self, memory, level, entry)
     at = @node_at(level, entry)
     edit node = memory[at..at + node_size]
     before = child(node, entry)
     if before.merged(summary) == before { return }
     set_child(edit node, entry, before.merged(summary))
+    proof writes_one_entry(self, earlier, memory, level, entry, before.merged(summary))
+    proof merges_up(self, earlier, memory, level, entry, summary)
     entry /= fanout
   }
 
@@ -122,16 +200,35 @@ pub inline fn Tree.add(edit self, edit memory: [u8], chunk: Chunk, summary: Summ
 // Returns the lowest chunk that has such a hole, which the root has to show that there is. Each
 // node that's read adds one to `steps`.
 pub inline fn Tree.first(self, memory: [u8], want: Want, edit steps: Size) -> Chunk {
+  proved require @is_sound(memory) and @root.offers(want)
+  claim result < @chunks and @leaf(memory, result).offers(want)
+
   @descend(memory, want, @depth, 0, edit steps)
 }
 
 // Returns the lowest chunk above `chunk` that has such a hole.
 pub inline fn Tree.next(self, memory: [u8], want: Want, chunk: Chunk, edit steps: Size) -> Chunk? {
+  proved require @is_sound(memory) and chunk < @chunks
+  claim if result is some(found) { found < @chunks and @leaf(memory, found).offers(want) }
+
   var entry = chunk
   for level in 0..@depth {
+    invariant entry < entries_at(@chunks, level)
+
+    proof reads_its_node(self, memory, level, entry)
     steps += 1
     later = matches(memory, @node_at(level, entry), want) >> (entry % fanout + 1)
     if later != 0 {
+      spec found = entry + 1 + later.trailing_zeros()
+      proof {
+        prove has_bit32(
+          matches(memory, @node_at(level, entry), want),
+          entry % fanout + 1 + later.trailing_zeros(),
+        )
+        prove entry_of(@chunks, memory, level, found).offers(want)
+        only_used_entries_offer(self, memory, level, found, want)
+      }
+
       return @descend(memory, want, level, entry + 1 + later.trailing_zeros(), edit steps)
     }
 
@@ -150,14 +247,23 @@ inline fn Tree.descend(
   start: Chunk,
   edit steps: Size,
 ) -> Chunk {
+  proved require @is_sound(memory) and 0 <= from <= @depth
+  proved require start < entries_at(@chunks, from) and @stored(memory, from, start).offers(want)
+  claim result < @chunks and @leaf(memory, result).offers(want)
+
   var entry = start
   for level in reverse 0..from {
+    invariant entry < entries_at(@chunks, level) and @stored(memory, level, entry).offers(want)
+
+    proof reads_its_node(self, memory, level, entry * fanout)
     found = matches(memory, @node_at(level, entry * fanout), want)
     if found == 0 {
       panic("a summary promised a hole that none of its children has")
     }
 
+    prove has_bit32(found, found.trailing_zeros())
     entry = entry * fanout + found.trailing_zeros()
+    proof only_used_entries_offer(self, memory, level, entry, want)
   }
 
   steps += from
@@ -166,6 +272,11 @@ inline fn Tree.descend(
 
 // Returns a bit for each child of the node at `at` that has such a hole.
 inline fn matches(memory: [u8], at: Size, want: Want) -> u32 {
+  require at + node_size <= memory.size
+  claim every k in 0..32 {
+    has_bit32(result, k) == (k < fanout and child_of(memory[at..at + node_size], k).offers(want))
+  }
+
   node = memory[at..at + node_size]
   var found: u32 = 0
   match want {
@@ -186,6 +297,9 @@ inline fn matches(memory: [u8], at: Size, want: Want) -> u32 {
 
 inline fn all_children(node: [u8]) -> Summary {
   require node.size == node_size
+  claim every want: Want {
+    result.offers(want) == any k in 0..fanout { child_of(node, k).offers(want) }
+  }
 
   var largest: u32 = 0, classes: u64 = 0
   for k in 0..fanout { largest = max(largest, node.load_le32(4 * k)) }
@@ -195,6 +309,7 @@ inline fn all_children(node: [u8]) -> Summary {
 
 inline fn child(node: [u8], entry: Chunk) -> Summary {
   require node.size == node_size
+  claim result == child_of(node, entry % fanout)
 
   k = entry % fanout
   Summary { largest: node.load_le32(4 * k), classes: node.load_le64(classes_at + 8 * k) }
@@ -202,8 +317,39 @@ inline fn child(node: [u8], entry: Chunk) -> Summary {
 
 inline fn set_child(edit node: [u8], entry: Chunk, summary: Summary) {
   require node.size == node_size
+  claim every k in 0..fanout {
+    child_of(node, k) == if k == entry % fanout { summary } else { child_of(old node, k) }
+  }
 
   k = entry % fanout
   node.store_le32(4 * k, summary.largest)
   node.store_le64(classes_at + 8 * k, summary.classes)
+}
+
+// Each entry above level 0 offers just what its children do, and so does the root.
+pub spec fn Tree.is_sound(self, memory: [u8]) -> Bool {
+  opaque
+  @awaits(memory, 0, 0, Summary {})
+}
+
+// A chunk's summary.
+pub spec fn Tree.leaf(self, memory: [u8], chunk: Int) -> Summary {
+  entry_of(@chunks, memory, 0, chunk)
+}
+
+pub spec fn Tree.is_blank_from(self, memory: [u8], first: Int) -> Bool {
+  every chunk in first..@chunks { @leaf(memory, chunk) == Summary {} }
+}
+
+pub spec fn has_new_leaf(
+  chunks: Int,
+  before: [u8],
+  after: [u8],
+  chunk: Int,
+  summary: Summary,
+) -> Bool {
+  every other in 0..chunks {
+    entry_of(chunks, after, 0, other)
+      == if other == chunk { summary } else { entry_of(chunks, before, 0, other) }
+  }
 }

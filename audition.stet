@@ -154,7 +154,7 @@ pub fn Heap.allocate(edit self, size: Size, zone: Int = 0) -> Size fails Refusal
 
   map_at = @plan.map_at(zone)
   ledger_at = @plan.ledger_at(zone)
-  start = home.holes.place(edit @region[map_at..ledger_at], home.judge.policy, granules)
+  start = home.holes.place(edit @region[map_at..ledger_at], home.judge.policy, granules)?.start
     else fail :zone_full
   home.ledger.enter(edit @region[ledger_at..ledger_at + @plan.ledger_size], start, granules)
   @audition(:allocation, Block { zone, start, size: granules })

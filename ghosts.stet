@@ -13,7 +13,7 @@ pub type TrialLength = Int where 1 <= it < 1 << 32
 
 // `total_pages` adds up the footprint after each request. A ghost that has run out of room takes no
 // further part in the trial.
-type Ghost { holes: HoleMap, total_pages: Size = 0, ran_out: Bool = false }
+type Ghost { holes: HoleMap, total_pages: Size = 0, steps: Size = 0, ran_out: Bool = false }
 
 pub type Ghosts {
   each: [Ghost; policy_count],
@@ -50,6 +50,7 @@ pub fn Ghosts.begin(
   for k, edit ghost in @each {
     ghost.holes.copy_from(edit memory.chunk(k, @map_size), real, real_memory)
     ghost.total_pages = 0
+    ghost.steps = 0
     ghost.ran_out = false
   }
 
@@ -68,7 +69,10 @@ pub fn Ghosts.allocate(edit self, edit memory: [u8], real_start: Granules, size:
   for k, edit ghost in @each {
     if ghost.ran_out { continue }
     match ghost.holes.place(edit memory.chunk(k, @map_size), Policy.all[k], size) {
-      some(start) => starts[k] = u32(start)
+      some(placed) => {
+        starts[k] = u32(placed.start)
+        ghost.steps += placed.steps
+      }
       none => ghost.ran_out = true
     }
 
@@ -112,7 +116,7 @@ pub fn Ghosts.trial(self) -> Trial {
     if ghost.ran_out { continue }
     footprint = ghost.total_pages.mul_div(page_size, @requests, :floor)
       else panic("a mean is no larger than the zone")
-    trial.scores[k] = Score { footprint, steps: ghost.holes.steps }
+    trial.scores[k] = Score { footprint, steps: ghost.steps }
   }
 
   trial
@@ -121,7 +125,7 @@ pub fn Ghosts.trial(self) -> Trial {
 // Nothing has been measured yet.
 pub spec fn Ghosts.is_fresh(self) -> Bool {
   @requests == 0 and @allocations == 0 and every ghost in @each {
-    not ghost.ran_out and ghost.total_pages == 0 and ghost.holes.steps == 0
+    not ghost.ran_out and ghost.total_pages == 0 and ghost.steps == 0
   }
 }
 
@@ -141,7 +145,7 @@ pub spec fn Ghosts.reports(self, trial: Trial) -> Bool {
     if trial.scores[k] is some(score) {
       not ghost.ran_out
         and score.footprint == ghost.total_pages * page_size / @requests
-        and score.steps == ghost.holes.steps
+        and score.steps == ghost.steps
     } else {
       ghost.ran_out
     }

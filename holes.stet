@@ -28,15 +28,17 @@ fn Hole.whole_pages(self) -> Size {
   max(@end() / granules_per_page - @start.ceil_div(granules_per_page), 0)
 }
 
+// Where a block was put. `steps` counts the tree nodes and holes that the search looked at.
+pub data Placement { start: Granules, steps: Size }
+
 // Each method takes the map's memory, which is `memory_size()` bytes that are zeros at first.
 pub type HoleMap {
   capacity: Granules,
   tree: Tree,
   tree_at: Size,
   top: Granules = 0,
-  rover: Granules = 0,           // The end of the last block that was placed, under any policy.
-  empty_pages: Size = 0,         // The pages that are wholly inside a hole.
-  pub readonly steps: Size = 0,  // The tree nodes and holes that searches have looked at.
+  rover: Granules = 0,    // The end of the last block that was placed, under any policy.
+  empty_pages: Size = 0,  // The pages that are wholly inside a hole.
 }
 
 pub fn HoleMap.new(pages: Pages) -> HoleMap {
@@ -50,7 +52,7 @@ pub fn HoleMap.new(pages: Pages) -> HoleMap {
 
 pub fn HoleMap.memory_size(self) -> Size { @tree_at + @tree.size }
 
-// Becomes a copy of a map of the same size, with no steps counted. A map's memory is all zeros
+// Becomes a copy of a map of the same size. A map's memory is all zeros
 // above its top, so the time that this takes depends on the two tops and not on the zone's size.
 pub fn HoleMap.copy_from(edit self, edit memory: [u8], source: HoleMap, source_memory: [u8]) {
   require @capacity == source.capacity
@@ -58,20 +60,20 @@ pub fn HoleMap.copy_from(edit self, edit memory: [u8], source: HoleMap, source_m
   chunks = max(@top, source.top).ceil_div(granules_per_chunk)
   memory[..chunks * record_size].copy_from(source_memory[..chunks * record_size])
   @tree.copy_from(edit memory[@tree_at..], source.tree, source_memory[@tree_at..], chunks)
-  self = HoleMap { ..source, tree: @tree, steps: 0 }
+  self = source
 }
 
 // Returns the number of pages that hold part of a block.
 pub fn HoleMap.footprint(self) -> Size { @top.ceil_div(granules_per_page) - @empty_pages }
 
-// Finds room for a block, and returns its start. The block goes at the bottom of a hole, or on the
+// Finds room for a block. The block goes at the bottom of a hole, or on the
 // top if no hole is large enough. If it doesn't fit there either, nothing changes.
 pub simd fn HoleMap.place(
   edit self,
   edit memory: [u8],
   policy: Policy,
   size: Granules,
-) -> Granules? {
+) -> Placement? {
   require size >= 1
   claim if result is none { identical(self, old self) and memory == old memory }
 
@@ -79,12 +81,11 @@ pub simd fn HoleMap.place(
     if size > @capacity - @top { return none }
     @top += size
     @rover = @top
-    return @top - size
+    return Placement { start: @top - size, steps: 0 }
   }
 
-  var steps = @steps
+  var steps: Size = 0
   hole = @choose(memory, policy, size, edit steps)
-  @steps = steps
   @rover = hole.start + size
 
   rest = Hole { start: hole.start + size, size: hole.size - size }
@@ -95,7 +96,7 @@ pub simd fn HoleMap.place(
   }
 
   @summarize(edit memory, chunk_of(hole.start))
-  hole.start
+  Placement { start: hole.start, steps }
 }
 
 // Gives a block's room back. The caller has to know that there's such a block.

@@ -1,8 +1,8 @@
 import random
 import ./plain { PlainZone }
 
-// A map with its memory.
-type Rig { map: HoleMap, memory: List<u8> }
+// A map with its memory, and the steps that its searches have taken.
+type Rig { map: HoleMap, memory: List<u8>, steps: Int = 0 }
 
 fn Rig.new(pages: Pages) -> Rig {
   map = HoleMap.new(pages)
@@ -10,7 +10,9 @@ fn Rig.new(pages: Pages) -> Rig {
 }
 
 fn Rig.place(edit self, size: Granules, policy: Policy = :first_fit) -> Granules? {
-  @map.place(edit @memory, policy, size)
+  placed = try @map.place(edit @memory, policy, size)
+  @steps += placed.steps
+  placed.start
 }
 
 fn Rig.release(edit self, start: Granules, size: Granules) {
@@ -60,9 +62,9 @@ test "every policy finds the only hole that fits a huge block" {
 
 test "a search counts the nodes and holes that it looks at" {
   var rig = with_holes([1, 1, 5])
-  expect rig.map.steps == 0
+  expect rig.steps == 0
   _ = rig.place(5)
-  expect rig.map.steps == 3 + 3  // The tree of 2,048 chunks has three levels.
+  expect rig.steps == 3 + 3  // The tree of 2,048 chunks has three levels.
 }
 
 test "next fit counts the holes beside its rover, and the nodes on its way up and down" {
@@ -70,12 +72,12 @@ test "next fit counts the holes beside its rover, and the nodes on its way up an
   expect rig.place(8) == 0  // This leaves the rover at a hole of 1.
 
   // It sees four holes, goes up two levels and down one, and finds one more.
-  var before = rig.map.steps
-  expect rig.place(2500, :next_fit) == 2015 and rig.map.steps - before == 4 + 2 + 1 + 1
+  var before = rig.steps
+  expect rig.place(2500, :next_fit) == 2015 and rig.steps - before == 4 + 2 + 1 + 1
 
   // It sees one hole, finds nothing on three levels, and starts again from the root.
-  before = rig.map.steps
-  expect rig.place(1000, :next_fit) == 14 and rig.map.steps - before == 1 + 3 + 3 + 4
+  before = rig.steps
+  expect rig.place(1000, :next_fit) == 14 and rig.steps - before == 1 + 3 + 3 + 4
 }
 
 test "a freed block merges with the holes on both sides" {
@@ -121,7 +123,7 @@ test "the map places blocks as a plain list does, while the policy changes" (see
         model.release(block.start)
       }
 
-      expect rig.map.footprint() * 4096 == model.footprint() and rig.map.steps == model.steps
+      expect rig.map.footprint() * 4096 == model.footprint() and rig.steps == model.steps
     }
 
     expect rig.memory.all(byte => byte == 0)

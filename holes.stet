@@ -2,30 +2,19 @@
 // a ghost of one.
 //
 // A hole is a gap below `top`, the end of the highest block. Holes never touch each other or the
-// top, since a release merges them. The map's memory has a record for each chunk, and then the
-// summary tree. A record has:
-// - 64 edge bits, one of which is set where a hole starts or ends.
-// - A tag. If a hole crosses from one chunk to another, its size is the tag of the chunk after its
-//   start, and of the chunk that has its end. Every other tag is 0.
-//
-// So an edit writes the same few words however large the hole is.
+// top, since a release merges them. The map's memory has the holes' edges, and then the summary
+// tree.
+import ./edges { Edges, Hole }
 import ./policies { Policy }
 import ./summaries { Summary, Tree, Want, class_of }
-import ./units { Chunk, Granules, Pages, bit_of, chunk_of, granules_per_chunk, granules_per_page }
-
-const tag_at = 8
-const record_size = 12
+import ./units { Chunk, Granules, Pages, chunk_of, granules_per_chunk, granules_per_page }
 
 // A request's own size class may have any number of holes that are just too small. Best fit moves
 // on after this many, so that every search stays logarithmic.
 const max_misfits = 8
 
-data Hole { start: Granules, size: Granules }
-
-fn Hole.end(self) -> Granules { @start + @size }
-
-fn Hole.whole_pages(self) -> Size {
-  max(@end() / granules_per_page - @start.ceil_div(granules_per_page), 0)
+fn whole_pages(hole: Hole) -> Size {
+  max(hole.end() / granules_per_page - hole.start.ceil_div(granules_per_page), 0)
 }
 
 // Where a block was put. `steps` counts the tree nodes and holes that the search looked at.
@@ -34,6 +23,7 @@ pub data Placement { start: Granules, steps: Size }
 // Each method takes the map's memory, which is `memory_size()` bytes that are zeros at first.
 pub type HoleMap {
   capacity: Granules,
+  edges: Edges,
   tree: Tree,
   tree_at: Size,
   top: Granules = 0,
@@ -45,8 +35,9 @@ pub fn HoleMap.new(pages: Pages) -> HoleMap {
   chunks = pages * units.chunks_per_page
   HoleMap {
     capacity: pages * granules_per_page,
+    edges: Edges.new(),
     tree: Tree.new(chunks),
-    tree_at: chunks * record_size,
+    tree_at: chunks * edges.record_size,
   }
 }
 
@@ -58,7 +49,7 @@ pub fn HoleMap.copy_from(edit self, edit memory: [u8], source: HoleMap, source_m
   require @capacity == source.capacity
 
   chunks = max(@top, source.top).ceil_div(granules_per_chunk)
-  memory[..chunks * record_size].copy_from(source_memory[..chunks * record_size])
+  memory[..chunks * edges.record_size].copy_from(source_memory[..chunks * edges.record_size])
   @tree.copy_from(edit memory[@tree_at..], source.tree, source_memory[@tree_at..], chunks)
   self = source
 }
@@ -104,7 +95,7 @@ pub simd fn HoleMap.release(edit self, edit memory: [u8], start: Granules, size:
   require size >= 1, start + size <= @top
 
   end = start + size
-  below = hole_ending_at(memory, start)
+  below = @edges.hole_ending_at(memory[..@tree_at], start)
   if below is some(hole) { @erase(edit memory, hole) }
   bottom = below?.start else start
 
@@ -114,7 +105,7 @@ pub simd fn HoleMap.release(edit self, edit memory: [u8], start: Granules, size:
     return
   }
 
-  above = hole_starting_at(memory, end)
+  above = @edges.hole_starting_at(memory[..@tree_at], end)
   if above is some(hole) { @erase(edit memory, hole) }
   merged = Hole { start: bottom, size: end - bottom + (above?.size else 0) }
   @write(edit memory, merged)
@@ -178,23 +169,29 @@ inline fn HoleMap.lowest_from(
   edit steps: Size,
 ) -> Hole? {
   if from >= @top { return none }
-  for hole in holes_in(memory, chunk_of(from)) {
+  for hole in @edges.holes_in(memory[..@tree_at], chunk_of(from)) {
     if hole.start < from { continue }
     steps += 1
     if want.accepts(hole.size) { return hole }
   }
 
   chunk = try @tree.next(memory[@tree_at..], want, chunk_of(from), edit steps)
-  lowest_in(memory, chunk, want, edit steps)
+  @lowest_in(memory, chunk, want, edit steps)
 }
 
 // Returns the lowest such hole, which the tree's root has to show that there is.
 inline fn HoleMap.lowest(self, memory: [u8], want: Want, edit steps: Size) -> Hole {
-  lowest_in(memory, @tree.first(memory[@tree_at..], want, edit steps), want, edit steps)
+  @lowest_in(memory, @tree.first(memory[@tree_at..], want, edit steps), want, edit steps)
 }
 
-inline fn lowest_in(memory: [u8], chunk: Chunk, want: Want, edit steps: Size) -> Hole {
-  for hole in holes_in(memory, chunk) {
+inline fn HoleMap.lowest_in(
+  self,
+  memory: [u8],
+  chunk: Chunk,
+  want: Want,
+  edit steps: Size,
+) -> Hole {
+  for hole in @edges.holes_in(memory[..@tree_at], chunk) {
     steps += 1
     if want.accepts(hole.size) { return hole }
   }
@@ -204,13 +201,13 @@ inline fn lowest_in(memory: [u8], chunk: Chunk, want: Want, edit steps: Size) ->
 
 // `write` and `erase` leave the tree to the caller, who then calls `announce` or `summarize`.
 inline fn HoleMap.write(edit self, edit memory: [u8], hole: Hole) {
-  mark(edit memory, hole, u32(hole.size))
-  @empty_pages += hole.whole_pages()
+  @edges.write(edit memory[..@tree_at], hole)
+  @empty_pages += whole_pages(hole)
 }
 
 inline fn HoleMap.erase(edit self, edit memory: [u8], hole: Hole) {
-  mark(edit memory, hole, 0)
-  @empty_pages -= hole.whole_pages()
+  @edges.erase(edit memory[..@tree_at], hole)
+  @empty_pages -= whole_pages(hole)
 }
 
 // Tells the tree of a new hole.
@@ -221,65 +218,9 @@ inline fn HoleMap.announce(edit self, edit memory: [u8], hole: Hole) {
 // Works out a chunk's summary again, after it has lost a hole.
 inline fn HoleMap.summarize(edit self, edit memory: [u8], chunk: Chunk) {
   var summary = Summary {}
-  for hole in holes_in(memory, chunk) { summary = summary.merged(Summary.of_hole(hole.size)) }
+  for hole in @edges.holes_in(memory[..@tree_at], chunk) {
+    summary = summary.merged(Summary.of_hole(hole.size))
+  }
+
   @tree.set(edit memory[@tree_at..], chunk, summary)
 }
-
-// Flips a hole's two edges, and sets its tags if it has any.
-inline fn mark(edit memory: [u8], hole: Hole, tag: u32) {
-  first = chunk_of(hole.start)
-  last = chunk_of(hole.end())
-  memory.store_le64(first * record_size, edges_of(memory, first) ^ bit_of(hole.start))
-  memory.store_le64(last * record_size, edges_of(memory, last) ^ bit_of(hole.end()))
-  if first != last {
-    memory.store_le32((first + 1) * record_size + tag_at, tag)
-    memory.store_le32(last * record_size + tag_at, tag)
-  }
-}
-
-inline fn edges_of(memory: [u8], chunk: Chunk) -> u64 { memory.load_le64(chunk * record_size) }
-
-inline fn tag_of(memory: [u8], chunk: Chunk) -> Granules {
-  Int(memory.load_le32(chunk * record_size + tag_at))
-}
-
-// `end` is where a block starts, so an edge there can only be a hole's end.
-inline fn hole_ending_at(memory: [u8], end: Granules) -> Hole? {
-  edges = edges_of(memory, chunk_of(end))
-  if (edges & bit_of(end)) == 0 { return none }
-  lower = edges & (bit_of(end) - 1)
-  size = if lower == 0 { tag_of(memory, chunk_of(end)) } else { (end & 63) + 1 - lower.bit_width() }
-  Hole { start: end - size, size }
-}
-
-// `start` is where a block ends, so an edge there can only be a hole's start.
-inline fn hole_starting_at(memory: [u8], start: Granules) -> Hole? {
-  edges = edges_of(memory, chunk_of(start)) >> (start & 63)
-  if (edges & 1) == 0 { return none }
-  size = if edges == 1 { tag_of(memory, chunk_of(start) + 1) } else { (edges - 1).trailing_zeros() }
-  Hole { start, size }
-}
-
-// The holes that start in one chunk, lowest first.
-type ChunkHoles { memory: [u8], chunk: Chunk, edges: u64 }
-
-inline fn holes_in(memory: [u8], chunk: Chunk) -> ChunkHoles {
-  var edges = edges_of(memory, chunk)
-
-  // If the chunk has a tag, its first edge ends a hole that started in an earlier one.
-  if tag_of(memory, chunk) != 0 { edges = without_lowest_bit(edges) }
-  ChunkHoles { memory, chunk, edges }
-}
-
-ChunkHoles is Iterator {
-  inline fn next(edit self) -> Hole? {
-    if @edges == 0 { return none }
-    low = @edges.trailing_zeros()
-    @edges = without_lowest_bit(@edges)
-    size = if @edges == 0 { tag_of(@memory, @chunk + 1) } else { @edges.trailing_zeros() - low }
-    @edges = without_lowest_bit(@edges)
-    Hole { start: @chunk * granules_per_chunk + low, size }
-  }
-}
-
-inline fn without_lowest_bit(word: u64) -> u64 { word & (word -% 1) }

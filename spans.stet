@@ -61,6 +61,22 @@ pub spec fn Spans.is_without(self, before: Spans, start: Int, size: Int) -> Bool
   }
 }
 
+pub spec fn Spans.ends_below(self, limit: Int) -> Bool {
+  every at: Int {
+    if @covering(at) is some(span) { span.end() < limit }
+  }
+}
+
+pub spec fn Spans.never_touch(self) -> Bool {
+  every at: Int {
+    every next: Int {
+      if @covering(at) is some(span) and @covering(next) is some(other) {
+        span.end() != other.start
+      }
+    }
+  }
+}
+
 pub spec fn Spans.is_clear(self, start: Int, end: Int) -> Bool {
   every at in start..end { @covering(at) is none }
 }

@@ -1,0 +1,239 @@
+// How the proofs read the records of edges, and the lemmas about that.
+part of edges
+
+spec fn chunks_in(memory: [u8]) -> Int { memory.size / record_size }
+
+spec fn edges_in(memory: [u8], chunk: Int) -> u64 {
+  opaque
+  if 0 <= chunk < chunks_in(memory) { memory.load_le64(chunk * record_size) } else { 0 }
+}
+
+spec fn tag_in(memory: [u8], chunk: Int) -> Int {
+  opaque
+  if 0 <= chunk < chunks_in(memory) {
+    Int(memory.load_le32(chunk * record_size + tag_at))
+  } else {
+    0
+  }
+}
+
+spec fn is_edge(memory: [u8], at: Int) -> Bool {
+  opaque
+  has_bit(edges_in(memory, at / 64), at % 64)
+}
+
+spec fn is_tagged_by(hole: Span, chunk: Int) -> Bool {
+  hole.start / 64 < hole.end() / 64 and (chunk == hole.start / 64 + 1 or chunk == hole.end() / 64)
+}
+
+// Whether a word has just the edges of a chunk that are at or above `from`.
+spec fn has_edges_from(word: u64, memory: [u8], chunk: Int, from: Int) -> Bool {
+  every k in 0..64 {
+    has_bit(word, k) == (64 * chunk + k >= from and is_edge(memory, 64 * chunk + k))
+  }
+}
+
+// Where a walk through a chunk goes on from, once it has passed any hole that covers `at`.
+spec fn past_hole(holes: Spans, chunk: Int, at: Int) -> Int {
+  if holes.covering(at) is some(hole) { min(hole.end() + 1, 64 * chunk + 64) } else { at + 1 }
+}
+
+proof fn lowest_bit(word: u64) {
+  claim if word == 0 {
+    without_lowest_bit(word) == 0 and every k in 0..64 { not has_bit(word, k) }
+  } else {
+    has_bit(word, word.trailing_zeros())
+      and every k in 0..word.trailing_zeros() { not has_bit(word, k) }
+  }
+
+  claim every k in 0..64 {
+    has_bit(without_lowest_bit(word), k) == (has_bit(word, k) and k != word.trailing_zeros())
+  }
+}
+
+// A hole has an edge at each end, and none between. Its tags have its size.
+proof fn edges_of_a_hole(edges: Edges, memory: [u8], at: Int) {
+  require edges.is_sound(memory)
+  claim if edges.holes.covering(at) is some(hole) {
+    hole.end() < span_of(memory)
+      and not edges.holes.covers(hole.start - 1)
+      and not edges.holes.covers(hole.end())
+      and is_edge(memory, hole.start)
+      and is_edge(memory, hole.end())
+      and (every inside in hole.start + 1..hole.end() { not is_edge(memory, inside) })
+      and (hole.start / 64 == hole.end() / 64
+        or tag_in(memory, hole.start / 64 + 1) == hole.size
+          and tag_in(memory, hole.end() / 64) == hole.size)
+  }
+
+  if edges.holes.covering(at) is some(hole) {
+    prove edges.holes.covering(hole.start) == hole and edges.holes.covering(hole.end() - 1) == hole
+    prove not edges.holes.covers(hole.start - 1) and not edges.holes.covers(hole.end())
+  }
+}
+
+// `lower` has the edges below `end`. The last of them starts the hole, or else it came from below.
+proof fn last_edge_starts_the_hole(edges: Edges, memory: [u8], end: Granules, lower: u64) {
+  require edges.is_sound(memory) and edges.holes.covers(end - 1) and not edges.holes.covers(end)
+  require lower == edges_in(memory, end / 64) & (bit_of(end) - 1)
+  claim edges.holes.covering(end - 1) is some(hole)
+    and hole.end() == end
+    and hole.size
+      == if lower == 0 { tag_in(memory, end / 64) } else { end % 64 + 1 - lower.bit_width() }
+
+  edges_of_a_hole(edges, memory, end - 1)
+  base = end / 64 * 64
+  prove every k in 0..64 {
+    has_bit(lower, k) == (k < end % 64 and has_bit(edges_in(memory, end / 64), k))
+  }
+
+  prove every k in 0..64 {
+    has_bit(lower, k) == (k < end % 64 and is_edge(memory, base + k))
+  }
+
+  if lower != 0 { prove has_bit(lower, lower.bit_width() - 1) }
+  prove every k in lower.bit_width()..64 { not has_bit(lower, k) }
+  if edges.holes.covering(end - 1) is some(hole) and hole.start >= base {
+    prove has_bit(lower, hole.start - base)
+  }
+}
+
+// `upper` has the edges from `start` up. The second of them ends the hole, or else it runs on.
+proof fn next_edge_ends_the_hole(edges: Edges, memory: [u8], start: Granules, upper: u64) {
+  require edges.is_sound(memory) and edges.holes.covers(start) and not edges.holes.covers(start - 1)
+  require upper == edges_in(memory, start / 64) >> (start % 64) and upper & 1 == 1
+  claim edges.holes.covering(start) is some(hole)
+    and hole.start == start
+    and hole.size
+      == if upper == 1 { tag_in(memory, start / 64 + 1) } else { (upper - 1).trailing_zeros() }
+
+  edges_of_a_hole(edges, memory, start)
+  rest = u64(upper - 1)
+  lowest_bit(rest)
+  prove every k in 0..64 {
+    has_bit(rest, k) == (k >= 1 and has_bit(edges_in(memory, start / 64), start % 64 + k))
+  }
+
+  prove every k in 0..64 {
+    has_bit(rest, k) == (1 <= k < 64 - start % 64 and is_edge(memory, start + k))
+  }
+
+  if edges.holes.covering(start) is some(hole) and start % 64 + hole.size < 64 {
+    prove has_bit(rest, hole.size)
+  }
+}
+
+proof fn skips_an_earlier_hole(edges: Edges, memory: [u8], chunk: Int, word: u64) {
+  spec all = edges_in(memory, chunk)
+  spec from = past_hole(edges.holes, chunk, 64 * chunk - 1)
+
+  require edges.is_sound(memory) and 0 <= chunk < chunks_in(memory)
+  require word == if tag_in(memory, chunk) != 0 { without_lowest_bit(all) } else { all }
+
+  claim has_edges_from(word, memory, chunk, from)
+  claim from == 64 * chunk + 64 or not edges.holes.covers(from - 1)
+  claim every at in 64 * chunk..from { not edges.holes.starts_at(at) }
+
+  prove has_edges_from(all, memory, chunk, 64 * chunk)
+  edges_of_a_hole(edges, memory, 64 * chunk - 1)
+  lowest_bit(all)
+  if edges.holes.covering(64 * chunk - 1) is some(hole) and hole.end() < 64 * chunk + 64 {
+    prove has_bit(all, hole.end() - 64 * chunk)
+    prove all.trailing_zeros() == hole.end() - 64 * chunk
+  }
+}
+
+proof fn gap_has_no_holes(edges: Edges, memory: [u8], from: Int, to: Int) {
+  require edges.is_sound(memory) and 0 <= from <= to <= span_of(memory)
+  require not edges.holes.covers(from - 1) and every at in from..to { not is_edge(memory, at) }
+  claim edges.holes.is_clear(from - 1, to)
+
+  prove every at in from..to { not edges.holes.covers(at) } by {
+    edges_of_a_hole(edges, memory, at)
+  }
+}
+
+// The first edge that's left starts the next hole. The second ends it, or else it runs on.
+proof fn takes_two_edges(edges: Edges, memory: [u8], chunk: Int, from: Int, word: u64) {
+  spec base = 64 * chunk
+  spec start = base + word.trailing_zeros()
+  spec rest = without_lowest_bit(word)
+  spec next = past_hole(edges.holes, chunk, start)
+
+  require edges.is_sound(memory) and 0 <= chunk < chunks_in(memory) and base <= from <= base + 64
+  require has_edges_from(word, memory, chunk, from)
+  require from == base + 64 or not edges.holes.covers(from - 1)
+
+  claim from <= start and edges.holes.is_clear(from, start)
+  claim if word != 0 {
+    edges.holes.has(
+      start,
+      if rest == 0 {
+        tag_in(memory, chunk + 1)
+      } else {
+        rest.trailing_zeros() - word.trailing_zeros()
+      },
+    )
+      and has_edges_from(without_lowest_bit(rest), memory, chunk, next)
+      and (next == base + 64 or not edges.holes.covers(next - 1))
+  }
+
+  lowest_bit(word)
+  lowest_bit(rest)
+  prove from <= start <= base + 64
+  prove every at in from..start { not is_edge(memory, at) } by {
+    prove not has_bit(word, at - base)
+  }
+
+  if from < base + 64 { gap_has_no_holes(edges, memory, from, start) }
+  if word != 0 {
+    prove is_edge(memory, start) and not edges.holes.covers(start - 1)
+    prove edges.holes.starts_at(start)
+    edges_of_a_hole(edges, memory, start)
+    prove has_edges_from(rest, memory, chunk, start + 1)
+    if edges.holes.covering(start) is some(hole) {
+      if hole.end() < base + 64 {
+        prove has_bit(rest, hole.end() - base)
+        prove rest != 0 and rest.trailing_zeros() == hole.end() - base
+      } else {
+        prove rest == 0
+      }
+    }
+  }
+}
+
+// The records above the last hole are zeros.
+pub proof fn unused_records_are_zeros(edges: Edges, memory: [u8], used: Int) {
+  require edges.is_sound(memory) and used >= 0 and edges.holes.ends_below(64 * used)
+  require memory.size % record_size == 0
+  claim every i in used * record_size..memory.size { memory[i] == 0 }
+
+  prove every i in used * record_size..memory.size { memory[i] == 0 } by {
+    chunk = i / record_size
+    word = edges_in(memory, chunk)
+    lowest_bit(word)
+    prove not is_edge(memory, 64 * chunk + min(word.trailing_zeros(), 63))
+    prove word == 0 and tag_in(memory, chunk) == 0
+    prove memory.load_le64(chunk * record_size) == 0
+    prove memory.load_le32(chunk * record_size + tag_at) == 0
+  }
+}
+
+pub proof fn zeros_are_sound(edges: Edges, memory: [u8]) {
+  require every byte in memory { byte == 0 }
+  require every at: Int { not edges.holes.covers(at) }
+  claim edges.is_sound(memory)
+
+  prove every chunk in 0..chunks_in(memory) { edges_in(memory, chunk) == 0 }
+  prove every chunk in 0..chunks_in(memory) { tag_in(memory, chunk) == 0 }
+  prove every at in 0..span_of(memory) { not is_edge(memory, at) }
+}
+
+pub proof fn holes_never_touch(edges: Edges, memory: [u8], at: Int) {
+  require edges.is_sound(memory)
+  claim if edges.holes.covering(at) is some(hole) {
+    not edges.holes.covers(hole.start - 1) and not edges.holes.covers(hole.end())
+  }
+
+  edges_of_a_hole(edges, memory, at)
+}

@@ -4,9 +4,12 @@
 // A hole is a gap below `top`, the end of the highest block. Holes never touch each other or the
 // top, since a release merges them. The map's memory has the holes' edges, and then the summary
 // tree.
+part proofs/holes
+
 import ./edges { Edges, Hole }
 import ./policies { Policy }
-import ./summaries { Summary, Tree, Want, class_of }
+import ./spans { Spans }
+import ./summaries { HoleSize, Summary, Tree, Want, class_of }
 import ./units { Chunk, Granules, Pages, chunk_of, granules_per_chunk, granules_per_page }
 
 // A request's own size class may have any number of holes that are just too small. Best fit moves
@@ -22,7 +25,7 @@ pub data Placement { start: Granules, steps: Size }
 
 // Each method takes the map's memory, which is `memory_size()` bytes that are zeros at first.
 pub type HoleMap {
-  capacity: Granules,
+  pub readonly capacity: Granules,
   edges: Edges,
   tree: Tree,
   tree_at: Size,
@@ -30,8 +33,11 @@ pub type HoleMap {
   rover: Granules = 0,    // The end of the last block that was placed, under any policy.
   empty_pages: Size = 0,  // The pages that are wholly inside a hole.
 }
+  claim @capacity == 64 * @tree.chunks and @tree_at == @tree.chunks * edges.record_size
 
 pub fn HoleMap.new(pages: Pages) -> HoleMap {
+  claim result.capacity == pages * granules_per_page and result.is_new()
+
   chunks = pages * units.chunks_per_page
   HoleMap {
     capacity: pages * granules_per_page,
@@ -47,8 +53,12 @@ pub fn HoleMap.memory_size(self) -> Size { @tree_at + @tree.size }
 // above its top, so the time that this takes depends on the two tops and not on the zone's size.
 pub fn HoleMap.copy_from(edit self, edit memory: [u8], source: HoleMap, source_memory: [u8]) {
   require @capacity == source.capacity
+  proved require @is_sound(memory) and source.is_sound(source_memory)
+  claim identical(self, source) and memory == source_memory
 
   chunks = max(@top, source.top).ceil_div(granules_per_chunk)
+  proof is_blank_above_the_top(self, memory, chunks)
+  proof is_blank_above_the_top(source, source_memory, chunks)
   memory[..chunks * edges.record_size].copy_from(source_memory[..chunks * edges.record_size])
   @tree.copy_from(edit memory[@tree_at..], source.tree, source_memory[@tree_at..], chunks)
   self = source
@@ -66,9 +76,17 @@ pub simd fn HoleMap.place(
   size: Granules,
 ) -> Placement? {
   require size >= 1
-  claim if result is none { identical(self, old self) and memory == old memory }
+  proved require @is_sound(memory)
+  claim @is_sound(memory) and @capacity == old @capacity
+  claim if result is some(placed) {
+    placed.start + size <= @capacity and @has_taken(old self, placed.start, size)
+  } else {
+    not @has_room_for(size) and identical(self, old self) and memory == old memory
+  }
 
+  proof unfold @is_sound(memory)
   if size > @tree.root.largest {
+    proof only_the_top_has_room(self, memory, size)
     if size > @capacity - @top { return none }
     @top += size
     @rover = @top
@@ -79,6 +97,7 @@ pub simd fn HoleMap.place(
   hole = @choose(memory, policy, size, edit steps)
   @rover = hole.start + size
 
+  proof edges.holes_never_touch(@edges, memory[..@tree_at], hole.start)
   rest = Hole { start: hole.start + size, size: hole.size - size }
   @erase(edit memory, hole)
   if rest.size > 0 {
@@ -87,13 +106,21 @@ pub simd fn HoleMap.place(
   }
 
   @summarize(edit memory, chunk_of(hole.start))
+  proof is_sound_again(old self, old memory, self, memory, hole.start / 64, hole.start / 64, rest)
   Placement { start: hole.start, steps }
 }
 
 // Gives a block's room back. The caller has to know that there's such a block.
 pub simd fn HoleMap.release(edit self, edit memory: [u8], start: Granules, size: Granules) {
   require size >= 1, start + size <= @top
+  proved require @is_sound(memory) and every at in start..start + size { @is_used(at) }
+  claim @is_sound(memory) and @capacity == old @capacity
+  claim (old self).has_taken(self, start, size)
 
+  proof unfold @is_sound(memory)
+  prove @is_used(start) and @is_used(start + size - 1)
+  proof edges.holes_never_touch(@edges, memory[..@tree_at], start - 1)
+  proof edges.holes_never_touch(@edges, memory[..@tree_at], start + size)
   end = start + size
   below = @edges.hole_ending_at(memory[..@tree_at], start)
   if below is some(hole) { @erase(edit memory, hole) }
@@ -102,6 +129,15 @@ pub simd fn HoleMap.release(edit self, edit memory: [u8], start: Granules, size:
   if end == @top {
     @top = bottom
     if below is not none { @summarize(edit memory, chunk_of(bottom)) }
+    proof is_sound_again(
+      old self,
+      old memory,
+      self,
+      memory,
+      if below is none { -1 } else { bottom / 64 },
+      -1,
+      Hole { start: 0, size: 0 },
+    )
     return
   }
 
@@ -120,6 +156,16 @@ pub simd fn HoleMap.release(edit self, edit memory: [u8], start: Granules, size:
   if above is not none and (below is none or chunk_of(end) != chunk_of(bottom)) {
     @summarize(edit memory, chunk_of(end))
   }
+
+  proof is_sound_again(
+    old self,
+    old memory,
+    self,
+    memory,
+    if below is none { -1 } else { bottom / 64 },
+    if above is none { -1 } else { end / 64 },
+    merged,
+  )
 }
 
 // Some hole has to be large enough.
@@ -130,6 +176,9 @@ inline fn HoleMap.choose(
   size: Granules,
   edit steps: Size,
 ) -> Hole {
+  proved require @is_sound(memory) and 1 <= size <= @tree.root.largest
+  claim @has_hole(result) and result.size >= size
+
   preferred = match policy {
     :first_fit => none
     :next_fit => @lowest_from(memory, :at_least(size), @rover, edit steps)
@@ -143,11 +192,16 @@ inline fn HoleMap.choose(
 // Returns a hole of the smallest class that fits. It's none if the only holes that fit are in the
 // request's own class, behind too many that don't.
 inline fn HoleMap.snuggest(self, memory: [u8], size: Granules, edit steps: Size) -> Hole? {
+  proved require @is_sound(memory)
+  claim if result is some(hole) { @has_hole(hole) and hole.size >= size }
+
   class = class_of(size)
   classes = @tree.root.classes >> class
   if (classes & 1) != 0 {
     var hole = @lowest(memory, :in_class(class), edit steps)
     for _ in 1..max_misfits {
+      invariant @has_hole(hole)
+
       if hole.size >= size { break }
       hole = @lowest_from(memory, :in_class(class), hole.end(), edit steps) else break
     }
@@ -157,6 +211,13 @@ inline fn HoleMap.snuggest(self, memory: [u8], size: Granules, edit steps: Size)
 
   larger = classes >> 1
   if larger == 0 { return none }
+  prove has_bit(@tree.root.classes, class + 1 + larger.trailing_zeros())
+  prove every other: HoleSize {
+    if class_of(other) > class { other >= size }
+  } by {
+    summaries.classes_are_in_order(other, size)
+  }
+
   @lowest(memory, :in_class(class + 1 + larger.trailing_zeros()), edit steps)
 }
 
@@ -168,8 +229,13 @@ inline fn HoleMap.lowest_from(
   from: Granules,
   edit steps: Size,
 ) -> Hole? {
+  proved require @is_sound(memory)
+  claim if result is some(hole) { @has_hole(hole) and want.accepts(hole.size) }
+
   if from >= @top { return none }
   for hole in @edges.holes_in(memory[..@tree_at], chunk_of(from)) {
+    invariant identical(_rest.source, @edges)
+
     if hole.start < from { continue }
     steps += 1
     if want.accepts(hole.size) { return hole }
@@ -181,6 +247,9 @@ inline fn HoleMap.lowest_from(
 
 // Returns the lowest such hole, which the tree's root has to show that there is.
 inline fn HoleMap.lowest(self, memory: [u8], want: Want, edit steps: Size) -> Hole {
+  proved require @is_sound(memory) and @tree.root.offers(want)
+  claim @has_hole(result) and want.accepts(result.size)
+
   @lowest_in(memory, @tree.first(memory[@tree_at..], want, edit steps), want, edit steps)
 }
 
@@ -191,7 +260,12 @@ inline fn HoleMap.lowest_in(
   want: Want,
   edit steps: Size,
 ) -> Hole {
+  proved require @is_sound(memory) and chunk < @tree.chunks
+  claim @has_hole(result) and want.accepts(result.size)
+
   for hole in @edges.holes_in(memory[..@tree_at], chunk) {
+    invariant identical(_rest.source, @edges)
+
     steps += 1
     if want.accepts(hole.size) { return hole }
   }
@@ -201,26 +275,95 @@ inline fn HoleMap.lowest_in(
 
 // `write` and `erase` leave the tree to the caller, who then calls `announce` or `summarize`.
 inline fn HoleMap.write(edit self, edit memory: [u8], hole: Hole) {
+  proved require @has_sound_parts(memory) and hole.size >= 1 and hole.start + hole.size < @capacity
+  proved require @edges.holes.is_clear(hole.start - 1, hole.start + hole.size + 1)
+  claim @has_sound_parts(memory) and memory[@tree_at..] == (old memory)[@tree_at..]
+  claim identical(self, HoleMap { ..old self, edges: @edges, empty_pages: @empty_pages })
+  claim @edges.holes.is_with(old @edges.holes, hole.start, hole.size)
+
   @edges.write(edit memory[..@tree_at], hole)
   @empty_pages += whole_pages(hole)
 }
 
 inline fn HoleMap.erase(edit self, edit memory: [u8], hole: Hole) {
+  proved require @has_sound_parts(memory) and @has_hole(hole)
+  claim @has_sound_parts(memory) and memory[@tree_at..] == (old memory)[@tree_at..]
+  claim identical(self, HoleMap { ..old self, edges: @edges, empty_pages: @empty_pages })
+  claim @edges.holes.is_without(old @edges.holes, hole.start, hole.size)
+
   @edges.erase(edit memory[..@tree_at], hole)
   @empty_pages -= whole_pages(hole)
 }
 
 // Tells the tree of a new hole.
 inline fn HoleMap.announce(edit self, edit memory: [u8], hole: Hole) {
+  spec chunk = hole.start / 64
+
+  proved require @has_sound_parts(memory) and hole.size >= 1 and hole.start < @capacity
+  claim @has_sound_parts(memory) and @only_changed_leaf(old self, old memory, memory, chunk)
+  claim @leaf(memory, chunk)
+    == (old self).leaf(old memory, chunk).merged(Summary.of_hole(hole.size))
+
   @tree.add(edit memory[@tree_at..], chunk_of(hole.start), Summary.of_hole(hole.size))
 }
 
 // Works out a chunk's summary again, after it has lost a hole.
 inline fn HoleMap.summarize(edit self, edit memory: [u8], chunk: Chunk) {
+  proved require @has_sound_parts(memory) and chunk < @tree.chunks
+  claim @has_sound_parts(memory) and @only_changed_leaf(old self, old memory, memory, chunk)
+  claim describes(@leaf(memory, chunk), @edges.holes, chunk)
+
   var summary = Summary {}
+  proof summaries.blank_offers_nothing(summary)
   for hole in @edges.holes_in(memory[..@tree_at], chunk) {
+    invariant identical(_rest.source, @edges) and _rest.chunk == chunk
+    invariant every want: Want {
+      summary.offers(want)
+        == any at in 64 * chunk.._rest.from { starts_such_a_hole(@edges.holes, at, want) }
+    }
+
+    prove every want: Want {
+      want.accepts(hole.size) == starts_such_a_hole(@edges.holes, hole.start, want)
+    }
+
     summary = summary.merged(Summary.of_hole(hole.size))
   }
 
   @tree.set(edit memory[@tree_at..], chunk, summary)
+}
+
+// Whether a granule is part of some block.
+pub spec fn HoleMap.is_used(self, at: Int) -> Bool {
+  opaque
+  0 <= at < @top and not @edges.holes.covers(at)
+}
+
+pub spec fn HoleMap.has_room_for(self, size: Int) -> Bool {
+  any start in 0..=@capacity - size { @is_free(start, size) }
+}
+
+pub spec fn HoleMap.is_free(self, start: Int, size: Int) -> Bool {
+  opaque
+  every at in start..start + size { not @is_used(at) }
+}
+
+// These granules were free in `before` and are used now, and no others have changed.
+pub spec fn HoleMap.has_taken(self, before: HoleMap, start: Int, size: Int) -> Bool {
+  every at: Int {
+    if start <= at < start + size {
+      @is_used(at) and not before.is_used(at)
+    } else {
+      @is_used(at) == before.is_used(at)
+    }
+  }
+}
+
+// The edges record the holes, which are all below the top, and each chunk's summary tells of just
+// the holes that start in it.
+pub spec fn HoleMap.is_sound(self, memory: [u8]) -> Bool {
+  opaque
+  @has_sound_parts(memory)
+    and @top <= @capacity
+    and @edges.holes.ends_below(@top)
+    and every chunk in 0..@tree.chunks { describes(@leaf(memory, chunk), @edges.holes, chunk) }
 }

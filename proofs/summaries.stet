@@ -396,3 +396,7 @@ pub proof fn zeros_are_sound(tree: Tree, memory: [u8]) {
 
   blank_offers_nothing(Summary {})
 }
+
+pub proof fn classes_are_in_order(a: HoleSize, b: HoleSize) {
+  claim if a <= b { class_of(a) <= class_of(b) }
+}

@@ -1,0 +1,192 @@
+// What ties a map's tree to its holes, and the lemmas about that.
+part of holes
+
+pub spec fn HoleMap.is_new(self) -> Bool {
+  @top == 0 and @tree.root == Summary {} and every at: Int { not @edges.holes.covers(at) }
+}
+
+spec fn HoleMap.has_hole(self, hole: Hole) -> Bool { @edges.holes.has(hole.start, hole.size) }
+
+spec fn HoleMap.has_sound_parts(self, memory: [u8]) -> Bool {
+  memory.size == @tree_at + @tree.size
+    and @edges.is_sound(memory[..@tree_at])
+    and @tree.is_sound(memory[@tree_at..])
+}
+
+spec fn HoleMap.leaf(self, memory: [u8], chunk: Int) -> Summary {
+  @tree.leaf(memory[min(@tree_at, memory.size)..], chunk)
+}
+
+spec fn HoleMap.only_changed_leaf(
+  self,
+  before: HoleMap,
+  before_memory: [u8],
+  memory: [u8],
+  chunk: Int,
+) -> Bool {
+  identical(self, HoleMap { ..before, tree: @tree }) and every other in 0..@tree.chunks {
+    other == chunk or @leaf(memory, other) == before.leaf(before_memory, other)
+  }
+}
+
+spec fn starts_such_a_hole(holes: Spans, at: Int, want: Want) -> Bool {
+  opaque
+  holes.covering(at) is some(hole)
+    and hole.start == at
+    and hole.size <= units.max_granules
+    and want.accepts(hole.size)
+}
+
+spec fn describes(summary: Summary, holes: Spans, chunk: Int) -> Bool {
+  opaque
+  every want: Want {
+    summary.offers(want)
+      == any at in 64 * chunk..64 * chunk + 64 { starts_such_a_hole(holes, at, want) }
+  }
+}
+
+// The size of the hole that starts at a position, or else 0.
+spec fn size_at(holes: Spans, at: Int) -> Int {
+  if holes.covering(at) is some(hole) and hole.start == at { hole.size } else { 0 }
+}
+
+// A chunk's summary is still right if the same holes start in it.
+proof fn keeps_summaries(before: Spans, after: Spans, summary: Summary, chunk: Int) {
+  require describes(summary, before, chunk)
+  require every at in 64 * chunk..64 * chunk + 64 { size_at(after, at) == size_at(before, at) }
+  claim describes(summary, after, chunk)
+
+  prove every want: Want {
+    every at in 64 * chunk..64 * chunk + 64 {
+      starts_such_a_hole(after, at, want) == starts_such_a_hole(before, at, want)
+    }
+  }
+}
+
+// If the chunk has just gained a hole, that only has to be merged in.
+proof fn gains_a_hole(before: Spans, after: Spans, summary: Summary, hole: Hole) {
+  spec chunk = hole.start / 64
+
+  require describes(summary, before, chunk) and hole.size >= 1
+  require size_at(before, hole.start) == 0 and size_at(after, hole.start) == hole.size
+  require every at in 64 * chunk..64 * chunk + 64 {
+    at == hole.start or size_at(after, at) == size_at(before, at)
+  }
+
+  claim describes(summary.merged(Summary.of_hole(hole.size)), after, chunk)
+
+  prove every want: Want {
+    every at in 64 * chunk..64 * chunk + 64 {
+      starts_such_a_hole(after, at, want)
+        == (starts_such_a_hole(before, at, want) or at == hole.start and want.accepts(hole.size))
+    }
+  }
+
+  prove every want: Want {
+    starts_such_a_hole(after, hole.start, want) == want.accepts(hole.size)
+  }
+}
+
+proof fn only_the_top_has_room(map: HoleMap, memory: [u8], size: Granules) {
+  require map.is_sound(memory) and size > map.tree.root.largest
+  claim if size > map.capacity - map.top { not map.has_room_for(size) }
+
+  prove every start in 0..map.top { not map.is_free(start, size) } by {
+    if map.edges.holes.covering(start) is some(hole) {
+      edges.holes_never_touch(map.edges, memory[..map.tree_at], start)
+      prove map.is_used(hole.end())
+      prove describes(map.leaf(memory, hole.start / 64), map.edges.holes, hole.start / 64)
+      prove starts_such_a_hole(map.edges.holes, hole.start, :at_least(hole.size))
+      prove map.leaf(memory, hole.start / 64).offers(:at_least(hole.size))
+      summaries.root_offers_each_leaf(
+        map.tree,
+        memory[map.tree_at..],
+        hole.start / 64,
+        :at_least(hole.size),
+      )
+      prove hole.size < size
+    } else {
+      prove map.is_used(start)
+    }
+  }
+}
+
+proof fn is_blank_above_the_top(map: HoleMap, memory: [u8], used: Int) {
+  require map.is_sound(memory) and map.top <= 64 * used
+  claim memory.size == map.tree_at + map.tree.size and map.top <= map.capacity
+  claim map.tree.is_sound(memory[map.tree_at..])
+    and map.tree.is_blank_from(memory[map.tree_at..], used)
+  claim every i in used * edges.record_size..map.tree_at { memory[i] == 0 }
+
+  edges.unused_records_are_zeros(map.edges, memory[..map.tree_at], used)
+  prove every chunk in used..map.tree.chunks { map.leaf(memory, chunk) == Summary {} } by {
+    prove describes(map.leaf(memory, chunk), map.edges.holes, chunk)
+    summaries.blank_offers_nothing(map.leaf(memory, chunk))
+  }
+}
+
+pub proof fn zeros_are_sound(map: HoleMap, memory: [u8]) {
+  require map.is_new() and memory.size == map.memory_size() and every byte in memory { byte == 0 }
+  claim map.is_sound(memory) and every at: Int { not map.is_used(at) }
+
+  edges.zeros_are_sound(map.edges, memory[..map.tree_at])
+  summaries.zeros_are_sound(map.tree, memory[map.tree_at..])
+  summaries.blank_offers_nothing(Summary {})
+  prove every chunk in 0..map.tree.chunks {
+    describes(map.leaf(memory, chunk), map.edges.holes, chunk)
+  } by {
+    prove map.leaf(memory, chunk) == Summary {}
+  }
+}
+
+// An edit may summarize two chunks again, and add one hole. If that's in another chunk, it has to
+// be announced.
+proof fn is_sound_again(
+  before: HoleMap,
+  before_memory: [u8],
+  map: HoleMap,
+  memory: [u8],
+  first: Int,
+  second: Int,
+  added: Hole,
+) {
+  spec holes = map.edges.holes
+
+  require before.is_sound(before_memory)
+    and map.has_sound_parts(memory)
+    and map.capacity == before.capacity
+  require map.top <= map.capacity and holes.ends_below(map.top)
+  require every at in 0..map.capacity {
+    at / 64 == first
+      or at / 64 == second
+      or if at == added.start and added.size > 0 {
+        size_at(before.edges.holes, at) == 0 and size_at(holes, at) == added.size
+      } else {
+        size_at(holes, at) == size_at(before.edges.holes, at)
+      }
+  }
+
+  require every chunk in 0..map.tree.chunks {
+    was = before.leaf(before_memory, chunk)
+    if chunk == first or chunk == second {
+      describes(map.leaf(memory, chunk), holes, chunk)
+    } else if chunk == added.start / 64 and added.size > 0 {
+      map.leaf(memory, chunk) == was.merged(Summary.of_hole(added.size))
+    } else {
+      map.leaf(memory, chunk) == was
+    }
+  }
+
+  claim map.is_sound(memory)
+
+  prove every chunk in 0..map.tree.chunks { describes(map.leaf(memory, chunk), holes, chunk) } by {
+    was = before.leaf(before_memory, chunk)
+    if chunk != first and chunk != second {
+      if chunk == added.start / 64 and added.size > 0 {
+        gains_a_hole(before.edges.holes, holes, was, added)
+      } else {
+        keeps_summaries(before.edges.holes, holes, was, chunk)
+      }
+    }
+  }
+}

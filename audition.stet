@@ -7,10 +7,11 @@
 
 pub module
 
+part proofs/audition
+
+import ./books { Books }
 import ./ghosts { Ghosts }
-import ./holes { HoleMap }
 import ./judge { Judge }
-import ./ledger { Ledger }
 import ./plan { Plan }
 import ./policies
 import ./switches
@@ -65,13 +66,7 @@ Refusal is Shown {
 }
 
 // A zone is busy if it has had a request since its last trial ended.
-type Zone {
-  holes: HoleMap,
-  ledger: Ledger,
-  judge: Judge,
-  is_busy: Bool = false,
-  last_trial: Trial? = none,
-}
+type Zone { books: Books, judge: Judge, is_busy: Bool = false, last_trial: Trial? = none }
 
 // Where a live block is, within its zone.
 data Block { zone: Size, start: Granules, size: Granules }
@@ -93,6 +88,12 @@ pub type Heap {
   pub readonly log: List<Switch> = [],
 }
   claim @zones.size == @options.zones and @auditioned < @zones.size
+  claim @zones.size == @plan.zones and @region.size == @plan.size
+  // Each zone's books agree with each other, whatever a caller writes in its blocks.
+  claim every k, zone in @zones {
+    zone.books.holes.capacity * granule_size == @plan.zone_size
+      and zone.books.is_sound(@plan.books_in(@region, k))
+  }
   claim @ghosts.trial_length == @options.trial_length
   // Every zone is judged by the caller's rules.
   claim every zone in @zones { zone.judge.rules == @options.rules }
@@ -114,6 +115,10 @@ pub fn Heap.new(region_size: Size, ghost_budget: Size, options: Options = Option
 
   claim if succeeds { result.contents().size == options.zones * result.zone_size() }
 
+  claim if succeeds {
+    every offset: Int { not result.is_live(offset) }
+  }
+
   // Each zone starts on the caller's policy, and no rival has a head start.
   claim if succeeds {
     result.options == options and result.log.is_empty() and every zone in result.zones {
@@ -122,14 +127,16 @@ pub fn Heap.new(region_size: Size, ghost_budget: Size, options: Options = Option
   }
 
   layout = Plan.new(region_size, ghost_budget, options.zones, options.trial_length)
-  zone = Zone {
-    holes: HoleMap.new(layout.pages),
-    ledger: Ledger.new(),
-    judge: Judge.new(options.rules, options.policy),
+  zone = Zone { books: Books.new(layout.pages), judge: Judge.new(options.rules, options.policy) }
+
+  region = List.filled(layout.size, u8(0))
+  prove every k in 0..options.zones { zone.books.is_sound(layout.books_in(region, k)) } by {
+    plan.books_are_inside(layout, region, k)
+    books.zeros_are_sound(zone.books, layout.books_in(region, k), layout.pages)
   }
 
   Heap {
-    region: List.filled(layout.size, 0),
+    region,
     plan: layout,
     options,
     zones: List.filled(options.zones, zone),
@@ -141,7 +148,24 @@ pub fn Heap.new(region_size: Size, ghost_budget: Size, options: Options = Option
 // Returns the offset of a new block of at least `size` bytes, which is a multiple of 16. The block
 // isn't cleared, so it may hold what an earlier one did.
 pub fn Heap.allocate(edit self, size: Size, zone: Int = 0) -> Size fails Refusal {
+  spec rounded = max(size + 15, 16) / 16 * 16
+
+  // A request is only refused for a good reason, and then nothing changes.
+  claim if not 0 <= zone < @zones.size {
+    fails :no_such_zone
+  } else if (old self).has_gap(zone, rounded) {
+    succeeds
+  } else {
+    fails :zone_full
+  }
+
   claim if fails { identical(self, old self) }
+
+  // The block is put in a gap of its zone, and every other block stays as it was.
+  claim if succeeds {
+    (old self).is_gap(zone, result, rounded) and changes_one_block(old self, self, result, rounded)
+  }
+
   claim if succeeds {
     takes_turns(old self, self, zone) and judges_its_trials(old self, self, zone)
   }
@@ -152,12 +176,22 @@ pub fn Heap.allocate(edit self, size: Size, zone: Int = 0) -> Size fails Refusal
   if size > @plan.zone_size { fail :zone_full }
   granules = max(size.ceil_div(granule_size), 1)
 
-  map_at = @plan.map_at(zone)
-  ledger_at = @plan.ledger_at(zone)
-  start = home.holes.place(edit @region[map_at..ledger_at], home.judge.policy, granules)?.start
-    else fail :zone_full
-  home.ledger.enter(edit @region[ledger_at..ledger_at + @plan.ledger_size], start, granules)
+  at = @plan.books_start(zone)
+  proof plan.books_are_inside(@plan, @region, zone)
+  start = home.books.allocate(
+    edit @region[at..at + @plan.books_size],
+    home.judge.policy,
+    granules,
+  ) else {
+    proof is_full(old self, zone, granules)
+    fail :zone_full
+  }
+
+  proof plan.books_are_inside(@plan, @region, zone)
+  proof plan.books_are_apart(@plan, old @region, @region, zone)
   @audition(:allocation, Block { zone, start, size: granules })
+  proof fills_a_gap(old self, zone, start, granules)
+  proof changes_one_offset(old self, self, zone, start, granules)
   zone * @plan.zone_size + start * granule_size
 }
 
@@ -166,6 +200,13 @@ pub fn Heap.free(edit self, offset: Int) fails Refusal {
   claim if fails { identical(self, old self) }
   spec zone = offset / (old self).zone_size()
 
+  // Only a live block can be freed, and any can. Every other block stays as it was.
+  claim if (old self).is_live(offset) {
+    succeeds and changes_one_block(old self, self, offset, 0)
+  } else {
+    fails :not_a_block
+  }
+
   claim if succeeds {
     takes_turns(old self, self, zone) and judges_its_trials(old self, self, zone)
   }
@@ -173,16 +214,13 @@ pub fn Heap.free(edit self, offset: Int) fails Refusal {
   claim logs_its_switches(old self, self)
 
   block = @block_at(offset)
-  map_at = @plan.map_at(block.zone)
-  ledger_at = @plan.ledger_at(block.zone)
-  edit home = @zones[block.zone]
-  home.ledger.strike_out(
-    edit @region[ledger_at..ledger_at + @plan.ledger_size],
-    block.start,
-    block.size,
-  )
-  home.holes.release(edit @region[map_at..ledger_at], block.start, block.size)
+  at = @plan.books_start(block.zone)
+  proof plan.books_are_inside(@plan, @region, block.zone)
+  @zones[block.zone].books.release(edit @region[at..at + @plan.books_size], block.start, block.size)
+  proof plan.books_are_inside(@plan, @region, block.zone)
+  proof plan.books_are_apart(@plan, old @region, @region, block.zone)
   @audition(:release, block)
+  proof changes_one_offset(old self, self, block.zone, block.start, 0)
 }
 
 // Returns a live block's contents, to read or to change. Their size is what was asked for, rounded
@@ -202,7 +240,7 @@ pub fn Heap.policy(self, zone: Int = 0) -> Policy fails Refusal { @zone(zone).ju
 
 // Returns the bytes of the 4 KiB pages that hold part of a zone's live blocks.
 pub fn Heap.footprint(self, zone: Int = 0) -> Size fails Refusal {
-  @zone(zone).holes.footprint() * page_size
+  @zone(zone).books.holes.footprint() * page_size
 }
 
 // Returns a zone's latest finished trial, whether or not it led to a switch.
@@ -220,12 +258,26 @@ fn Heap.zone(self, zone: Int) -> read Zone fails Refusal {
 }
 
 inline fn Heap.block_at(self, offset: Int) -> Block fails Refusal {
+  claim if @is_live(offset) {
+    succeeds
+      and result.zone < @zones.size
+      and result.zone == offset / @plan.zone_size
+      and offset == result.zone * @plan.zone_size + result.start * granule_size
+      and @zones[result.zone].books.blocks().has(result.start, result.size)
+      and @block_size(offset) == result.size * granule_size
+      and offset + @block_size(offset) <= @plan.books_at
+  } else {
+    fails :not_a_block
+  }
+
   if not 0 <= offset < @plan.books_at or offset % granule_size != 0 { fail :not_a_block }
   zone = offset / @plan.zone_size
   start = offset % @plan.zone_size / granule_size
-  at = @plan.ledger_at(zone)
+  at = @plan.books_start(zone)
+  proof plan.books_are_inside(@plan, @region, zone)
+  proof blocks_stay_in_their_zones(self, offset)
   size =
-    @zones[zone].ledger.size_of(@region[at..at + @plan.ledger_size], start) else fail :not_a_block
+    @zones[zone].books.size_of(@region[at..at + @plan.books_size], start) else fail :not_a_block
   Block { zone, start, size }
 }
 
@@ -234,6 +286,8 @@ inline fn Heap.audition(edit self, request: Request, block: Block) {
   // Nothing in the region changes but the ghosts' slice.
   claim @region.first_items(@plan.ghosts_at) == (old @region).first_items(@plan.ghosts_at)
   claim @options == old @options and @plan == old @plan and @region.size == old @region.size
+  claim @zones.size == old @zones.size
+    and every k, zone in @zones { identical(zone.books, (old @zones)[k].books) }
   claim takes_turns(old self, self, block.zone) and judges_its_trials(old self, self, block.zone)
   claim logs_its_switches(old self, self)
 
@@ -250,6 +304,7 @@ inline fn Heap.audition(edit self, request: Request, block: Block) {
       :release => @ghosts.release(edit memory, block.start, block.size)
     }
 
+    proof plan.books_are_apart(@plan, old @region, @region, -1)
     if @ghosts.is_done() { @finish_trial() }
   } else if elapsed / @options.zones >= @options.trial_length * @options.patience {
     @drop_trial()
@@ -264,10 +319,13 @@ fn Heap.begin_trial(edit self) {
   @phase_began = @requests
 
   real = @zones[@auditioned]
-  at = @plan.map_at(@auditioned)
+  at = @plan.books_start(@auditioned)
   @region.edit_split(@plan.ghosts_at, (edit rest, edit memory) => {
-    @ghosts.begin(edit memory, real.holes, rest[at..at + @plan.map_size], real.judge.policy)
+    holes = real.books.holes
+    @ghosts.begin(edit memory, holes, rest[at..at + holes.memory_size()], real.judge.policy)
   })
+
+  proof plan.books_are_apart(@plan, old @region, @region, -1)
 }
 
 fn Heap.finish_trial(edit self) {
@@ -305,6 +363,63 @@ fn Heap.begin_rest(edit self) {
 
 // The part of the region that blocks are handed out from.
 pub spec fn Heap.contents(self) -> [u8] { @region[..min(@plan.books_at, @region.size)] }
+
+// The size in bytes of the live block that starts at an offset, or 0 if there's none.
+pub spec fn Heap.block_size(self, offset: Int) -> Int {
+  opaque
+
+  claim result >= 0
+
+  if offset < 0 or offset % granule_size != 0 { return 0 }
+  zone = @zones.get(offset / @plan.zone_size) else return 0
+  zone.books.blocks().size_at(offset % @plan.zone_size / granule_size) * granule_size
+}
+
+pub spec fn Heap.is_live(self, offset: Int) -> Bool { @block_size(offset) > 0 }
+
+// No two live blocks overlap, in any heap that the calls above can make.
+pub proof fn blocks_never_overlap(heap: Heap, low: Int, high: Int) {
+  require heap.is_live(low) and heap.is_live(high) and low < high
+  claim low + heap.block_size(low) <= high
+
+  blocks_stay_in_their_zones(heap, low)
+  blocks_stay_in_their_zones(heap, high)
+  prove low / heap.plan.zone_size <= high / heap.plan.zone_size
+}
+
+// `bytes` lends just a live block's own part of the contents.
+pub proof fn lends_only_live_blocks(heap: Heap, offset: Int) {
+  claim if heap.is_live(offset) {
+    heap.bytes(offset) == heap.contents()[offset..offset + heap.block_size(offset)]
+  } else {
+    heap.bytes(offset) fails :not_a_block
+  }
+
+  blocks_stay_in_their_zones(heap, offset)
+}
+
+// These bytes are aligned and inside the zone, and no live block has any of them.
+pub spec fn Heap.is_gap(self, zone: Int, offset: Int, size: Int) -> Bool {
+  opaque
+  offset % granule_size == 0
+    and zone * @plan.zone_size <= offset
+    and offset + size <= (zone + 1) * @plan.zone_size
+    and every other: Int {
+      not @is_live(other) or other + @block_size(other) <= offset or offset + size <= other
+    }
+}
+
+pub spec fn Heap.has_gap(self, zone: Int, size: Int) -> Bool {
+  any offset: Size { @is_gap(zone, offset, size) }
+}
+
+// The block at `offset` now has this size, or is gone if that's 0. No other has come, gone or
+// moved.
+pub spec fn changes_one_block(before: Heap, after: Heap, offset: Int, size: Int) -> Bool {
+  every other: Int {
+    after.block_size(other) == if other == offset { size } else { before.block_size(other) }
+  }
+}
 
 // What a request that's served in zone `served` does to the turns. The zone stays busy until a
 // trial of its own ends. Once a rest is over, the first busy zone after the last one is auditioned,

@@ -28,6 +28,7 @@ pub fn Edges.new() -> Edges {
 pub inline fn Edges.write(edit self, edit memory: [u8], hole: Hole) {
   proved require @is_sound(memory) and hole.size >= 1 and hole.start + hole.size < span_of(memory)
   proved require @holes.is_clear(hole.start - 1, hole.start + hole.size + 1)
+  proved require hole.start + hole.size <= units.max_granules
   claim @is_sound(memory) and @holes.is_with(old @holes, hole.start, hole.size)
 
   mark(edit memory, hole, u32(hole.size))

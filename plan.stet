@@ -1,8 +1,7 @@
 // Divides a region. Every zone's contents come first, so that a block's offset gives its zone. Then
 // come each zone's books, which are its map of holes and its ledger, and last the ghosts' slice.
+import ./books
 import ./ghosts { TrialLength }
-import ./holes { HoleMap }
-import ./ledger
 import ./units { Pages, page_size }
 
 pub type ZoneCount = Size where it >= 1
@@ -21,15 +20,17 @@ SetupError is Shown {
 }
 
 pub type Plan {
+  pub readonly zones: ZoneCount,
   pub readonly pages: Pages,  // Of one zone.
   pub readonly zone_size: Size,
   pub readonly books_at: Size,
-  pub readonly map_size: Size,
-  pub readonly ledger_size: Size,
+  pub readonly books_size: Size,  // Of one zone.
   pub readonly ghosts_at: Size,
   pub readonly size: Size,
 }
   claim @books_at <= @ghosts_at <= @size
+  claim @zone_size == @pages * page_size and @books_at == @zones * @zone_size
+  claim @ghosts_at == @books_at + @zones * @books_size
 
 // Makes the zones as large as the region allows. The budget only decides whether that's refused, so
 // the one that `ghosts_need` names is always enough.
@@ -43,7 +44,11 @@ pub fn Plan.new(
     result.size <= region_size and result.size - result.ghosts_at <= ghost_budget
   }
 
-  claim if succeeds { result.books_at == zones * result.zone_size }
+  claim if succeeds {
+    result.zones == zones
+      and result.books_size == books.memory_size(result.pages)
+      and result.size - result.ghosts_at == ghosts.memory_size(result.pages, trial_length)
+  }
 
   most_pages = region_size / zones / page_size
   if most_pages > units.max_pages { fail :zone_too_large }
@@ -66,26 +71,64 @@ pub fn Plan.new(
   ghost_size = ghosts.memory_size(pages, trial_length)
   if ghost_size > ghost_budget { fail :ghosts_need(ghost_size) }
 
-  map_size = HoleMap.new(pages).memory_size()
-  ledger_size = ledger.memory_size(pages)
+  books_size = books.memory_size(pages)
   books_at = zones * pages * page_size
-  ghosts_at = books_at + zones * (map_size + ledger_size)
+  ghosts_at = books_at + zones * books_size
   Plan {
+    zones,
     pages,
     zone_size: pages * page_size,
     books_at,
-    map_size,
-    ledger_size,
+    books_size,
     ghosts_at,
     size: ghosts_at + ghost_size,
   }
 }
 
 fn bytes_needed(pages: Pages, zones: ZoneCount, trial_length: TrialLength) -> Int {
-  per_zone = pages * page_size + HoleMap.new(pages).memory_size() + ledger.memory_size(pages)
+  per_zone = pages * page_size + books.memory_size(pages)
   zones * per_zone + ghosts.memory_size(pages, trial_length)
 }
 
-pub fn Plan.map_at(self, zone: Size) -> Size { @books_at + zone * (@map_size + @ledger_size) }
+pub fn Plan.books_start(self, zone: Size) -> Size { @books_at + zone * @books_size }
 
-pub fn Plan.ledger_at(self, zone: Size) -> Size { @map_at(zone) + @map_size }
+// A zone's books, within the region.
+pub spec fn Plan.books_in(self, region: [u8], zone: Int) -> [u8] {
+  opaque
+  start = @books_at + zone * @books_size
+  if zone >= 0 and start + @books_size <= region.size {
+    region[start..start + @books_size]
+  } else {
+    []
+  }
+}
+
+pub proof fn books_are_inside(plan: Plan, region: [u8], zone: Int) {
+  spec start = plan.books_at + zone * plan.books_size
+
+  require 0 <= zone < plan.zones and region.size == plan.size
+
+  claim plan.books_at <= start and start + plan.books_size <= plan.ghosts_at
+  claim plan.books_in(region, zone) == region[start..start + plan.books_size]
+}
+
+// An edit of the contents, of one zone's books or of the ghosts' slice leaves the other books
+// alone.
+pub proof fn books_are_apart(plan: Plan, before: [u8], after: [u8], zone: Int) {
+  spec start = plan.books_at + zone * plan.books_size
+
+  require before.size == plan.size and after.size == plan.size
+  require every i in plan.books_at..plan.ghosts_at {
+    start <= i < start + plan.books_size or after[i] == before[i]
+  }
+
+  claim every other in 0..plan.zones {
+    other == zone or plan.books_in(after, other) == plan.books_in(before, other)
+  } by {
+    books_are_inside(plan, before, other)
+    books_are_inside(plan, after, other)
+    prove other == zone
+      or other * plan.books_size + plan.books_size <= zone * plan.books_size
+      or zone * plan.books_size + plan.books_size <= other * plan.books_size
+  }
+}

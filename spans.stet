@@ -1,5 +1,6 @@
 // A set of spans that don't overlap, such as a zone's blocks or its holes. It's only kept for the
 // proofs, which say that the real bitmaps agree with it, so it takes no time or memory.
+import ./units { max_granules }
 
 pub spec data Span { start: Int, size: Int }
 
@@ -12,7 +13,9 @@ pub spec fn Span.is_apart_from(self, other: Span) -> Bool {
 }
 
 pub type Spans { all: ProofOnly<List<Span>> = proof_only([]) }
-  claim every span in @all { span.start >= 0 and span.size >= 1 }
+  claim every span in @all {
+    span.start >= 0 and span.size >= 1 and span.end() <= max_granules
+  }
   claim every a in @all {
     every b in @all { a == b or a.is_apart_from(b) }
   }
@@ -33,7 +36,9 @@ pub fn Spans.new() -> Spans {
 pub spec fn Spans.covering(self, at: Int) -> Span? {
   opaque
 
-  claim if result is some(span) { span.start >= 0 and span.covers(at) }
+  claim if result is some(span) {
+    span.start >= 0 and span.covers(at) and span.end() <= max_granules
+  }
 
   @all.first_where(span => span.covers(at))
 }
@@ -46,6 +51,11 @@ pub spec fn Spans.has(self, start: Int, size: Int) -> Bool {
 
 pub spec fn Spans.starts_at(self, at: Int) -> Bool {
   @covering(at) is some(span) and span.start == at
+}
+
+// The size of the span that starts at a position, or else 0.
+pub spec fn Spans.size_at(self, at: Int) -> Int {
+  if @covering(at) is some(span) and span.start == at { span.size } else { 0 }
 }
 
 pub spec fn Spans.is_with(self, before: Spans, start: Int, size: Int) -> Bool {
@@ -91,7 +101,7 @@ pub proof fn spans_are_whole(spans: Spans, at: Int, other: Int) {
 }
 
 pub inline fn Spans.add(edit self, start: Size, size: Size) {
-  proved require size >= 1 and @is_clear(start, start + size)
+  proved require size >= 1 and start + size <= max_granules and @is_clear(start, start + size)
   claim @is_with(old self, start, size)
 
   prove every span in @all { span.is_apart_from(Span { start, size }) } by {

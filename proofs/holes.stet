@@ -31,10 +31,7 @@ spec fn HoleMap.only_changed_leaf(
 
 spec fn starts_such_a_hole(holes: Spans, at: Int, want: Want) -> Bool {
   opaque
-  holes.covering(at) is some(hole)
-    and hole.start == at
-    and hole.size <= units.max_granules
-    and want.accepts(hole.size)
+  holes.covering(at) is some(hole) and hole.start == at and want.accepts(hole.size)
 }
 
 spec fn describes(summary: Summary, holes: Spans, chunk: Int) -> Bool {
@@ -45,15 +42,10 @@ spec fn describes(summary: Summary, holes: Spans, chunk: Int) -> Bool {
   }
 }
 
-// The size of the hole that starts at a position, or else 0.
-spec fn size_at(holes: Spans, at: Int) -> Int {
-  if holes.covering(at) is some(hole) and hole.start == at { hole.size } else { 0 }
-}
-
 // A chunk's summary is still right if the same holes start in it.
 proof fn keeps_summaries(before: Spans, after: Spans, summary: Summary, chunk: Int) {
   require describes(summary, before, chunk)
-  require every at in 64 * chunk..64 * chunk + 64 { size_at(after, at) == size_at(before, at) }
+  require every at in 64 * chunk..64 * chunk + 64 { after.size_at(at) == before.size_at(at) }
   claim describes(summary, after, chunk)
 
   prove every want: Want {
@@ -68,9 +60,9 @@ proof fn gains_a_hole(before: Spans, after: Spans, summary: Summary, hole: Hole)
   spec chunk = hole.start / 64
 
   require describes(summary, before, chunk) and hole.size >= 1
-  require size_at(before, hole.start) == 0 and size_at(after, hole.start) == hole.size
+  require before.size_at(hole.start) == 0 and after.size_at(hole.start) == hole.size
   require every at in 64 * chunk..64 * chunk + 64 {
-    at == hole.start or size_at(after, at) == size_at(before, at)
+    at == hole.start or after.size_at(at) == before.size_at(at)
   }
 
   claim describes(summary.merged(Summary.of_hole(hole.size)), after, chunk)
@@ -160,9 +152,9 @@ proof fn is_sound_again(
     at / 64 == first
       or at / 64 == second
       or if at == added.start and added.size > 0 {
-        size_at(before.edges.holes, at) == 0 and size_at(holes, at) == added.size
+        before.edges.holes.size_at(at) == 0 and holes.size_at(at) == added.size
       } else {
-        size_at(holes, at) == size_at(before.edges.holes, at)
+        holes.size_at(at) == before.edges.holes.size_at(at)
       }
   }
 

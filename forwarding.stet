@@ -4,6 +4,8 @@
 // Nothing is ever removed. A freed block's entry can't be looked up again until a new block gets
 // that start, which overwrites it. So a table with more slots than a trial has requests never
 // fills.
+part proofs/forwarding
+
 import ./policies { policy_count }
 import ./units { Granules }
 
@@ -17,14 +19,30 @@ const slot_size = 4 + 4 * policy_count
 pub fn memory_size(max_blocks: u32) -> Size { (Int(max_blocks) * 3 / 2 + 1) * slot_size }
 
 pub fn put(edit memory: [u8], start: Granules, starts: Starts) {
+  proved require is_sound(memory)
+  claim is_sound(memory)
+  claim every other: Granules {
+    every k in 0..policy_count {
+      start_in(memory, other, k)
+        == if other == start { Int(starts[k]) } else { start_in(old memory, other, k) }
+    }
+  }
+
   at = slot_for(memory, start)
   edit slot = memory[at..at + slot_size]
   slot.store_le32(0, key_of(start))
   for k in 0..policy_count { slot.store_le32(4 + 4 * k, starts[k]) }
+  prove key_in(memory, at / slot_size) == start + 1
+  prove every k in 0..policy_count { entry_in(memory, at / slot_size, k) == starts[k] }
+  proof fills_one_slot(old memory, memory, start, at / slot_size)
 }
 
 pub fn get(memory: [u8], start: Granules) -> Starts {
+  proved require is_sound(memory)
+  claim every k in 0..policy_count { result[k] == start_in(memory, start, k) }
+
   at = slot_for(memory, start)
+  proof finds_the_only_slot(memory, start, at / slot_size)
   slot = memory[at..at + slot_size]
   var starts = [u32(start); policy_count]
   if slot.load_le32(0) != 0 {
@@ -38,13 +56,44 @@ fn key_of(start: Granules) -> u32 { u32(start + 1) }
 
 // Returns the position of the block's slot, or of the vacant one where it belongs.
 fn slot_for(memory: [u8], start: Granules) -> Size {
+  claim result % slot_size == 0 and is_slot_for(memory, start, result / slot_size)
+
   slots = memory.size / slot_size
-  var slot = Int((u64(start) *% 0x9e37_79b9_7f4a_7c15).mul_high(u64(slots)))
-  for _ in 0..slots {
+  var slot = first_slot(start, slots)
+  for probes in 0..slots {
+    invariant probes == slots or 0 <= slot < slots and distance(memory, start, slot) == probes
+    invariant every other in 0..slots {
+      if distance(memory, start, other) < probes { is_anothers(memory, start, other) }
+    }
+
+    prove key_in(memory, slot) == memory.load_le32(slot * slot_size)
     key = memory.load_le32(slot * slot_size)
     if key == 0 or key == key_of(start) { return slot * slot_size }
     slot = if slot + 1 == slots { 0 } else { slot + 1 }
   }
 
   panic("a trial has fewer requests than the table has slots")
+}
+
+inline fn first_slot(start: Granules, slots: Size) -> Size {
+  claim slots == 0 or result < slots
+
+  Int((u64(start) *% 0x9e37_79b9_7f4a_7c15).mul_high(u64(slots)))
+}
+
+// Where ghost `k` has the block that's really at `start`.
+pub spec fn start_in(memory: [u8], start: Int, k: Int) -> Int {
+  opaque
+  slot = range_list(0, slots_in(memory)).first_where(slot => key_in(memory, slot) == start + 1)
+    else return start
+  entry_in(memory, slot, k)
+}
+
+// Each entry is in the slot where a search for it would stop.
+pub spec fn is_sound(memory: [u8]) -> Bool {
+  opaque
+  every slot in 0..slots_in(memory) {
+    key = key_in(memory, slot)
+    key == 0 or is_slot_for(memory, key - 1, slot)
+  }
 }

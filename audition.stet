@@ -71,8 +71,6 @@ type Zone { books: Books, judge: Judge, is_busy: Bool = false, last_trial: Trial
 // Where a live block is, within its zone.
 data Block { zone: Size, start: Granules, size: Granules }
 
-type Request = allocation | release
-
 pub type Heap {
   region: List<u8>,
   plan: Plan,
@@ -95,6 +93,20 @@ pub type Heap {
       and zone.books.is_sound(@plan.books_in(@region, k))
   }
   claim @ghosts.trial_length == @options.trial_length
+  claim @ghosts.capacity * granule_size == @plan.zone_size
+    and @ghosts.is_sound(@region[@plan.ghosts_at..])
+  // Throughout a trial, the current policy's ghost has every block at its real offset.
+  claim if @is_in_trial {
+    real = @zones[@auditioned]
+    real_memory = real.books.map_in(@plan.books_in(@region, @auditioned))
+    @ghosts.shadows(
+      @region[@plan.ghosts_at..],
+      real.books.holes,
+      real_memory,
+      real.books.blocks(),
+      real.judge.policy,
+    )
+  }
   // Every zone is judged by the caller's rules.
   claim every zone in @zones { zone.judge.rules == @options.rules }
   // The options, the region and its division are fixed for good.
@@ -135,12 +147,14 @@ pub fn Heap.new(region_size: Size, ghost_budget: Size, options: Options = Option
     books.zeros_are_sound(zone.books, layout.books_in(region, k), layout.pages)
   }
 
+  idle = Ghosts.new(layout.pages, options.trial_length)
+  proof ghosts.zeros_are_sound(idle, region[layout.ghosts_at..])
   Heap {
     region,
     plan: layout,
     options,
     zones: List.filled(options.zones, zone),
-    ghosts: Ghosts.new(layout.pages, options.trial_length),
+    ghosts: idle,
     auditioned: options.zones - 1,
   }
 }
@@ -166,9 +180,8 @@ pub fn Heap.allocate(edit self, size: Size, zone: Int = 0) -> Size fails Refusal
     (old self).is_gap(zone, result, rounded) and changes_one_block(old self, self, result, rounded)
   }
 
-  claim if succeeds {
-    takes_turns(old self, self, zone) and judges_its_trials(old self, self, zone)
-  }
+  claim if succeeds { keeps_to_its_zone(old self, self, zone) }
+  claim if succeeds { holds_auditions(old self, self, zone) }
 
   claim logs_its_switches(old self, self)
 
@@ -189,7 +202,13 @@ pub fn Heap.allocate(edit self, size: Size, zone: Int = 0) -> Size fails Refusal
 
   proof plan.books_are_inside(@plan, @region, zone)
   proof plan.books_are_apart(@plan, old @region, @region, zone)
-  @audition(:allocation, Block { zone, start, size: granules })
+  if @is_in_trial and zone == @auditioned {
+    spec before = @region
+    @ghosts.allocate(edit @region[@plan.ghosts_at..], start, granules)
+    proof plan.books_are_apart(@plan, before, @region, -1)
+  }
+
+  @audition(zone)
   proof fills_a_gap(old self, zone, start, granules)
   proof changes_one_offset(old self, self, zone, start, granules)
   zone * @plan.zone_size + start * granule_size
@@ -207,9 +226,8 @@ pub fn Heap.free(edit self, offset: Int) fails Refusal {
     fails :not_a_block
   }
 
-  claim if succeeds {
-    takes_turns(old self, self, zone) and judges_its_trials(old self, self, zone)
-  }
+  claim if succeeds { keeps_to_its_zone(old self, self, zone) }
+  claim if succeeds { holds_auditions(old self, self, zone) }
 
   claim logs_its_switches(old self, self)
 
@@ -219,7 +237,17 @@ pub fn Heap.free(edit self, offset: Int) fails Refusal {
   @zones[block.zone].books.release(edit @region[at..at + @plan.books_size], block.start, block.size)
   proof plan.books_are_inside(@plan, @region, block.zone)
   proof plan.books_are_apart(@plan, old @region, @region, block.zone)
-  @audition(:release, block)
+  if @is_in_trial and block.zone == @auditioned {
+    spec before = @region
+    proof books.map_is_sound(
+      (old @zones)[block.zone].books,
+      @plan.books_in(old @region, block.zone),
+    )
+    @ghosts.release(edit @region[@plan.ghosts_at..], block.start, block.size)
+    proof plan.books_are_apart(@plan, before, @region, -1)
+  }
+
+  @audition(block.zone)
   proof changes_one_offset(old self, self, block.zone, block.start, 0)
 }
 
@@ -281,30 +309,29 @@ inline fn Heap.block_at(self, offset: Int) -> Block fails Refusal {
   Block { zone, start, size }
 }
 
-// Moves the auditions on by a request that has just been served.
-inline fn Heap.audition(edit self, request: Request, block: Block) {
+// Moves the auditions on by a request that has just been served, and fed to any ghosts of its zone.
+inline fn Heap.audition(edit self, zone: Size) {
   // Nothing in the region changes but the ghosts' slice.
   claim @region.first_items(@plan.ghosts_at) == (old @region).first_items(@plan.ghosts_at)
   claim @options == old @options and @plan == old @plan and @region.size == old @region.size
   claim @zones.size == old @zones.size
-    and every k, zone in @zones { identical(zone.books, (old @zones)[k].books) }
-  claim takes_turns(old self, self, block.zone) and judges_its_trials(old self, self, block.zone)
+    and every k in 0..@zones.size { identical(@zones[k].books, (old @zones)[k].books) }
+  claim takes_turns(old self, self, zone) and judges_its_trials(old self, self, zone)
+  claim if @is_in_trial and not old @is_in_trial {
+    @ghosts.is_fresh()
+  } else {
+    identical(@ghosts, old @ghosts)
+  }
+
   claim logs_its_switches(old self, self)
 
   @requests += 1
-  @zones[block.zone].is_busy = true
+  @zones[zone].is_busy = true
   elapsed = @requests - @phase_began
 
   if not @is_in_trial {
     if elapsed >= @options.rest_length { @begin_trial() }
-  } else if block.zone == @auditioned {
-    edit memory = @region[@plan.ghosts_at..]
-    match request {
-      :allocation => @ghosts.allocate(edit memory, block.start, block.size)
-      :release => @ghosts.release(edit memory, block.start, block.size)
-    }
-
-    proof plan.books_are_apart(@plan, old @region, @region, -1)
+  } else if zone == @auditioned {
     if @ghosts.is_done() { @finish_trial() }
   } else if elapsed / @options.zones >= @options.trial_length * @options.patience {
     @drop_trial()
@@ -320,15 +347,24 @@ fn Heap.begin_trial(edit self) {
 
   real = @zones[@auditioned]
   at = @plan.books_start(@auditioned)
+  proof plan.books_are_inside(@plan, @region, @auditioned)
+  proof books.map_is_sound(real.books, @plan.books_in(@region, @auditioned))
   @region.edit_split(@plan.ghosts_at, (edit rest, edit memory) => {
     holes = real.books.holes
-    @ghosts.begin(edit memory, holes, rest[at..at + holes.memory_size()], real.judge.policy)
+    @ghosts.begin(
+      edit memory,
+      holes,
+      rest[at..at + holes.memory_size()],
+      real.books.ledger.blocks,
+      real.judge.policy,
+    )
   })
 
   proof plan.books_are_apart(@plan, old @region, @region, -1)
 }
 
 fn Heap.finish_trial(edit self) {
+  @begin_rest()
   trial = @ghosts.trial()
   edit zone = @zones[@auditioned]
   zone.last_trial = trial
@@ -344,7 +380,6 @@ fn Heap.finish_trial(edit self) {
   }
 
   @finished_trials += 1
-  @begin_rest()
 }
 
 fn Heap.drop_trial(edit self) {
@@ -363,6 +398,20 @@ fn Heap.begin_rest(edit self) {
 
 // The part of the region that blocks are handed out from.
 pub spec fn Heap.contents(self) -> [u8] { @region[..min(@plan.books_at, @region.size)] }
+
+// A request leaves the other zones' books alone.
+pub spec fn keeps_to_its_zone(before: Heap, after: Heap, served: Int) -> Bool {
+  every k in 0..before.zones.size {
+    k == served or after.plan.books_in(after.region, k) == before.plan.books_in(before.region, k)
+  }
+}
+
+// What a request that's served in zone `served` does to the auditions.
+pub spec fn holds_auditions(before: Heap, after: Heap, served: Int) -> Bool {
+  takes_turns(before, after, served)
+    and measures_its_trials(before, after, served)
+    and judges_its_trials(before, after, served)
+}
 
 // The size in bytes of the live block that starts at an offset, or 0 if there's none.
 pub spec fn Heap.block_size(self, offset: Int) -> Int {
@@ -454,10 +503,21 @@ pub spec fn Heap.place_in_line(self, zone: Int) -> Int {
   if zone > @auditioned { zone - @auditioned } else { zone + @zones.size - @auditioned }
 }
 
-// What a request that's served in zone `served` does to the trials. A trial starts from nothing,
-// and measures each request of its own zone and no other. It's finished after `trial_length` of
-// those, and then that zone's judge hears what the ghosts measured. If it runs out of patience
-// first, it's dropped, and that zone's streaks end. Nothing else reaches a judge.
+// What a request that's served in zone `served` does to the ghosts. A trial starts from nothing,
+// and measures each request of its own zone and no other.
+pub spec fn measures_its_trials(before: Heap, after: Heap, served: Int) -> Bool {
+  if before.is_in_trial and served == before.auditioned {
+    ghosts.has_measured(before.ghosts, after.ghosts)
+  } else if not before.is_in_trial and after.is_in_trial {
+    after.ghosts.is_fresh()
+  } else {
+    identical(after.ghosts, before.ghosts)
+  }
+}
+
+// A trial is finished after `trial_length` requests, and then its zone's judge hears what the
+// ghosts measured. If it runs out of patience first, it's dropped, and that zone's streaks end.
+// Nothing else reaches a judge.
 pub spec fn judges_its_trials(before: Heap, after: Heap, served: Int) -> Bool {
   options = before.options
   is_fed = before.is_in_trial and served == before.auditioned
@@ -471,13 +531,6 @@ pub spec fn judges_its_trials(before: Heap, after: Heap, served: Int) -> Bool {
     and after.finished_trials == before.finished_trials + Int(is_finished)
     and after.dropped_trials == before.dropped_trials + Int(is_dropped)
     and (not before.is_in_trial or after.is_in_trial == not (is_finished or is_dropped))
-    and (if is_fed {
-      ghosts.has_measured(before.ghosts, after.ghosts)
-    } else if not before.is_in_trial and after.is_in_trial {
-      after.ghosts.is_fresh()
-    } else {
-      identical(after.ghosts, before.ghosts)
-    })
     and every k, was in before.zones {
       now = after.zones[k]
       if k == before.auditioned and is_finished {

@@ -7,7 +7,7 @@ import ./spans { Spans }
 import ./units { Granules, Pages, granules_per_page }
 
 // Each method takes the books' memory, which has the map and then the ledger.
-pub type Books { pub readonly holes: HoleMap, ledger: Ledger }
+pub type Books { pub readonly holes: HoleMap, pub readonly ledger: Ledger }
 
 // The books' memory is this many bytes, which are zeros at first.
 pub fn memory_size(pages: Pages) -> Size {
@@ -43,6 +43,10 @@ pub inline fn Books.allocate(
       }
   }
 
+  claim (old @holes).after_place((old self).map_in(old memory), policy, size) is some(outcome)
+    and outcome.is_left_in(@holes, @map_in(memory))
+    and outcome.start == result
+
   map_size = @holes.memory_size()
   placed = try @holes.place(edit memory[..map_size], policy, size)
   @ledger.enter(edit memory[map_size..], placed.start, size)
@@ -54,6 +58,8 @@ pub inline fn Books.release(edit self, edit memory: [u8], start: Granules, size:
   proved require @is_sound(memory) and @blocks().has(start, size)
   claim @is_sound(memory) and @holes.capacity == old @holes.capacity
   claim @blocks().is_without((old self).blocks(), start, size)
+  claim (old @holes).after_release((old self).map_in(old memory), start, size) is some(outcome)
+    and outcome.is_left_in(@holes, @map_in(memory))
 
   map_size = @holes.memory_size()
   @ledger.strike_out(edit memory[map_size..], start, size)
@@ -74,6 +80,8 @@ pub inline fn Books.size_of(self, memory: [u8], start: Granules) -> Granules? {
 
 // The zone's live blocks.
 pub spec fn Books.blocks(self) -> Spans { @ledger.blocks }
+
+pub spec fn Books.map_in(self, memory: [u8]) -> [u8] { memory.first_items(@holes.memory_size()) }
 
 pub spec fn Books.is_new(self) -> Bool {
   @holes.is_new() and every at: Int { not @blocks().covers(at) }
@@ -97,6 +105,12 @@ pub proof fn zeros_are_sound(books: Books, memory: [u8], pages: Pages) {
 
   holes.zeros_are_sound(books.holes, memory[..books.holes.memory_size()])
   ledger.zeros_are_sound(books.ledger, memory[books.holes.memory_size()..])
+}
+
+pub proof fn map_is_sound(books: Books, memory: [u8]) {
+  require books.is_sound(memory)
+  claim books.holes.memory_size() <= memory.size and books.holes.is_sound(books.map_in(memory))
+  claim every at: Int { books.holes.is_used(at) == books.blocks().covers(at) }
 }
 
 pub proof fn blocks_are_inside(books: Books, memory: [u8], at: Int) {

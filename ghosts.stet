@@ -2,10 +2,13 @@
 //
 // The methods take the ghosts' slice of the region, which has the maps and then the forwarding
 // table. They're given nothing else that they could change.
+part proofs/ghosts
+
 import ./forwarding
 import ./holes { HoleMap }
 import ./judge { Score, Trial }
 import ./policies { Policy, policy_count }
+import ./spans { Spans }
 import ./units { Granules, Pages, page_size }
 
 // The upper limit keeps a trial's totals from overflowing.
@@ -18,12 +21,17 @@ type Ghost { holes: HoleMap, total_pages: Size = 0, steps: Size = 0, ran_out: Bo
 pub type Ghosts {
   each: [Ghost; policy_count],
   map_size: Size,
+  pub readonly capacity: Granules,
   pub readonly trial_length: TrialLength,
-  incumbent: Policy = :first_fit,
+  pub readonly incumbent: Policy = :first_fit,
+  pub readonly blocks: Spans,  // The real zone's, as far as the ghosts have been told.
   pub readonly requests: Size = 0,
   allocations: Size = 0,
 }
-  claim every method { @trial_length == old @trial_length }
+  claim every ghost in @each { ghost.holes.capacity == @capacity }
+  claim every method {
+    @trial_length == old @trial_length and @capacity == old @capacity and @map_size == old @map_size
+  }
 
 // The ghosts' memory is this many bytes, which are zeros at first. It's enough for any trial,
 // however fragmented the zone is.
@@ -32,8 +40,17 @@ pub fn memory_size(pages: Pages, trial_length: TrialLength) -> Size {
 }
 
 pub fn Ghosts.new(pages: Pages, trial_length: TrialLength) -> Ghosts {
-  holes = HoleMap.new(pages)
-  Ghosts { each: [Ghost { holes }; policy_count], map_size: holes.memory_size(), trial_length }
+  claim result.capacity == pages * units.granules_per_page and result.trial_length == trial_length
+  claim result.is_new(memory_size(pages, trial_length))
+
+  map = HoleMap.new(pages)
+  Ghosts {
+    each: [Ghost { holes: map }; policy_count],
+    map_size: map.memory_size(),
+    capacity: map.capacity,
+    trial_length,
+    blocks: Spans.new(),
+  }
 }
 
 // Starts a trial, by copying a real zone's boundaries into every ghost.
@@ -42,50 +59,103 @@ pub fn Ghosts.begin(
   edit memory: [u8],
   real: HoleMap,
   real_memory: [u8],
+  blocks: Spans,
   incumbent: Policy,
 ) {
   require real_memory.size == @map_size
-  claim @is_fresh()
+  proved require @is_sound(memory) and real.is_sound(real_memory)
+  proved require every at: Int { real.is_used(at) == blocks.covers(at) }
+  claim @is_fresh() and @is_sound(memory) and @shadows(memory, real, real_memory, blocks, incumbent)
 
+  proof unfold @is_sound(memory)
   for k, edit ghost in @each {
+    invariant every other in 0..policy_count {
+      if other < k {
+        identical(@each[other], Ghost { holes: real })
+          and map_in(memory, @map_size, other) == real_memory
+      } else {
+        identical(@each[other], (old @each)[other])
+          and map_in(memory, @map_size, other) == map_in(old memory, @map_size, other)
+      }
+    }
+
+    spec before = memory
+    proof maps_are_inside(memory, @map_size, k)
     ghost.holes.copy_from(edit memory.chunk(k, @map_size), real, real_memory)
     ghost.total_pages = 0
     ghost.steps = 0
     ghost.ran_out = false
+    proof maps_are_apart(before, memory, @map_size, k)
   }
 
+  spec before = memory
   memory[policy_count * @map_size..].fill(0)
+  proof maps_are_apart(before, memory, @map_size, policy_count)
+  proof starts_as_a_copy(real, table_in(memory, @map_size), blocks)
+  @blocks = blocks
   @incumbent = incumbent
   @requests = 0
   @allocations = 0
 }
 
-// Feeds the ghosts an allocation, which the real zone put at `real_start`.
+// Feeds the ghosts an allocation, which the real zone put at `real_start`. Rivals are measured
+// against the current policy's ghost, so the caller has to prove that this one will put it there
+// too.
 pub fn Ghosts.allocate(edit self, edit memory: [u8], real_start: Granules, size: Granules) {
   require not @is_done()
+  proved require @is_sound(memory) and size >= 1 and real_start + size <= @capacity
+  proved require @blocks.is_clear(real_start, real_start + size)
+  proved require @control().after_place(@control_in(memory), @incumbent, size) is some(outcome)
+    and outcome.start == real_start
   claim has_measured(old self, self) and @allocations == old @allocations + 1
+  claim @is_sound(memory)
+    and @blocks.is_with(old @blocks, real_start, size)
+    and @incumbent == old @incumbent
+  claim (old self).control().after_place((old self).control_in(old memory), @incumbent, size)
+      is some(outcome)
+    and outcome.is_left_in(@control(), @control_in(memory))
 
+  proof unfold @is_sound(memory)
   var starts = [u32(0); policy_count]
   for k, edit ghost in @each {
-    if ghost.ran_out { continue }
-    match ghost.holes.place(edit memory.chunk(k, @map_size), Policy.all[k], size) {
-      some(placed) => {
-        starts[k] = u32(placed.start)
-        ghost.steps += placed.steps
+    invariant table_in(memory, @map_size) == table_in(old memory, @map_size)
+    invariant every other in 0..policy_count {
+      was = (old @each)[other]
+      was_in = map_in(old memory, @map_size, other)
+      now_in = map_in(memory, @map_size, other)
+      if other < k {
+        has_placed(was, was_in, Policy.all[other], size, @each[other], now_in, starts[other])
+      } else {
+        identical(@each[other], was) and now_in == was_in
       }
-      none => ghost.ran_out = true
     }
 
-    ghost.total_pages += ghost.holes.footprint()
+    spec before = memory
+    proof maps_are_inside(memory, @map_size, k)
+    starts[k] = ghost.place(edit memory.chunk(k, @map_size), Policy.all[k], size)
+    proof maps_are_apart(before, memory, @map_size, k)
   }
 
-  // Rivals are measured against this ghost, so their scores would mean nothing if it strayed.
-  control = Int(@incumbent)
-  if @each[control].ran_out or starts[control] != real_start {
-    panic("the ghost of the current policy didn't get the real offset")
-  }
-
+  spec before = memory
   forwarding.put(edit memory[policy_count * @map_size..], real_start, starts)
+  @blocks.add(real_start, size)
+  proof maps_are_apart(before, memory, @map_size, policy_count)
+  prove every k in 0..policy_count {
+    @each[k].ran_out or has_the_blocks(@each[k].holes, table_in(memory, @map_size), k, @blocks)
+  } by {
+    gains_a_block(
+      (old @each)[k].holes,
+      table_in(before, @map_size),
+      old @blocks,
+      @each[k].holes,
+      table_in(memory, @map_size),
+      @blocks,
+      k,
+      real_start,
+      size,
+    )
+  }
+
   @requests += 1
   @allocations += 1
 }
@@ -93,16 +163,86 @@ pub fn Ghosts.allocate(edit self, edit memory: [u8], real_start: Granules, size:
 // Feeds the ghosts the release of the block that's really at `real_start`.
 pub fn Ghosts.release(edit self, edit memory: [u8], real_start: Granules, size: Granules) {
   require not @is_done()
+  proved require @is_sound(memory) and @blocks.has(real_start, size)
+  proved require every at in real_start..real_start + size { @control().is_used(at) }
   claim has_measured(old self, self) and @allocations == old @allocations
+  claim @is_sound(memory)
+    and @blocks.is_without(old @blocks, real_start, size)
+    and @incumbent == old @incumbent
+  claim (old self).control().after_release((old self).control_in(old memory), real_start, size)
+      is some(outcome)
+    and outcome.is_left_in(@control(), @control_in(memory))
 
+  proof unfold @is_sound(memory)
   starts = forwarding.get(memory[policy_count * @map_size..], real_start)
+  prove every k in 0..policy_count {
+    @each[k].ran_out or every at in starts[k]..starts[k] + size { @each[k].holes.is_used(at) }
+  } by {
+    has_room_for_a_block(@each[k].holes, table_in(memory, @map_size), k, @blocks, real_start)
+  }
+
   for k, edit ghost in @each {
-    if ghost.ran_out { continue }
-    ghost.holes.release(edit memory.chunk(k, @map_size), Int(starts[k]), size)
-    ghost.total_pages += ghost.holes.footprint()
+    invariant table_in(memory, @map_size) == table_in(old memory, @map_size)
+    invariant every other in 0..policy_count {
+      was = (old @each)[other]
+      was_in = map_in(old memory, @map_size, other)
+      now_in = map_in(memory, @map_size, other)
+      if other < k {
+        has_released(was, was_in, starts[other], size, @each[other], now_in)
+      } else {
+        identical(@each[other], was) and now_in == was_in
+      }
+    }
+
+    spec before = memory
+    proof maps_are_inside(memory, @map_size, k)
+    ghost.release(edit memory.chunk(k, @map_size), starts[k], size)
+    proof maps_are_apart(before, memory, @map_size, k)
+  }
+
+  @blocks.remove(real_start, size)
+  prove every k in 0..policy_count {
+    @each[k].ran_out or has_the_blocks(@each[k].holes, table_in(memory, @map_size), k, @blocks)
+  } by {
+    loses_a_block(
+      (old @each)[k].holes,
+      old @blocks,
+      @each[k].holes,
+      @blocks,
+      table_in(memory, @map_size),
+      k,
+      real_start,
+      size,
+    )
   }
 
   @requests += 1
+}
+
+// Returns the block's start in this ghost, which means nothing if it has run out of room.
+inline fn Ghost.place(edit self, edit memory: [u8], policy: Policy, size: Granules) -> u32 {
+  proved require @holes.is_sound(memory)
+  claim has_placed(old self, old memory, policy, size, self, memory, result)
+
+  if @ran_out { return 0 }
+  placed = @holes.place(edit memory, policy, size) else {
+    @ran_out = true
+    return 0
+  }
+
+  @steps += placed.steps
+  @total_pages += @holes.footprint()
+  u32(placed.start)
+}
+
+inline fn Ghost.release(edit self, edit memory: [u8], start: u32, size: Granules) {
+  proved require @holes.is_sound(memory)
+  proved require @ran_out or every at in start..start + size { @holes.is_used(at) }
+  claim has_released(old self, old memory, start, size, self, memory)
+
+  if @ran_out { return }
+  @holes.release(edit memory, Int(start), size)
+  @total_pages += @holes.footprint()
 }
 
 pub fn Ghosts.is_done(self) -> Bool { @requests >= @trial_length }
@@ -120,6 +260,43 @@ pub fn Ghosts.trial(self) -> Trial {
   }
 
   trial
+}
+
+// The map of the current policy's ghost, and its memory.
+pub spec fn Ghosts.control(self) -> HoleMap { @each[Int(@incumbent)].holes }
+
+pub spec fn Ghosts.control_in(self, memory: [u8]) -> [u8] {
+  map_in(memory, @map_size, Int(@incumbent))
+}
+
+// The current policy's ghost is the real zone's map, byte for byte.
+pub spec fn Ghosts.shadows(
+  self,
+  memory: [u8],
+  real: HoleMap,
+  real_memory: [u8],
+  blocks: Spans,
+  policy: Policy,
+) -> Bool {
+  @incumbent == policy
+    and identical(@control(), real)
+    and @control_in(memory) == real_memory
+    and every at: Int { @blocks.covering(at) == blocks.covering(at) }
+}
+
+// Each ghost that's still running has room set aside for each real block, and for nothing else. The
+// current policy's ghost never runs out of room, and has each block at its real start.
+pub spec fn Ghosts.is_sound(self, memory: [u8]) -> Bool {
+  opaque
+  table = table_in(memory, @map_size)
+  policy_count * @map_size <= memory.size
+    and forwarding.is_sound(table)
+    and (every k, ghost in @each {
+      ghost.holes.is_sound(map_in(memory, @map_size, k))
+        and (ghost.ran_out or has_the_blocks(ghost.holes, table, k, @blocks))
+    })
+    and not @each[Int(@incumbent)].ran_out
+    and every start: Granules { forwarding.start_in(table, start, Int(@incumbent)) == start }
 }
 
 // Nothing has been measured yet.

@@ -15,7 +15,7 @@ fn Stage.new(pages: Pages, trial_length: TrialLength) -> Stage {
 }
 
 fn Stage.begin(edit self, policy: Policy) {
-  @ghosts.begin(edit @memory, @real, @real_memory, policy)
+  @ghosts.begin(edit @memory, @real, @real_memory, Spans.new(), policy)
 }
 
 test "a ghost that runs out of room has no score" {

@@ -367,3 +367,27 @@ pub spec fn HoleMap.is_sound(self, memory: [u8]) -> Bool {
     and @edges.holes.ends_below(@top)
     and every chunk in 0..@tree.chunks { describes(@leaf(memory, chunk), @edges.holes, chunk) }
 }
+
+// What `place` and `release` would leave of a copy of a map. These are only for claims, which use
+// them to say that two maps that were alike have taken the same request.
+pub data Outcome { map: HoleMap, memory: List<u8>, start: Granules? }
+
+pub fn HoleMap.after_place(self, memory: [u8], policy: Policy, size: Granules) -> Outcome? {
+  proved require @is_sound(memory)
+
+  var map = copy self, bytes = copy memory
+  start = map.place(edit bytes, policy, size)?.start
+  Outcome { map, memory: bytes, start }
+}
+
+pub fn HoleMap.after_release(self, memory: [u8], start: Granules, size: Granules) -> Outcome? {
+  proved require @is_sound(memory) and every at in start..start + size { @is_used(at) }
+
+  var map = copy self, bytes = copy memory
+  map.release(edit bytes, start, size)
+  Outcome { map, memory: bytes, start }
+}
+
+pub spec fn Outcome.is_left_in(self, map: HoleMap, memory: [u8]) -> Bool {
+  identical(@map, map) and @memory == memory
+}

@@ -1,0 +1,243 @@
+// What ties each ghost to the real zone's blocks, and the lemmas about that.
+part of ghosts
+
+spec fn map_in(memory: [u8], map_size: Int, k: Int) -> [u8] {
+  opaque
+  if k < 0 or map_size < 0 or (k + 1) * map_size > memory.size { return [] }
+  memory[k * map_size..(k + 1) * map_size]
+}
+
+spec fn table_in(memory: [u8], map_size: Size) -> [u8] {
+  memory[min(policy_count * map_size, memory.size)..]
+}
+
+pub spec fn Ghosts.is_new(self, size: Int) -> Bool {
+  policy_count * @map_size <= size
+    and (every at: Int { not @blocks.covers(at) })
+    and every ghost in @each {
+      ghost.holes.is_new() and ghost.holes.memory_size() == @map_size and not ghost.ran_out
+    }
+}
+
+// Whether ghost `k` has `at` in the block that's really at `start`.
+spec fn is_forwarded(table: [u8], k: Int, blocks: Spans, start: Int, at: Int) -> Bool {
+  opaque
+  first = forwarding.start_in(table, start, k)
+  first <= at < first + blocks.size_at(start)
+}
+
+// A granule is used if it's in one of the blocks, and it's never in two.
+spec fn has_the_blocks(map: HoleMap, table: [u8], k: Int, blocks: Spans) -> Bool {
+  opaque
+  (every at: Int {
+    map.is_used(at) == any start: Granules { is_forwarded(table, k, blocks, start, at) }
+  })
+    and every at: Int {
+      every a: Granules {
+        every b: Granules {
+          if is_forwarded(table, k, blocks, a, at) and is_forwarded(table, k, blocks, b, at) {
+            a == b
+          }
+        }
+      }
+    }
+}
+
+spec fn has_placed(
+  before: Ghost,
+  before_memory: [u8],
+  policy: Policy,
+  size: Granules,
+  after: Ghost,
+  memory: [u8],
+  start: Int,
+) -> Bool {
+  before.holes.is_sound(before_memory)
+    and after.holes.is_sound(memory)
+    and after.holes.capacity == before.holes.capacity
+    and (after.ran_out
+      or after.holes.has_taken(before.holes, start, size) and has_added_up(before, after))
+    and if before.ran_out {
+      after.ran_out
+    } else {
+      before.holes.after_place(before_memory, policy, size) is some(outcome)
+        and outcome.is_left_in(after.holes, memory)
+        and if outcome.start is some(placed) {
+          not after.ran_out and placed == start
+        } else {
+          after.ran_out
+        }
+    }
+}
+
+spec fn has_released(
+  before: Ghost,
+  before_memory: [u8],
+  start: Int,
+  size: Granules,
+  after: Ghost,
+  memory: [u8],
+) -> Bool {
+  before.holes.is_sound(before_memory)
+    and after.holes.is_sound(memory)
+    and after.holes.capacity == before.holes.capacity
+    and after.ran_out == before.ran_out
+    and (after.ran_out
+      or 0 <= start <= units.max_granules
+        and before.holes.has_taken(after.holes, start, size)
+        and has_added_up(before, after)
+        and before.holes.after_release(before_memory, start, size) is some(outcome)
+        and outcome.is_left_in(after.holes, memory))
+}
+
+spec fn has_added_up(before: Ghost, after: Ghost) -> Bool {
+  after.total_pages == before.total_pages + after.holes.footprint()
+}
+
+proof fn maps_are_inside(memory: [u8], map_size: Size, k: Int) {
+  require policy_count * map_size <= memory.size and 0 <= k < policy_count
+  claim (k + 1) * map_size <= policy_count * map_size
+  claim map_in(memory, map_size, k) == memory[k * map_size..k * map_size + map_size]
+}
+
+// An edit of map `k` leaves the other maps and the table alone. The table comes after the last map.
+proof fn maps_are_apart(before: [u8], after: [u8], map_size: Size, k: Int) {
+  require policy_count * map_size <= before.size
+    and after.size == before.size
+    and 0 <= k <= policy_count
+  require after[..k * map_size] == before[..k * map_size]
+  require k == policy_count or after[(k + 1) * map_size..] == before[(k + 1) * map_size..]
+  claim every other in 0..policy_count {
+    other == k or map_in(after, map_size, other) == map_in(before, map_size, other)
+  } by {
+    cases other, k
+  }
+
+  claim k == policy_count or table_in(after, map_size) == table_in(before, map_size) by { cases k }
+  claim k == policy_count
+    or map_in(after, map_size, k) == after[k * map_size..k * map_size + map_size]
+}
+
+proof fn starts_as_a_copy(map: HoleMap, table: [u8], blocks: Spans) {
+  require every byte in table { byte == 0 }
+  require every at: Int { map.is_used(at) == blocks.covers(at) }
+  claim forwarding.is_sound(table) and every k in 0..policy_count {
+    every start: Granules { forwarding.start_in(table, start, k) == start }
+  }
+
+  claim every k in 0..policy_count { has_the_blocks(map, table, k, blocks) } by {
+    prove every at: Int {
+      every start: Granules {
+        is_forwarded(table, k, blocks, start, at)
+          == (blocks.covering(at) is some(block) and block.start == start)
+      }
+    } by {
+      unfold is_forwarded(table, k, blocks, start, at)
+    }
+
+    prove every at: Int {
+      if blocks.covering(at) is some(block) { is_forwarded(table, k, blocks, block.start, at) }
+    }
+  }
+
+  forwarding.zeros_are_sound(table)
+}
+
+proof fn gains_a_block(
+  old_map: HoleMap,
+  old_table: [u8],
+  old_blocks: Spans,
+  map: HoleMap,
+  table: [u8],
+  blocks: Spans,
+  k: Int,
+  start: Granules,
+  size: Granules,
+) {
+  spec first = forwarding.start_in(table, start, k)
+
+  require has_the_blocks(old_map, old_table, k, old_blocks) and map.has_taken(old_map, first, size)
+  require size >= 1
+    and old_blocks.is_clear(start, start + size)
+    and blocks.is_with(old_blocks, start, size)
+  require every other: Granules {
+    other == start
+      or forwarding.start_in(table, other, k) == forwarding.start_in(old_table, other, k)
+  }
+
+  claim has_the_blocks(map, table, k, blocks)
+
+  prove every at: Int {
+    is_forwarded(table, k, blocks, start, at) == (first <= at < first + size)
+  }
+
+  prove every at: Int { not is_forwarded(old_table, k, old_blocks, start, at) }
+  prove every at: Int {
+    every other: Granules {
+      other == start
+        or is_forwarded(table, k, blocks, other, at)
+          == is_forwarded(old_table, k, old_blocks, other, at)
+    }
+  }
+
+  prove every at in first..first + size { is_forwarded(table, k, blocks, start, at) }
+}
+
+proof fn loses_a_block(
+  old_map: HoleMap,
+  old_blocks: Spans,
+  map: HoleMap,
+  blocks: Spans,
+  table: [u8],
+  k: Int,
+  start: Granules,
+  size: Granules,
+) {
+  spec first = forwarding.start_in(table, start, k)
+
+  require has_the_blocks(old_map, table, k, old_blocks) and old_map.has_taken(map, first, size)
+  require old_blocks.has(start, size) and blocks.is_without(old_blocks, start, size)
+
+  claim has_the_blocks(map, table, k, blocks)
+
+  prove every at: Int {
+    is_forwarded(table, k, old_blocks, start, at) == (first <= at < first + size)
+  }
+
+  prove every at: Int {
+    every other: Granules {
+      is_forwarded(table, k, blocks, other, at)
+        == (other != start and is_forwarded(table, k, old_blocks, other, at))
+    }
+  }
+
+  prove every at in first..first + size {
+    not map.is_used(at) and is_forwarded(table, k, old_blocks, start, at)
+  }
+}
+
+proof fn has_room_for_a_block(map: HoleMap, table: [u8], k: Int, blocks: Spans, start: Granules) {
+  spec first = forwarding.start_in(table, start, k)
+
+  require has_the_blocks(map, table, k, blocks) and 0 <= first <= 1 << 32
+
+  claim every at in first..first + blocks.size_at(start) { map.is_used(at) } by {
+    prove is_forwarded(table, k, blocks, start, at)
+  }
+}
+
+pub proof fn zeros_are_sound(ghosts: Ghosts, memory: [u8]) {
+  require ghosts.is_new(memory.size) and every byte in memory { byte == 0 }
+  claim ghosts.is_sound(memory)
+
+  table = table_in(memory, ghosts.map_size)
+  forwarding.zeros_are_sound(table)
+  prove every k, ghost in ghosts.each {
+    ghost.holes.is_sound(map_in(memory, ghosts.map_size, k))
+      and has_the_blocks(ghost.holes, table, k, ghosts.blocks)
+  } by {
+    maps_are_inside(memory, ghosts.map_size, k)
+    holes.zeros_are_sound(ghost.holes, map_in(memory, ghosts.map_size, k))
+    starts_as_a_copy(ghost.holes, table, ghosts.blocks)
+  }
+}

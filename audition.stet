@@ -268,6 +268,12 @@ pub fn Heap.policy(self, zone: Int = 0) -> Policy fails Refusal { @zone(zone).ju
 
 // Returns the bytes of the 4 KiB pages that hold part of a zone's live blocks.
 pub fn Heap.footprint(self, zone: Int = 0) -> Size fails Refusal {
+  claim if 0 <= zone < @zones.size {
+    succeeds and result == @zones[zone].books.holes.used_pages(@plan.pages) * page_size
+  } else {
+    fails :no_such_zone
+  }
+
   @zone(zone).books.holes.footprint() * page_size
 }
 

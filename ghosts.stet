@@ -312,7 +312,8 @@ pub spec fn has_measured(before: Ghosts, after: Ghosts) -> Bool {
   after.requests == before.requests + 1 and every k, ghost in after.each {
     ghost.ran_out
       or not before.each[k].ran_out
-        and ghost.total_pages == before.each[k].total_pages + ghost.holes.footprint()
+        and ghost.total_pages
+          == before.each[k].total_pages + ghost.holes.used_pages(ghost.holes.pages())
   }
 }
 

@@ -34,14 +34,19 @@ pub type HoleMap {
   empty_pages: Size = 0,  // The pages that are wholly inside a hole.
 }
   claim @capacity == 64 * @tree.chunks and @tree_at == @tree.chunks * edges.record_size
+  claim @capacity % granules_per_page == 0 and @top <= @capacity
+  claim @edges.holes.ends_below(@top) and @edges.holes.never_touch()
+  claim @empty_pages == pages_inside(@edges.holes, @capacity / granules_per_page)
 
 pub fn HoleMap.new(pages: Pages) -> HoleMap {
   claim result.capacity == pages * granules_per_page and result.is_new()
 
+  blank = Edges.new()
+  prove every count in 0..=pages { pages_inside(blank.holes, count) == 0 }
   chunks = pages * units.chunks_per_page
   HoleMap {
     capacity: pages * granules_per_page,
-    edges: Edges.new(),
+    edges: blank,
     tree: Tree.new(chunks),
     tree_at: chunks * edges.record_size,
   }
@@ -65,7 +70,12 @@ pub fn HoleMap.copy_from(edit self, edit memory: [u8], source: HoleMap, source_m
 }
 
 // Returns the number of pages that hold part of a block.
-pub fn HoleMap.footprint(self) -> Size { @top.ceil_div(granules_per_page) - @empty_pages }
+pub fn HoleMap.footprint(self) -> Size {
+  claim result == @used_pages(@pages())
+
+  proof counts_each_page(self, @pages())
+  @top.ceil_div(granules_per_page) - @empty_pages
+}
 
 // Finds room for a block. The block goes at the bottom of a hole, or on the
 // top if no hole is large enough. If it doesn't fit there either, nothing changes.
@@ -275,13 +285,14 @@ inline fn HoleMap.lowest_in(
 
 // `write` and `erase` leave the tree to the caller, who then calls `announce` or `summarize`.
 inline fn HoleMap.write(edit self, edit memory: [u8], hole: Hole) {
-  proved require @has_sound_parts(memory) and hole.size >= 1 and hole.start + hole.size < @capacity
+  proved require @has_sound_parts(memory) and hole.size >= 1 and hole.start + hole.size < @top
   proved require @edges.holes.is_clear(hole.start - 1, hole.start + hole.size + 1)
   claim @has_sound_parts(memory) and memory[@tree_at..] == (old memory)[@tree_at..]
   claim identical(self, HoleMap { ..old self, edges: @edges, empty_pages: @empty_pages })
   claim @edges.holes.is_with(old @edges.holes, hole.start, hole.size)
 
   @edges.write(edit memory[..@tree_at], hole)
+  proof adds_its_whole_pages(old @edges.holes, @edges.holes, hole, (old self).pages())
   @empty_pages += whole_pages(hole)
 }
 
@@ -292,6 +303,7 @@ inline fn HoleMap.erase(edit self, edit memory: [u8], hole: Hole) {
   claim @edges.holes.is_without(old @edges.holes, hole.start, hole.size)
 
   @edges.erase(edit memory[..@tree_at], hole)
+  proof adds_its_whole_pages(@edges.holes, old @edges.holes, hole, (old self).pages())
   @empty_pages -= whole_pages(hole)
 }
 
@@ -338,6 +350,16 @@ pub spec fn HoleMap.is_used(self, at: Int) -> Bool {
   0 <= at < @top and not @edges.holes.covers(at)
 }
 
+pub spec fn HoleMap.pages(self) -> Int { @capacity / granules_per_page }
+
+// The number of the first `pages` pages that hold part of a block.
+pub spec fn HoleMap.used_pages(self, pages: Int) -> Int {
+  claim 0 <= result <= max(pages, 0)
+
+  if pages <= 0 { return 0 }
+  @used_pages(pages - 1) + Int(not @is_free((pages - 1) * granules_per_page, granules_per_page))
+}
+
 pub spec fn HoleMap.has_room_for(self, size: Int) -> Bool {
   any start in 0..=@capacity - size { @is_free(start, size) }
 }
@@ -363,8 +385,6 @@ pub spec fn HoleMap.has_taken(self, before: HoleMap, start: Int, size: Int) -> B
 pub spec fn HoleMap.is_sound(self, memory: [u8]) -> Bool {
   opaque
   @has_sound_parts(memory)
-    and @top <= @capacity
-    and @edges.holes.ends_below(@top)
     and every chunk in 0..@tree.chunks { describes(@leaf(memory, chunk), @edges.holes, chunk) }
 }
 

@@ -15,7 +15,7 @@ import ./judge { Judge }
 import ./plan { Plan }
 import ./policies
 import ./switches
-import ./units { Granules, granule_size, page_size }
+import ./units { Granules, granule_size, page_size, tally }
 
 pub type Policy = policies.Policy
 pub type Rules = judge.Rules
@@ -109,6 +109,10 @@ pub type Heap {
   }
   // Every zone is judged by the caller's rules.
   claim every zone in @zones { zone.judge.rules == @options.rules }
+  // Between calls, a trial always has requests to go.
+  claim every pub method except [bytes] {
+    if (old self).is_on_time() { @is_on_time() }
+  }
   // The options, the region and its division are fixed for good.
   claim every pub method except [bytes] {
     @options == old @options and @plan == old @plan and @region.size == old @region.size
@@ -131,10 +135,18 @@ pub fn Heap.new(region_size: Size, ghost_budget: Size, options: Options = Option
     every offset: Int { not result.is_live(offset) }
   }
 
+  // The first rest begins, and zone 0 is first in line.
+  claim if succeeds {
+    not result.is_in_trial
+      and result.requests == 0
+      and result.phase_began == 0
+      and result.place_in_line(0) == 1
+  }
+
   // Each zone starts on the caller's policy, and no rival has a head start.
   claim if succeeds {
     result.options == options and result.log.is_empty() and every zone in result.zones {
-      zone.judge.policy == options.policy and zone.judge.recent.is_empty()
+      zone.judge.policy == options.policy and zone.judge.recent.is_empty() and not zone.is_busy
     }
   }
 
@@ -164,6 +176,8 @@ pub fn Heap.new(region_size: Size, ghost_budget: Size, options: Options = Option
 pub fn Heap.allocate(edit self, size: Size, zone: Int = 0) -> Size fails Refusal {
   spec rounded = max(size + 15, 16) / 16 * 16
 
+  claim never panics except [units.tally, Heap.is_auditioning]
+
   // A request is only refused for a good reason, and then nothing changes.
   claim if not 0 <= zone < @zones.size {
     fails :no_such_zone
@@ -185,6 +199,7 @@ pub fn Heap.allocate(edit self, size: Size, zone: Int = 0) -> Size fails Refusal
 
   claim logs_its_switches(old self, self)
 
+  is_fed = @is_auditioning(zone)
   edit home = @zones.get(zone) else fail :no_such_zone
   if size > @plan.zone_size { fail :zone_full }
   granules = max(size.ceil_div(granule_size), 1)
@@ -202,7 +217,7 @@ pub fn Heap.allocate(edit self, size: Size, zone: Int = 0) -> Size fails Refusal
 
   proof plan.books_are_inside(@plan, @region, zone)
   proof plan.books_are_apart(@plan, old @region, @region, zone)
-  if @is_in_trial and zone == @auditioned {
+  if is_fed {
     spec before = @region
     @ghosts.allocate(edit @region[@plan.ghosts_at..], start, granules)
     proof plan.books_are_apart(@plan, before, @region, -1)
@@ -216,8 +231,9 @@ pub fn Heap.allocate(edit self, size: Size, zone: Int = 0) -> Size fails Refusal
 
 // Frees the block that starts at `offset`. A later block may be given the same offset.
 pub fn Heap.free(edit self, offset: Int) fails Refusal {
-  claim if fails { identical(self, old self) }
   spec zone = offset / (old self).zone_size()
+
+  claim never panics except [units.tally, Heap.is_auditioning]
 
   // Only a live block can be freed, and any can. Every other block stays as it was.
   claim if (old self).is_live(offset) {
@@ -226,18 +242,20 @@ pub fn Heap.free(edit self, offset: Int) fails Refusal {
     fails :not_a_block
   }
 
+  claim if fails { identical(self, old self) }
   claim if succeeds { keeps_to_its_zone(old self, self, zone) }
   claim if succeeds { holds_auditions(old self, self, zone) }
 
   claim logs_its_switches(old self, self)
 
   block = @block_at(offset)
+  is_fed = @is_auditioning(block.zone)
   at = @plan.books_start(block.zone)
   proof plan.books_are_inside(@plan, @region, block.zone)
   @zones[block.zone].books.release(edit @region[at..at + @plan.books_size], block.start, block.size)
   proof plan.books_are_inside(@plan, @region, block.zone)
   proof plan.books_are_apart(@plan, old @region, @region, block.zone)
-  if @is_in_trial and block.zone == @auditioned {
+  if is_fed {
     spec before = @region
     proof books.map_is_sound(
       (old @zones)[block.zone].books,
@@ -292,6 +310,7 @@ fn Heap.zone(self, zone: Int) -> read Zone fails Refusal {
 }
 
 inline fn Heap.block_at(self, offset: Int) -> Block fails Refusal {
+  claim never panics
   claim if @is_live(offset) {
     succeeds
       and result.zone < @zones.size
@@ -315,8 +334,20 @@ inline fn Heap.block_at(self, offset: Int) -> Block fails Refusal {
   Block { zone, start, size }
 }
 
+// Whether the ghosts are following this zone. The claim about `is_on_time` rules out the panic. It
+// can't be a claim on every Heap, since `audition` is given one whose trial has just had its last
+// request.
+inline fn Heap.is_auditioning(self, zone: Int) -> Bool {
+  if not @is_in_trial or zone != @auditioned { return false }
+  if @ghosts.is_done() { panic("a trial ends with its last request") }
+  true
+}
+
 // Moves the auditions on by a request that has just been served, and fed to any ghosts of its zone.
 inline fn Heap.audition(edit self, zone: Size) {
+  require zone < @zones.size
+  claim never panics except [units.tally]
+
   // Nothing in the region changes but the ghosts' slice.
   claim @region.first_items(@plan.ghosts_at) == (old @region).first_items(@plan.ghosts_at)
   claim @options == old @options and @plan == old @plan and @region.size == old @region.size
@@ -331,7 +362,7 @@ inline fn Heap.audition(edit self, zone: Size) {
 
   claim logs_its_switches(old self, self)
 
-  @requests += 1
+  tally(edit @requests)
   @zones[zone].is_busy = true
   elapsed = @requests - @phase_began
 
@@ -355,6 +386,7 @@ fn Heap.begin_trial(edit self) {
   at = @plan.books_start(@auditioned)
   proof plan.books_are_inside(@plan, @region, @auditioned)
   proof books.map_is_sound(real.books, @plan.books_in(@region, @auditioned))
+  proof ghosts.fit_the_zone(@ghosts, @region[@plan.ghosts_at..], real.books.holes)
   @region.edit_split(@plan.ghosts_at, (edit rest, edit memory) => {
     holes = real.books.holes
     @ghosts.begin(
@@ -385,12 +417,12 @@ fn Heap.finish_trial(edit self) {
     })
   }
 
-  @finished_trials += 1
+  tally(edit @finished_trials)
 }
 
 fn Heap.drop_trial(edit self) {
   @zones[@auditioned].judge.end_streaks()
-  @dropped_trials += 1
+  tally(edit @dropped_trials)
   @begin_rest()
 }
 
@@ -404,6 +436,8 @@ fn Heap.begin_rest(edit self) {
 
 // The part of the region that blocks are handed out from.
 pub spec fn Heap.contents(self) -> [u8] { @region[..min(@plan.books_at, @region.size)] }
+
+pub spec fn Heap.is_on_time(self) -> Bool { not @is_in_trial or not @ghosts.is_done() }
 
 // A request leaves the other zones' books alone.
 pub spec fn keeps_to_its_zone(before: Heap, after: Heap, served: Int) -> Bool {

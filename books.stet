@@ -30,6 +30,7 @@ pub inline fn Books.allocate(
 ) -> Granules? {
   require size >= 1
   proved require @is_sound(memory)
+  claim never panics except [units.tally]
   claim @is_sound(memory) and @holes.capacity == old @holes.capacity
   claim if result is some(start) {
     start + size <= @holes.capacity
@@ -56,12 +57,14 @@ pub inline fn Books.allocate(
 pub inline fn Books.release(edit self, edit memory: [u8], start: Granules, size: Granules) {
   require size >= 1
   proved require @is_sound(memory) and @blocks().has(start, size)
+  claim never panics
   claim @is_sound(memory) and @holes.capacity == old @holes.capacity
   claim @blocks().is_without((old self).blocks(), start, size)
   claim (old @holes).after_release((old self).map_in(old memory), start, size) is some(outcome)
     and outcome.is_left_in(@holes, @map_in(memory))
 
   map_size = @holes.memory_size()
+  prove @holes.is_used(start + size - 1)
   @ledger.strike_out(edit memory[map_size..], start, size)
   @holes.release(edit memory[..map_size], start, size)
 }

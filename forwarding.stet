@@ -13,14 +13,15 @@ import ./units { Granules }
 pub type Starts = [u32; policy_count]
 
 // A slot has the real start plus one, or 0 if it's vacant, and then the Starts.
-const slot_size = 4 + 4 * policy_count
+pub const slot_size = 4 + 4 * policy_count
 
 // A table's memory is zeros at first.
 pub fn memory_size(max_blocks: u32) -> Size { (Int(max_blocks) * 3 / 2 + 1) * slot_size }
 
 pub fn put(edit memory: [u8], start: Granules, starts: Starts) {
-  proved require is_sound(memory)
-  claim is_sound(memory)
+  proved require is_sound(memory) and vacancies(memory) >= 1
+  claim never panics
+  claim is_sound(memory) and vacancies(memory) >= vacancies(old memory) - 1
   claim every other: Granules {
     every k in 0..policy_count {
       start_in(memory, other, k)
@@ -38,7 +39,8 @@ pub fn put(edit memory: [u8], start: Granules, starts: Starts) {
 }
 
 pub fn get(memory: [u8], start: Granules) -> Starts {
-  proved require is_sound(memory)
+  proved require is_sound(memory) and vacancies(memory) >= 1
+  claim never panics
   claim every k in 0..policy_count { result[k] == start_in(memory, start, k) }
 
   at = slot_for(memory, start)
@@ -56,6 +58,8 @@ fn key_of(start: Granules) -> u32 { u32(start + 1) }
 
 // Returns the position of the block's slot, or of the vacant one where it belongs.
 fn slot_for(memory: [u8], start: Granules) -> Size {
+  proved require vacancies(memory) >= 1
+  claim never panics
   claim result % slot_size == 0 and is_slot_for(memory, start, result / slot_size)
 
   slots = memory.size / slot_size
@@ -87,6 +91,10 @@ pub spec fn start_in(memory: [u8], start: Int, k: Int) -> Int {
   slot = range_list(0, slots_in(memory)).first_where(slot => key_in(memory, slot) == start + 1)
     else return start
   entry_in(memory, slot, k)
+}
+
+pub spec fn vacancies(memory: [u8]) -> Int {
+  range_list(0, slots_in(memory)).count(slot => key_in(memory, slot) == 0)
 }
 
 // Each entry is in the slot where a search for it would stop.

@@ -9,7 +9,7 @@ import ./holes { HoleMap }
 import ./judge { Score, Trial }
 import ./policies { Policy, policy_count }
 import ./spans { Spans }
-import ./units { Granules, Pages, page_size }
+import ./units { Granules, Pages, page_size, tally }
 
 // The upper limit keeps a trial's totals from overflowing.
 pub type TrialLength = Int where 1 <= it < 1 << 32
@@ -20,7 +20,7 @@ type Ghost { holes: HoleMap, total_pages: Size = 0, steps: Size = 0, ran_out: Bo
 
 pub type Ghosts {
   each: [Ghost; policy_count],
-  map_size: Size,
+  pub readonly map_size: Size,
   pub readonly capacity: Granules,
   pub readonly trial_length: TrialLength,
   pub readonly incumbent: Policy = :first_fit,
@@ -29,6 +29,8 @@ pub type Ghosts {
   allocations: Size = 0,
 }
   claim every ghost in @each { ghost.holes.capacity == @capacity }
+  claim @allocations <= @requests <= @trial_length
+  claim every ghost in @each { ghost.total_pages <= @requests * units.max_pages }
   claim every method {
     @trial_length == old @trial_length and @capacity == old @capacity and @map_size == old @map_size
   }
@@ -62,9 +64,10 @@ pub fn Ghosts.begin(
   blocks: Spans,
   incumbent: Policy,
 ) {
-  require real_memory.size == @map_size
+  require real_memory.size == @map_size and real.capacity == @capacity
   proved require @is_sound(memory) and real.is_sound(real_memory)
   proved require every at: Int { real.is_used(at) == blocks.covers(at) }
+  claim never panics
   claim @is_fresh() and @is_sound(memory) and @shadows(memory, real, real_memory, blocks, incumbent)
 
   proof unfold @is_sound(memory)
@@ -107,6 +110,7 @@ pub fn Ghosts.allocate(edit self, edit memory: [u8], real_start: Granules, size:
   proved require @blocks.is_clear(real_start, real_start + size)
   proved require @control().after_place(@control_in(memory), @incumbent, size) is some(outcome)
     and outcome.start == real_start
+  claim never panics except [units.tally]
   claim has_measured(old self, self) and @allocations == old @allocations + 1
   claim @is_sound(memory)
     and @blocks.is_with(old @blocks, real_start, size)
@@ -165,6 +169,7 @@ pub fn Ghosts.release(edit self, edit memory: [u8], real_start: Granules, size: 
   require not @is_done()
   proved require @is_sound(memory) and @blocks.has(real_start, size)
   proved require every at in real_start..real_start + size { @control().is_used(at) }
+  claim never panics
   claim has_measured(old self, self) and @allocations == old @allocations
   claim @is_sound(memory)
     and @blocks.is_without(old @blocks, real_start, size)
@@ -221,7 +226,8 @@ pub fn Ghosts.release(edit self, edit memory: [u8], real_start: Granules, size: 
 
 // Returns the block's start in this ghost, which means nothing if it has run out of room.
 inline fn Ghost.place(edit self, edit memory: [u8], policy: Policy, size: Granules) -> u32 {
-  proved require @holes.is_sound(memory)
+  proved require @holes.is_sound(memory) and size >= 1 and @total_pages <= 1 << 55
+  claim never panics except [units.tally]
   claim has_placed(old self, old memory, policy, size, self, memory, result)
 
   if @ran_out { return 0 }
@@ -230,17 +236,19 @@ inline fn Ghost.place(edit self, edit memory: [u8], policy: Policy, size: Granul
     return 0
   }
 
-  @steps += placed.steps
+  tally(edit @steps, placed.steps)
   @total_pages += @holes.footprint()
   u32(placed.start)
 }
 
 inline fn Ghost.release(edit self, edit memory: [u8], start: u32, size: Granules) {
-  proved require @holes.is_sound(memory)
+  proved require @holes.is_sound(memory) and size >= 1 and @total_pages <= 1 << 55
   proved require @ran_out or every at in start..start + size { @holes.is_used(at) }
+  claim never panics
   claim has_released(old self, old memory, start, size, self, memory)
 
   if @ran_out { return }
+  prove @holes.is_used(start + size - 1)
   @holes.release(edit memory, Int(start), size)
   @total_pages += @holes.footprint()
 }
@@ -249,6 +257,7 @@ pub fn Ghosts.is_done(self) -> Bool { @requests >= @trial_length }
 
 pub fn Ghosts.trial(self) -> Trial {
   require @is_done()
+  claim never panics
   claim @reports(result)
 
   var trial = Trial { allocations: @allocations, scores: [none; policy_count] }
@@ -291,6 +300,8 @@ pub spec fn Ghosts.is_sound(self, memory: [u8]) -> Bool {
   table = table_in(memory, @map_size)
   policy_count * @map_size <= memory.size
     and forwarding.is_sound(table)
+    and table.size / forwarding.slot_size > @trial_length
+    and forwarding.vacancies(table) >= table.size / forwarding.slot_size - @requests
     and (every k, ghost in @each {
       ghost.holes.is_sound(map_in(memory, @map_size, k))
         and (ghost.ran_out or has_the_blocks(ghost.holes, table, k, @blocks))

@@ -49,6 +49,7 @@ pub fn Judge.hear(edit self, trial: Trial) -> Verdict? {
   spec heard = old @recent + [trial]
   spec incumbent = old @policy
 
+  claim never panics
   claim @rules == old @rules
 
   // There's a switch exactly when a rival has earned one, and the verdict tells it truly.

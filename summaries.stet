@@ -5,7 +5,7 @@
 // side and then their size classes, so that a few vector instructions test them all.
 part proofs/summaries
 
-import ./units { Chunk, Granules }
+import ./units { Chunk, Granules, tally }
 
 const fanout = 16
 const classes_at = 4 * fanout
@@ -216,7 +216,7 @@ pub inline fn Tree.next(self, memory: [u8], want: Want, chunk: Chunk, edit steps
     invariant entry < entries_at(@chunks, level)
 
     proof reads_its_node(self, memory, level, entry)
-    steps += 1
+    tally(edit steps)
     later = matches(memory, @node_at(level, entry), want) >> (entry % fanout + 1)
     if later != 0 {
       spec found = entry + 1 + later.trailing_zeros()
@@ -266,7 +266,7 @@ inline fn Tree.descend(
     proof only_used_entries_offer(self, memory, level, entry, want)
   }
 
-  steps += from
+  tally(edit steps, from)
   entry
 }
 

@@ -25,6 +25,10 @@ pub fn chunk_of(position: Granules) -> Chunk { position >> 6 }
 // Returns a position's bit in its chunk's word.
 pub fn bit_of(position: Granules) -> u64 { u64(1) << (position & 63) }
 
+// Adds to a count of requests, trials or search steps. This is the one place where serving a
+// request could panic, which would take a count of 2^56.
+pub inline fn tally(edit count: Size, more: Size = 1) { count += more }
+
 pub proof fn flips_one_bit(word: u64, position: Granules) {
   claim every k in 0..64 {
     has_bit(word ^ bit_of(position), k) == (has_bit(word, k) != (k == position % 64))

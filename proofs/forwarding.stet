@@ -71,7 +71,7 @@ proof fn fills_one_slot(before: [u8], after: [u8], start: Granules, slot: Int) {
   require is_sound(before) and is_slot_for(before, start, slot) and after.size == before.size
   require key_in(after, slot) == start + 1
   require every i in 0..after.size { i / slot_size == slot or after[i] == before[i] }
-  claim is_sound(after)
+  claim is_sound(after) and vacancies(after) >= vacancies(before) - 1
   claim every other: Granules {
     every k in 0..policy_count {
       start_in(after, other, k)
@@ -113,6 +113,7 @@ proof fn fills_one_slot(before: [u8], after: [u8], start: Granules, slot: Int) {
 
 pub proof fn zeros_are_sound(memory: [u8]) {
   require every byte in memory { byte == 0 }
+  claim vacancies(memory) == memory.size / slot_size
   claim is_sound(memory) and every start: Granules {
     every k in 0..policy_count { start_in(memory, start, k) == start }
   }

@@ -333,6 +333,34 @@ pub proof fn root_offers_each_leaf(tree: Tree, memory: [u8], chunk: Int, want: W
   if tree.leaf(memory, chunk).offers(want) { root_offers(tree, memory, 0, chunk, want) }
 }
 
+proof fn entries_only_offer_leaves(tree: Tree, memory: [u8], level: Int, entry: Int, want: Want) {
+  require tree.is_sound(memory)
+    and 0 <= level <= tree.depth
+    and 0 <= entry < entries_at(tree.chunks, level)
+  require every chunk in 0..tree.chunks { not tree.leaf(memory, chunk).offers(want) }
+  decreases level
+  claim not tree.stored(memory, level, entry).offers(want)
+
+  if level > 0 {
+    prove every below in fanout * entry..fanout * entry + fanout {
+      not entry_of(tree.chunks, memory, level - 1, below).offers(want)
+    } by {
+      only_used_entries_offer(tree, memory, level - 1, below, want)
+      entries_only_offer_leaves(tree, memory, level - 1, below, want)
+    }
+
+    prove sums_up(tree.stored(memory, level, entry), tree.chunks, memory, level - 1, entry)
+  }
+}
+
+pub proof fn root_only_offers_leaves(tree: Tree, memory: [u8], want: Want) {
+  require tree.is_sound(memory)
+  require every chunk in 0..tree.chunks { not tree.leaf(memory, chunk).offers(want) }
+  claim not tree.root.offers(want)
+
+  entries_only_offer_leaves(tree, memory, tree.depth, 0, want)
+}
+
 proof fn unused_entries_are_blank(tree: Tree, memory: [u8], used: Int, level: Int, entry: Int) {
   require tree.is_sound(memory) and tree.is_blank_from(memory, used) and 0 <= level < tree.depth
   require entries_at(used, level) <= entry < fanout * entries_at(tree.chunks, level + 1)

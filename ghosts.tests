@@ -18,6 +18,14 @@ fn Stage.begin(edit self, policy: Policy) {
   @ghosts.begin(edit @memory, @real, @real_memory, Spans.new(), policy)
 }
 
+// The current policy's ghost has the real zone's map, and each of its blocks at the real start.
+fn Stage.expect_an_exact_copy(self, policy: Policy, model: PlainZone) {
+  k = Int(policy)
+  expect @ghosts.each[k].holes == @real and @memory.chunk(k, @ghosts.map_size) == @real_memory
+  table = @memory[policy_count * @ghosts.map_size..]
+  expect model.blocks.all(block => forwarding.get(table, block.start / 16)[k] == block.start / 16)
+}
+
 test "a ghost that runs out of room has no score" {
   var stage = Stage.new(1, 2)
   for size in [100, 1, 50, 105] {
@@ -64,6 +72,8 @@ test "every ghost scores what a plain copy of the zone would" (seed: u32) {
           stage.ghosts.release(edit stage.memory, block.start / 16, block.size / 16)
         }
       }
+
+      if expected is not none { stage.expect_an_exact_copy(policy, model) }
     }
 
     expect expected is some(trial) and trial.matches(stage.ghosts.trial())

@@ -155,7 +155,6 @@ pub fn Heap.new(region_size: Size, ghost_budget: Size, options: Options = Option
 
   region = List.filled(layout.size, u8(0))
   prove every k in 0..options.zones { zone.books.is_sound(layout.books_in(region, k)) } by {
-    plan.books_are_inside(layout, region, k)
     books.zeros_are_sound(zone.books, layout.books_in(region, k), layout.pages)
   }
 
@@ -437,6 +436,7 @@ fn Heap.begin_rest(edit self) {
 // The part of the region that blocks are handed out from.
 pub spec fn Heap.contents(self) -> [u8] { @region[..min(@plan.books_at, @region.size)] }
 
+// A trial that has had all of its requests is over.
 pub spec fn Heap.is_on_time(self) -> Bool { not @is_in_trial or not @ghosts.is_done() }
 
 // A request leaves the other zones' books alone.
@@ -471,9 +471,9 @@ pub proof fn blocks_never_overlap(heap: Heap, low: Int, high: Int) {
   require heap.is_live(low) and heap.is_live(high) and low < high
   claim low + heap.block_size(low) <= high
 
+  // Each is inside its own zone, and the blocks of one zone are a Spans, which keeps them apart.
   blocks_stay_in_their_zones(heap, low)
   blocks_stay_in_their_zones(heap, high)
-  prove low / heap.plan.zone_size <= high / heap.plan.zone_size
 }
 
 // `bytes` lends just a live block's own part of the contents.
@@ -483,8 +483,6 @@ pub proof fn lends_only_live_blocks(heap: Heap, offset: Int) {
   } else {
     heap.bytes(offset) fails :not_a_block
   }
-
-  blocks_stay_in_their_zones(heap, offset)
 }
 
 // These bytes are aligned and inside the zone, and no live block has any of them.

@@ -170,7 +170,6 @@ inline fn flip(edit memory: [u8], position: Granules) {
 
   chunk = chunk_of(position)
   memory.store_le64(chunk * record_size, edges_of(memory, chunk) ^ bit_of(position))
-  proof units.flips_one_bit(edges_in(old memory, chunk), position)
   prove every other in 0..chunks_in(memory) {
     was = edges_in(old memory, other)
     edges_in(memory, other) == if other == chunk { was ^ bit_of(position) } else { was }
@@ -185,9 +184,6 @@ inline fn set_tag(edit memory: [u8], chunk: Chunk, tag: u32) {
   }
 
   memory.store_le32(chunk * record_size + tag_at, tag)
-  prove every other in 0..chunks_in(memory) {
-    edges_in(memory, other) == edges_in(old memory, other)
-  }
 }
 
 inline fn edges_of(memory: [u8], chunk: Chunk) -> u64 {

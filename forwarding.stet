@@ -33,7 +33,6 @@ pub fn put(edit memory: [u8], start: Granules, starts: Starts) {
   edit slot = memory[at..at + slot_size]
   slot.store_le32(0, key_of(start))
   for k in 0..policy_count { slot.store_le32(4 + 4 * k, starts[k]) }
-  prove key_in(memory, at / slot_size) == start + 1
   prove every k in 0..policy_count { entry_in(memory, at / slot_size, k) == starts[k] }
   proof fills_one_slot(old memory, memory, start, at / slot_size)
 }

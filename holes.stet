@@ -41,12 +41,10 @@ pub type HoleMap {
 pub fn HoleMap.new(pages: Pages) -> HoleMap {
   claim result.capacity == pages * granules_per_page and result.is_new()
 
-  blank = Edges.new()
-  prove every count in 0..=pages { pages_inside(blank.holes, count) == 0 }
   chunks = pages * units.chunks_per_page
   HoleMap {
     capacity: pages * granules_per_page,
-    edges: blank,
+    edges: Edges.new(),
     tree: Tree.new(chunks),
     tree_at: chunks * edges.record_size,
   }
@@ -54,8 +52,8 @@ pub fn HoleMap.new(pages: Pages) -> HoleMap {
 
 pub fn HoleMap.memory_size(self) -> Size { @tree_at + @tree.size }
 
-// Becomes a copy of a map of the same size. A map's memory is all zeros
-// above its top, so the time that this takes depends on the two tops and not on the zone's size.
+// Becomes a copy of a map of the same size. A map's memory is all zeros above its top, so the time
+// that this takes depends on the two tops and not on the zone's size.
 pub fn HoleMap.copy_from(edit self, edit memory: [u8], source: HoleMap, source_memory: [u8]) {
   require @capacity == source.capacity
   proved require @is_sound(memory) and source.is_sound(source_memory)
@@ -78,8 +76,8 @@ pub fn HoleMap.footprint(self) -> Size {
   @top.ceil_div(granules_per_page) - @empty_pages
 }
 
-// Finds room for a block. The block goes at the bottom of a hole, or on the
-// top if no hole is large enough. If it doesn't fit there either, nothing changes.
+// Finds room for a block. It goes at the bottom of a hole, or on the top if no hole is large
+// enough. If it doesn't fit there either, nothing changes.
 pub simd fn HoleMap.place(
   edit self,
   edit memory: [u8],
@@ -96,7 +94,6 @@ pub simd fn HoleMap.place(
     not @has_room_for(size) and identical(self, old self) and memory == old memory
   }
 
-  proof unfold @is_sound(memory)
   if size > @tree.root.largest {
     proof only_the_top_has_room(self, memory, size)
     if size > @capacity - @top { return none }
@@ -130,7 +127,6 @@ pub simd fn HoleMap.release(edit self, edit memory: [u8], start: Granules, size:
   claim never panics
   claim (old self).has_taken(self, start, size)
 
-  proof unfold @is_sound(memory)
   prove @is_used(start) and @is_used(start + size - 1)
   proof edges.holes_never_touch(@edges, memory[..@tree_at], start - 1)
   proof edges.holes_never_touch(@edges, memory[..@tree_at], start + size)
@@ -214,8 +210,6 @@ inline fn HoleMap.snuggest(self, memory: [u8], size: Granules, edit steps: Size)
   if (classes & 1) != 0 {
     var hole = @lowest(memory, :in_class(class), edit steps)
     for _ in 1..max_misfits {
-      invariant @has_hole(hole)
-
       if hole.size >= size { break }
       hole = @lowest_from(memory, :in_class(class), hole.end(), edit steps) else break
     }
@@ -225,7 +219,6 @@ inline fn HoleMap.snuggest(self, memory: [u8], size: Granules, edit steps: Size)
 
   larger = classes >> 1
   if larger == 0 { return none }
-  prove has_bit(@tree.root.classes, class + 1 + larger.trailing_zeros())
   prove every other: HoleSize {
     if class_of(other) > class { other >= size }
   } by {
@@ -248,8 +241,6 @@ inline fn HoleMap.lowest_from(
 
   if from >= @top { return none }
   for hole in @edges.holes_in(memory[..@tree_at], chunk_of(from)) {
-    invariant identical(_rest.source, @edges)
-
     if hole.start < from { continue }
     tally(edit steps)
     if want.accepts(hole.size) { return hole }
@@ -278,7 +269,6 @@ inline fn HoleMap.lowest_in(
   claim @has_hole(result) and want.accepts(result.size)
 
   for hole in @edges.holes_in(memory[..@tree_at], chunk) {
-    invariant identical(_rest.source, @edges) and _rest.chunk == chunk
     invariant every at in 64 * chunk.._rest.from { not starts_such_a_hole(@edges.holes, at, want) }
 
     tally(edit steps)
@@ -332,9 +322,7 @@ inline fn HoleMap.summarize(edit self, edit memory: [u8], chunk: Chunk) {
   claim describes(@leaf(memory, chunk), @edges.holes, chunk)
 
   var summary = Summary {}
-  proof summaries.blank_offers_nothing(summary)
   for hole in @edges.holes_in(memory[..@tree_at], chunk) {
-    invariant identical(_rest.source, @edges) and _rest.chunk == chunk
     invariant every want: Want {
       summary.offers(want)
         == any at in 64 * chunk.._rest.from { starts_such_a_hole(@edges.holes, at, want) }
@@ -386,8 +374,7 @@ pub spec fn HoleMap.has_taken(self, before: HoleMap, start: Int, size: Int) -> B
   }
 }
 
-// The edges record the holes, which are all below the top, and each chunk's summary tells of just
-// the holes that start in it.
+// The edges record the holes, and each chunk's summary tells of just the holes that start in it.
 pub spec fn HoleMap.is_sound(self, memory: [u8]) -> Bool {
   opaque
   @has_sound_parts(memory)

@@ -124,11 +124,5 @@ pub proof fn books_are_apart(plan: Plan, before: [u8], after: [u8], zone: Int) {
 
   claim every other in 0..plan.zones {
     other == zone or plan.books_in(after, other) == plan.books_in(before, other)
-  } by {
-    books_are_inside(plan, before, other)
-    books_are_inside(plan, after, other)
-    prove other == zone
-      or other * plan.books_size + plan.books_size <= zone * plan.books_size
-      or zone * plan.books_size + plan.books_size <= other * plan.books_size
   }
 }

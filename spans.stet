@@ -28,7 +28,6 @@ pub Spans is Equal {
 pub fn Spans.new() -> Spans {
   claim every at: Int { result.covering(at) is none }
 
-  proof unfold Spans.covering
   Spans {}
 }
 
@@ -95,9 +94,6 @@ pub spec fn Spans.is_clear(self, start: Int, end: Int) -> Bool {
 pub proof fn spans_are_whole(spans: Spans, at: Int, other: Int) {
   about spans.covering(at), spans.covering(other)
   claim if spans.covering(at) is some(span) and span.covers(other) { spans.covering(other) == span }
-
-  unfold spans.covering(at)
-  unfold spans.covering(other)
 }
 
 pub inline fn Spans.add(edit self, start: Size, size: Size) {

@@ -81,11 +81,6 @@ pub fn Tree.new(chunks: Chunk) -> Tree {
   var level_at = [u32(0); max_depth], depth = 0, size = 0, entries: Int = chunks
   loop {
     decreases max_depth - depth
-    invariant entries == entries_at(chunks, depth) and size == level_start(chunks, depth)
-    invariant every level in 1..=depth { entries_at(chunks, level) > 1 }
-    invariant every level in 0..max_depth {
-      level_at[level] == if level < depth { level_start(chunks, level) } else { 0 }
-    }
 
     level_at[depth] = u32(size)
     depth += 1
@@ -108,7 +103,6 @@ pub fn Tree.copy_from(
   proved require source.is_sound(source_memory) and source.is_blank_from(source_memory, chunks)
   claim self == source and memory == source_memory
 
-  proof same_shape(self, source)
   var entries: Int = chunks
   for level in 0..@depth {
     invariant entries == entries_at(chunks, level) and memory.size == @size
@@ -140,7 +134,6 @@ pub inline fn Tree.set(edit self, edit memory: [u8], chunk: Chunk, summary: Summ
 
   var entry = chunk, latest = summary
   for level in 0..@depth {
-    invariant entry < entries_at(@chunks, level) and @awaits(memory, level, entry, latest)
     invariant if level == 0 {
       memory == old memory and entry == chunk and latest == summary
     } else {
@@ -174,8 +167,6 @@ pub inline fn Tree.add(edit self, edit memory: [u8], chunk: Chunk, summary: Summ
 
   var entry = chunk
   for level in 0..@depth {
-    invariant entry < entries_at(@chunks, level)
-    invariant @awaits(memory, level, entry, @stored(memory, level, entry).merged(summary))
     invariant if level == 0 {
       memory == old memory and entry == chunk
     } else {
@@ -220,14 +211,7 @@ pub inline fn Tree.next(self, memory: [u8], want: Want, chunk: Chunk, edit steps
     later = matches(memory, @node_at(level, entry), want) >> (entry % fanout + 1)
     if later != 0 {
       spec found = entry + 1 + later.trailing_zeros()
-      proof {
-        prove has_bit32(
-          matches(memory, @node_at(level, entry), want),
-          entry % fanout + 1 + later.trailing_zeros(),
-        )
-        prove entry_of(@chunks, memory, level, found).offers(want)
-        only_used_entries_offer(self, memory, level, found, want)
-      }
+      proof { prove entry_of(@chunks, memory, level, found).offers(want) }
 
       return @descend(memory, want, level, entry + 1 + later.trailing_zeros(), edit steps)
     }

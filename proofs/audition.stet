@@ -14,8 +14,6 @@ proof fn finds_its_zone(heap: Heap, zone: Int, start: Int) {
     and offset % heap.plan.zone_size == start * granule_size
   claim offset % granule_size == 0 and 0 <= offset < heap.plan.books_at
   claim heap.block_size(offset) == heap.zones[zone].books.blocks().size_at(start) * granule_size
-
-  prove zone * heap.plan.zone_size == granule_size * (zone * heap.plan.pages * 256)
 }
 
 proof fn blocks_stay_in_their_zones(heap: Heap, offset: Int) {
@@ -31,8 +29,6 @@ proof fn blocks_stay_in_their_zones(heap: Heap, offset: Int) {
   }
 
   if heap.is_live(offset) {
-    unfold heap.block_size(offset)
-    prove zone * heap.plan.zone_size == granule_size * (zone * heap.plan.pages * 256)
     books.blocks_are_inside(heap.zones[zone].books, heap.plan.books_in(heap.region, zone), start)
   }
 }
@@ -57,13 +53,6 @@ proof fn fills_a_gap(heap: Heap, zone: Int, start: Int, size: Int) {
     if other_zone < zone {
       prove (other_zone + 1) * heap.plan.zone_size <= zone * heap.plan.zone_size
     }
-
-    if other_zone > zone {
-      prove (zone + 1) * heap.plan.zone_size <= other_zone * heap.plan.zone_size
-    }
-
-    prove not heap.zones[zone].books.blocks()
-      .covers(min(max(start, other % heap.plan.zone_size / granule_size), start + size - 1))
   }
 }
 
@@ -76,15 +65,10 @@ proof fn is_full(heap: Heap, zone: Int, size: Int) {
   claim not heap.has_gap(zone, size * granule_size)
 
   blocks = heap.zones[zone].books.blocks()
-  prove zone * heap.plan.zone_size == granule_size * (zone * heap.plan.pages * 256)
   prove every offset: Size { not heap.is_gap(zone, offset, size * granule_size) } by {
-    unfold heap.is_gap(zone, offset, size * granule_size)
     start = (offset - zone * heap.plan.zone_size) / granule_size
     prove every at in start..start + size { not blocks.covers(at) } by {
-      if blocks.covering(at) is some(block) {
-        finds_its_zone(heap, zone, block.start)
-        prove heap.is_live(heap.offset_of(zone, block.start))
-      }
+      if blocks.covering(at) is some(block) { finds_its_zone(heap, zone, block.start) }
     }
 
     prove blocks.is_clear(start, start + size)
@@ -103,14 +87,9 @@ proof fn changes_one_offset(before: Heap, after: Heap, zone: Int, start: Int, si
 
   claim changes_one_block(before, after, before.offset_of(zone, start), size * granule_size)
 
-  finds_its_zone(after, zone, start)
   prove every other: Int {
     other == before.offset_of(zone, start) or after.block_size(other) == before.block_size(other)
   } by {
     unfold after.block_size(other)
-    unfold before.block_size(other)
-    other_zone = other / before.plan.zone_size
-    prove other_zone * before.plan.zone_size
-      == granule_size * (other_zone * before.plan.pages * 256)
   }
 }

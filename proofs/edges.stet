@@ -93,9 +93,6 @@ proof fn last_edge_starts_the_hole(edges: Edges, memory: [u8], end: Granules, lo
 
   if lower != 0 { prove has_bit(lower, lower.bit_width() - 1) }
   prove every k in lower.bit_width()..64 { not has_bit(lower, k) }
-  if edges.holes.covering(end - 1) is some(hole) and hole.start >= base {
-    prove has_bit(lower, hole.start - base)
-  }
 }
 
 // `upper` has the edges from `start` up. The second of them ends the hole, or else it runs on.
@@ -109,17 +106,12 @@ proof fn next_edge_ends_the_hole(edges: Edges, memory: [u8], start: Granules, up
 
   edges_of_a_hole(edges, memory, start)
   rest = u64(upper - 1)
-  lowest_bit(rest)
   prove every k in 0..64 {
     has_bit(rest, k) == (k >= 1 and has_bit(edges_in(memory, start / 64), start % 64 + k))
   }
 
   prove every k in 0..64 {
     has_bit(rest, k) == (1 <= k < 64 - start % 64 and is_edge(memory, start + k))
-  }
-
-  if edges.holes.covering(start) is some(hole) and start % 64 + hole.size < 64 {
-    prove has_bit(rest, hole.size)
   }
 }
 
@@ -138,7 +130,6 @@ proof fn skips_an_earlier_hole(edges: Edges, memory: [u8], chunk: Int, word: u64
   edges_of_a_hole(edges, memory, 64 * chunk - 1)
   lowest_bit(all)
   if edges.holes.covering(64 * chunk - 1) is some(hole) and hole.end() < 64 * chunk + 64 {
-    prove has_bit(all, hole.end() - 64 * chunk)
     prove all.trailing_zeros() == hole.end() - 64 * chunk
   }
 }
@@ -180,10 +171,6 @@ proof fn takes_two_edges(edges: Edges, memory: [u8], chunk: Int, from: Int, word
 
   lowest_bit(word)
   lowest_bit(rest)
-  prove from <= start <= base + 64
-  prove every at in from..start { not is_edge(memory, at) } by {
-    prove not has_bit(word, at - base)
-  }
 
   if from < base + 64 { gap_has_no_holes(edges, memory, from, start) }
   if word != 0 {
@@ -191,14 +178,6 @@ proof fn takes_two_edges(edges: Edges, memory: [u8], chunk: Int, from: Int, word
     prove edges.holes.starts_at(start)
     edges_of_a_hole(edges, memory, start)
     prove has_edges_from(rest, memory, chunk, start + 1)
-    if edges.holes.covering(start) is some(hole) {
-      if hole.end() < base + 64 {
-        prove has_bit(rest, hole.end() - base)
-        prove rest != 0 and rest.trailing_zeros() == hole.end() - base
-      } else {
-        prove rest == 0
-      }
-    }
   }
 }
 
@@ -211,11 +190,8 @@ pub proof fn unused_records_are_zeros(edges: Edges, memory: [u8], used: Int) {
   prove every i in used * record_size..memory.size { memory[i] == 0 } by {
     chunk = i / record_size
     word = edges_in(memory, chunk)
-    lowest_bit(word)
     prove not is_edge(memory, 64 * chunk + min(word.trailing_zeros(), 63))
     prove word == 0 and tag_in(memory, chunk) == 0
-    prove memory.load_le64(chunk * record_size) == 0
-    prove memory.load_le32(chunk * record_size + tag_at) == 0
   }
 }
 
@@ -223,10 +199,6 @@ pub proof fn zeros_are_sound(edges: Edges, memory: [u8]) {
   require every byte in memory { byte == 0 }
   require every at: Int { not edges.holes.covers(at) }
   claim edges.is_sound(memory)
-
-  prove every chunk in 0..chunks_in(memory) { edges_in(memory, chunk) == 0 }
-  prove every chunk in 0..chunks_in(memory) { tag_in(memory, chunk) == 0 }
-  prove every at in 0..span_of(memory) { not is_edge(memory, at) }
 }
 
 pub proof fn holes_never_touch(edges: Edges, memory: [u8], at: Int) {

@@ -79,7 +79,6 @@ proof fn fills_one_slot(before: [u8], after: [u8], start: Granules, slot: Int) {
     }
   }
 
-  unfold is_slot_for(before, start, slot)
   prove every other in 0..slots_in(after) {
     other == slot or key_in(after, other) == key_in(before, other)
   }
@@ -90,25 +89,7 @@ proof fn fills_one_slot(before: [u8], after: [u8], start: Granules, slot: Int) {
     }
   }
 
-  finds_the_only_slot(before, start, slot)
-  prove is_slot_for(after, start, slot)
-  prove every other in 0..slots_in(after) {
-    key_in(after, other) == 0 or is_slot_for(after, key_in(after, other) - 1, other)
-  } by {
-    prove other != slot and is_slot_for(before, key_in(after, other) - 1, other)
-    unfold is_slot_for(before, key_in(after, other) - 1, other)
-  }
-
-  prove is_sound(after)
   finds_the_only_slot(after, start, slot)
-  prove every other: Granules {
-    every k in 0..policy_count {
-      other == start or start_in(after, other, k) == start_in(before, other, k)
-    }
-  } by {
-    unfold start_in(after, other, k)
-    unfold start_in(before, other, k)
-  }
 }
 
 pub proof fn zeros_are_sound(memory: [u8]) {
@@ -117,6 +98,4 @@ pub proof fn zeros_are_sound(memory: [u8]) {
   claim is_sound(memory) and every start: Granules {
     every k in 0..policy_count { start_in(memory, start, k) == start }
   }
-
-  prove every slot in 0..slots_in(memory) { key_in(memory, slot) == 0 }
 }

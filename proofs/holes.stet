@@ -57,12 +57,6 @@ proof fn keeps_summaries(before: Spans, after: Spans, summary: Summary, chunk: I
   require describes(summary, before, chunk)
   require every at in 64 * chunk..64 * chunk + 64 { after.size_at(at) == before.size_at(at) }
   claim describes(summary, after, chunk)
-
-  prove every want: Want {
-    every at in 64 * chunk..64 * chunk + 64 {
-      starts_such_a_hole(after, at, want) == starts_such_a_hole(before, at, want)
-    }
-  }
 }
 
 // If the chunk has just gained a hole, that only has to be merged in.
@@ -76,17 +70,6 @@ proof fn gains_a_hole(before: Spans, after: Spans, summary: Summary, hole: Hole)
   }
 
   claim describes(summary.merged(Summary.of_hole(hole.size)), after, chunk)
-
-  prove every want: Want {
-    every at in 64 * chunk..64 * chunk + 64 {
-      starts_such_a_hole(after, at, want)
-        == (starts_such_a_hole(before, at, want) or at == hole.start and want.accepts(hole.size))
-    }
-  }
-
-  prove every want: Want {
-    starts_such_a_hole(after, hole.start, want) == want.accepts(hole.size)
-  }
 }
 
 proof fn only_the_top_has_room(map: HoleMap, memory: [u8], size: Granules) {
@@ -99,16 +82,12 @@ proof fn only_the_top_has_room(map: HoleMap, memory: [u8], size: Granules) {
       prove map.is_used(hole.end())
       prove describes(map.leaf(memory, hole.start / 64), map.edges.holes, hole.start / 64)
       prove starts_such_a_hole(map.edges.holes, hole.start, :at_least(hole.size))
-      prove map.leaf(memory, hole.start / 64).offers(:at_least(hole.size))
       summaries.root_offers_each_leaf(
         map.tree,
         memory[map.tree_at..],
         hole.start / 64,
         :at_least(hole.size),
       )
-      prove hole.size < size
-    } else {
-      prove map.is_used(start)
     }
   }
 }
@@ -133,12 +112,6 @@ pub proof fn zeros_are_sound(map: HoleMap, memory: [u8]) {
 
   edges.zeros_are_sound(map.edges, memory[..map.tree_at])
   summaries.zeros_are_sound(map.tree, memory[map.tree_at..])
-  summaries.blank_offers_nothing(Summary {})
-  prove every chunk in 0..map.tree.chunks {
-    describes(map.leaf(memory, chunk), map.edges.holes, chunk)
-  } by {
-    prove map.leaf(memory, chunk) == Summary {}
-  }
 }
 
 // An edit may summarize two chunks again, and add one hole. If that's in another chunk, it has to
@@ -217,14 +190,7 @@ proof fn counts_each_page(map: HoleMap, pages: Int) {
   if pages > 0 {
     counts_each_page(map, pages - 1)
     start = (pages - 1) * granules_per_page
-    unfold map.is_free(start, granules_per_page)
-    if map.edges.holes.covering(start) is some(hole) {
-      prove map.is_used(hole.end())
-      prove map.is_free(start, granules_per_page) == (hole.end() >= start + granules_per_page)
-    } else {
-      prove map.is_used(start) == (start < map.top)
-      prove map.is_free(start, granules_per_page) == (start >= map.top)
-    }
+    if map.edges.holes.covering(start) is some(hole) { prove map.is_used(hole.end()) }
   }
 }
 
@@ -243,6 +209,4 @@ proof fn no_hole_fills_a_zone(map: HoleMap, memory: [u8]) {
 pub proof fn same_capacity_same_size(map: HoleMap, memory: [u8], other: HoleMap) {
   require map.is_sound(memory) and other.capacity == map.capacity
   claim other.memory_size() == memory.size
-
-  summaries.same_shape(map.tree, other.tree)
 }

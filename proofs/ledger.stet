@@ -36,14 +36,6 @@ pub proof fn zeros_are_sound(ledger: Ledger, memory: [u8]) {
   require every byte in memory { byte == 0 }
   require every at: Int { not ledger.blocks.covers(at) }
   claim ledger.is_sound(memory)
-
-  prove every chunk in 0..chunks_in(memory) { starts_in(memory, chunk) == 0 }
-  prove every chunk in 0..chunks_in(memory) { lasts_in(memory, chunk) == 0 }
-  prove every at in 0..64 * chunks_in(memory) {
-    not is_start(memory, at) and not is_last(memory, at)
-  }
-
-  prove every chunk in 0..chunks_in(memory) { overhang(memory, chunk) == 0 }
 }
 
 // `lasts` has the bits from `start` up. The first of them ends the block, or else it runs on.
@@ -56,18 +48,10 @@ proof fn first_last_ends_the_block(ledger: Ledger, memory: [u8], start: Granules
   }
 
   prove every k in 0..64 - start % 64 { has_bit(lasts, k) == is_last(memory, start + k) }
-  prove every k in 64 - start % 64..64 { not has_bit(lasts, k) }
 
   if ledger.blocks.covering(start) is some(block) and block.start == start {
     prove every k in 0..min(block.size - 1, 64) { not has_bit(lasts, k) }
-    if start % 64 + block.size <= 64 {
-      prove has_bit(lasts, block.size - 1)
-      prove lasts != 0 and lasts.trailing_zeros() == block.size - 1
-    } else {
-      prove every k in 0..64 { not has_bit(lasts, k) }
-      prove lasts == 0
-      prove overhang(memory, start / 64) == block.size
-    }
+    if start % 64 + block.size <= 64 { prove has_bit(lasts, block.size - 1) }
   }
 }
 

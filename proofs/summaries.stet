@@ -112,11 +112,6 @@ proof fn levels_are_in_order(chunks: Int, low: Int, high: Int) {
   claim level_start(chunks, low) <= level_start(chunks, high)
 }
 
-proof fn fewer_chunks_use_fewer_entries(few: Int, many: Int, level: Int) {
-  require few <= many
-  claim entries_at(few, level) <= entries_at(many, level)
-}
-
 pub proof fn same_shape(a: Tree, b: Tree) {
   require a.chunks == b.chunks
   claim a.depth == b.depth and a.size == b.size and a.level_at == b.level_at
@@ -143,8 +138,6 @@ proof fn reads_its_node(tree: Tree, memory: [u8], level: Int, entry: Int) {
   claim every k in 0..fanout {
     child_of(memory[at..at + node_size], k) == entry_of(tree.chunks, memory, level, first + k)
   }
-
-  levels_are_in_order(tree.chunks, level + 1, tree.depth)
 }
 
 proof fn sums_up_its_node(tree: Tree, memory: [u8], level: Int, entry: Int) {
@@ -162,41 +155,12 @@ proof fn sums_up_its_node(tree: Tree, memory: [u8], level: Int, entry: Int) {
   )
 
   reads_its_node(tree, memory, level, entry)
-  first = entry / fanout * fanout
-  prove every other in first..first + fanout {
-    entry_of(tree.chunks, memory, level, other)
-      == child_of(memory[at..at + node_size], other - first)
-  }
-
-  summary = all_children(memory[at..at + node_size])
-  prove every want: Want {
-    every other in first..first + fanout {
-      if entry_of(tree.chunks, memory, level, other).offers(want) { summary.offers(want) }
-    }
-  } by {
-    prove child_of(memory[at..at + node_size], other - first).offers(want)
-  }
 }
 
 proof fn only_used_entries_offer(tree: Tree, memory: [u8], level: Int, entry: Int, want: Want) {
   require tree.is_sound(memory) and 0 <= level < tree.depth
   require entry_of(tree.chunks, memory, level, entry).offers(want)
   claim entry < entries_at(tree.chunks, level)
-
-  blank_offers_nothing(Summary {})
-}
-
-proof fn same_bytes_make_the_same_entry(chunks: Int, a: [u8], b: [u8], level: Int, entry: Int) {
-  spec at = node_start(chunks, level, entry)
-
-  require entry >= 0 and a.size == b.size and at + node_size <= a.size
-  require every i in at..at + node_size { a[i] == b[i] }
-
-  claim entry_of(chunks, a, level, entry) == entry_of(chunks, b, level, entry)
-
-  prove a[at..at + node_size] == b[at..at + node_size]
-  unfold entry_of(chunks, a, level, entry)
-  unfold entry_of(chunks, b, level, entry)
 }
 
 proof fn writes_one_entry(
@@ -234,18 +198,8 @@ proof fn writes_one_entry(
     if other_level == level and other / fanout == entry / fanout {
       prove child_of(after[at..at + node_size], other % fanout)
         == entry_of(tree.chunks, after, level, other)
-      prove child_of(before[at..at + node_size], other % fanout)
-        == entry_of(tree.chunks, before, level, other)
-      prove (other == entry) == (other % fanout == entry % fanout)
-      prove entry_of(tree.chunks, after, level, other)
-        == if other == entry { summary } else { entry_of(tree.chunks, before, level, other) }
     } else {
       if other_level < level { levels_are_in_order(tree.chunks, other_level + 1, level) }
-      if other_level > level { levels_are_in_order(tree.chunks, level + 1, other_level) }
-      other_at = node_start(tree.chunks, other_level, other)
-      prove other_at + node_size <= at or at + node_size <= other_at
-      levels_are_in_order(tree.chunks, other_level + 1, tree.depth)
-      same_bytes_make_the_same_entry(tree.chunks, before, after, other_level, other)
     }
   }
 }
@@ -274,8 +228,6 @@ proof fn moves_up(
   } by {
     summary = tree.stored(after, other_level + 1, node)
     prove sums_up(summary, tree.chunks, before, other_level, node)
-    unfold sums_up(summary, tree.chunks, before, other_level, node)
-    unfold sums_up(summary, tree.chunks, after, other_level, node)
   }
 }
 
@@ -299,9 +251,6 @@ proof fn merges_up(
 
   prove sums_up(above, tree.chunks, before, level, entry / fanout)
   prove entry_of(tree.chunks, after, level, entry) == written
-  prove sums_up(above.merged(summary), tree.chunks, after, level, entry / fanout) by {
-    unfold sums_up(above, tree.chunks, before, level, entry / fanout)
-  }
 
   moves_up(tree, before, after, level, entry, written, above.merged(summary))
 }
@@ -314,16 +263,7 @@ proof fn root_offers(tree: Tree, memory: [u8], level: Int, entry: Int, want: Wan
   decreases tree.depth - level
   claim tree.root.offers(want)
 
-  if level < tree.depth {
-    prove sums_up(
-      tree.stored(memory, level + 1, entry / fanout),
-      tree.chunks,
-      memory,
-      level,
-      entry / fanout,
-    )
-    root_offers(tree, memory, level + 1, entry / fanout, want)
-  }
+  if level < tree.depth { root_offers(tree, memory, level + 1, entry / fanout, want) }
 }
 
 pub proof fn root_offers_each_leaf(tree: Tree, memory: [u8], chunk: Int, want: Want) {
@@ -348,8 +288,6 @@ proof fn entries_only_offer_leaves(tree: Tree, memory: [u8], level: Int, entry: 
       only_used_entries_offer(tree, memory, level - 1, below, want)
       entries_only_offer_leaves(tree, memory, level - 1, below, want)
     }
-
-    prove sums_up(tree.stored(memory, level, entry), tree.chunks, memory, level - 1, entry)
   }
 }
 
@@ -381,7 +319,6 @@ proof fn unused_entries_are_blank(tree: Tree, memory: [u8], used: Int, level: In
       level - 1,
       entry,
     )
-    blank_offers_nothing(Summary {})
     blank_offers_nothing(entry_of(tree.chunks, memory, level, entry))
   }
 }
@@ -396,7 +333,6 @@ proof fn unused_nodes_are_zeros(tree: Tree, memory: [u8], used: Int, level: Int)
 
   claim unused <= end <= memory.size and every i in unused..end { memory[i] == 0 }
 
-  fewer_chunks_use_fewer_entries(used, tree.chunks, level + 1)
   levels_are_in_order(tree.chunks, level + 1, tree.depth)
   prove every i in unused..end { memory[i] == 0 } by {
     node = (i - start) / node_size
@@ -404,9 +340,6 @@ proof fn unused_nodes_are_zeros(tree: Tree, memory: [u8], used: Int, level: Int)
     k = if byte < classes_at { byte / 4 } else { (byte - classes_at) / 8 }
     unused_entries_are_blank(tree, memory, used, level, fanout * node + k)
     unfold entry_of(tree.chunks, memory, level, fanout * node + k)
-    unfold child_of(memory[start + node * node_size..start + node * node_size + node_size], k)
-    prove memory.load_le32(start + node * node_size + 4 * k) == 0
-    prove memory.load_le64(start + node * node_size + classes_at + 8 * k) == 0
   }
 }
 
@@ -421,8 +354,6 @@ pub proof fn zeros_are_sound(tree: Tree, memory: [u8]) {
       entry_of(tree.chunks, memory, level, entry) == Summary {}
     }
   }
-
-  blank_offers_nothing(Summary {})
 }
 
 pub proof fn classes_are_in_order(a: HoleSize, b: HoleSize) {

@@ -140,7 +140,13 @@ pub spec fn ranks_no_lower(trial: Trial, policy: Policy, other: Policy) -> Bool 
 pub spec fn has_heard(before: Judge, trial: Trial, after: Judge) -> Bool {
   heard = before.recent + [trial]
   if Policy.all.any(rival => has_earned(before.rules, heard, before.policy, rival)) {
-    has_earned(before.rules, heard, before.policy, after.policy) and after.recent.is_empty()
+    has_earned(before.rules, heard, before.policy, after.policy)
+      and after.recent.is_empty()
+      and every rival in Policy.all {
+        if has_earned(before.rules, heard, before.policy, rival) {
+          ranks_no_lower(trial, after.policy, rival)
+        }
+      }
   } else {
     after.policy == before.policy
       and after.recent == heard[max(heard.size + 1 - before.rules.wins_needed, 0)..]

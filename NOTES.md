@@ -10,15 +10,15 @@
 2. My blocks never move, and neither the heap nor a ghost ever changes what I wrote in them.
 3. The ghosts stay in their slice of the region, which is never larger than the budget that I gave.
 4. A ghost that runs the zone's current policy gets exactly the zone's real offsets.
-5. A policy only changes after one rival has won by the margin in the required number of trials in a row.
+5. A policy only changes after one rival has won by the margin that I gave, in the number of trials in a row that I asked for.
 6. Every switch is in the log, with the trials that earned it.
-7. Freeing something that isn't a live block is refused, and changes nothing.
+7. Freeing something that isn't a live block is refused, and a request that's refused changes nothing.
 
 ## Other rules
 - The caller picks a block's zone, and a full zone doesn't borrow from another.
 - A block of 0 bytes takes 16, so it has an offset of its own.
 - A refused request isn't counted, and isn't fed to the ghosts.
-- Zones take turns at trials, and one that has had no request since its last trial is passed over.
+- Zones take turns at trials, in a circle from zone 0, and one that has had no request since its last trial is passed over.
 - A tie is never a win, even with a margin of 0.
 - A rival that runs out of room for a block that the real zone could place loses that trial.
 - If several rivals complete a streak at once, the smallest footprint in the latest trial wins, then the fewest steps, and then the order first, next, best, worst.

@@ -67,18 +67,39 @@ A request takes time that's logarithmic in the zone's size, under every policy. 
 
 ## What's proved
 
-These hold for every call that returns.
+These hold for any options and any sequence of calls, whatever you write in your blocks.
 
-- Given a zone's trials one by one, the judge changes its policy exactly when one rival has won the required number in a row, by the margin and within the search allowance. Measuring each trial and giving it to that zone's judge, ending streaks when one is dropped, and choosing among several such rivals are only tested.
-- An allocation or a free that changes a policy adds a log entry that names the zone, both policies and trials that meet the rules. No other entry is added, and only `take_log` removes any.
+**Blocks**
+- No two live blocks overlap. A new block is inside the zone that you named, and has the size that you asked for, rounded up. No other block comes, goes or moves.
+- An allocation is refused exactly when there's no such zone, or the zone has no gap that's large enough.
+- `free` and `bytes` are refused exactly when no live block starts at the offset. `free` removes just that block, and `bytes` lends just its contents.
+- An allocation or a free that's refused changes nothing.
 - Allocating, freeing and holding auditions never change a byte of any zone's contents.
-- Auditions change nothing in the region but the ghosts' slice, which is within the budget and never grows.
-- A free that's refused changes nothing.
+- A footprint is the pages that hold part of a live block.
+- `allocate` and `free` don't panic, unless a count of requests, trials or search steps passes 2^56.
+
+**Ghosts**
+- Throughout a trial, the current policy's ghost has the zone's own map, byte for byte, and every block at its real offset.
+- A rival's ghost has room set aside for each real block and nothing else, until it runs out of room.
+- The ghosts' slice is within the budget and never grows. A request changes nothing in the region but that slice and its own zone's bookkeeping.
+
+**Trials and switches**
+- After each rest, the next busy zone in the circle gets a trial. It's finished after `trial_length` of that zone's requests, or dropped when `patience` runs out.
+- A ghost's score has its mean footprint over just those requests. Each finished trial goes to its own zone's judge, once, and a dropped one ends that zone's streaks.
+- A zone changes its policy exactly when one rival has won the required number of trials in a row, by the margin and within the search allowance that you gave. Of several such rivals, the best in the latest trial takes over.
+- Each switch adds a log entry that names the zone, both policies, your rules and the trials that earned it. No other entry is added, and only `take_log` removes any.
+
+The proofs don't say that a call ends or how long it takes, and they don't cover running out of memory. `stet prove` lists four small functions that claims call, and that it assumes to return. The main claims are in audition.stet, and the lemmas are in proofs/. `stet doc FILE --code` prints a file without its proofs.
 
 ## What's checked as it runs
 
-At every allocation of a trial, the ghost of the current policy has to get the zone's real offset, or the heap panics. Indexes and sums that aren't proved are checked too.
+One check is left out of the proof that requests don't panic, which is that a trial isn't fed after its last request. A separate claim shows that it can't fail. Outside `allocate` and `free`, indexes and sums that aren't proved are checked too.
 
 ## What's only tested
 
-Where blocks go is compared with a plain list of blocks, as are the footprints, the ghosts' footprints and the timing of trials and switches. That covers the rules that blocks never overlap or move, that a request is only refused when there's no room, and that the current policy's ghost never strays. Examples test the count of search steps, and that only a live block can be freed or read. test/large.stet runs a 6 GiB region with a million blocks.
+- **Which gap a block gets.** The proofs allow any that fits. Each policy's choice is compared with a plain list of blocks, in the real zone and in each ghost. That's also the only check that a rival's ghost follows its own policy, and is only marked as out of room when it is.
+- **Search costs.** The proofs follow a ghost's count of steps to the judge, but don't say what the count should be. The same plain list works out the cost of every search, and whole heaps are compared with it under rules where costs take wins away.
+- **Setting up.** Tests check that `Heap.new` makes the zones as large as it can, and only fails when it should.
+- **The log's wording,** by examples.
+
+test/large.stet runs a 6 GiB region with a million blocks.

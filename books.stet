@@ -22,7 +22,7 @@ pub fn Books.new(pages: Pages) -> Books {
 }
 
 // Returns the start of a new block, or none if no gap is large enough.
-pub inline fn Books.allocate(
+internal inline fn Books.allocate(
   edit self,
   edit memory: [u8],
   policy: Policy,
@@ -54,7 +54,7 @@ pub inline fn Books.allocate(
   placed.start
 }
 
-pub inline fn Books.release(edit self, edit memory: [u8], start: Granules, size: Granules) {
+internal inline fn Books.release(edit self, edit memory: [u8], start: Granules, size: Granules) {
   require size >= 1
   proved require @is_sound(memory) and @blocks().has(start, size)
   claim never panics
@@ -70,7 +70,7 @@ pub inline fn Books.release(edit self, edit memory: [u8], start: Granules, size:
 }
 
 // Returns the size of the block that starts here, if there's one.
-pub inline fn Books.size_of(self, memory: [u8], start: Granules) -> Granules? {
+internal inline fn Books.size_of(self, memory: [u8], start: Granules) -> Granules? {
   proved require @is_sound(memory)
   claim if result is some(size) {
     @blocks().has(start, size)

@@ -25,7 +25,7 @@ pub fn Edges.new() -> Edges {
   Edges { holes: Spans.new() }
 }
 
-pub inline fn Edges.write(edit self, edit memory: [u8], hole: Hole) {
+internal inline fn Edges.write(edit self, edit memory: [u8], hole: Hole) {
   proved require @is_sound(memory) and hole.size >= 1 and hole.start + hole.size < span_of(memory)
   proved require @holes.is_clear(hole.start - 1, hole.start + hole.size + 1)
   proved require hole.start + hole.size <= units.max_granules
@@ -35,7 +35,7 @@ pub inline fn Edges.write(edit self, edit memory: [u8], hole: Hole) {
   @holes.add(hole.start, hole.size)
 }
 
-pub inline fn Edges.erase(edit self, edit memory: [u8], hole: Hole) {
+internal inline fn Edges.erase(edit self, edit memory: [u8], hole: Hole) {
   proved require @is_sound(memory) and @holes.has(hole.start, hole.size)
   claim @is_sound(memory) and @holes.is_without(old @holes, hole.start, hole.size)
 
@@ -44,7 +44,7 @@ pub inline fn Edges.erase(edit self, edit memory: [u8], hole: Hole) {
 }
 
 // `end` is where a block starts, so an edge there can only be a hole's end.
-pub inline fn Edges.hole_ending_at(self, memory: [u8], end: Granules) -> Hole? {
+internal inline fn Edges.hole_ending_at(self, memory: [u8], end: Granules) -> Hole? {
   proved require @is_sound(memory) and end < span_of(memory) and not @holes.covers(end)
   claim if result is some(hole) {
     @holes.has(hole.start, hole.size) and hole.start + hole.size == end
@@ -62,7 +62,7 @@ pub inline fn Edges.hole_ending_at(self, memory: [u8], end: Granules) -> Hole? {
 }
 
 // `start` is where a block ends, so an edge there can only be a hole's start.
-pub inline fn Edges.hole_starting_at(self, memory: [u8], start: Granules) -> Hole? {
+internal inline fn Edges.hole_starting_at(self, memory: [u8], start: Granules) -> Hole? {
   proved require @is_sound(memory) and start < span_of(memory) and not @holes.covers(start - 1)
   claim if result is some(hole) {
     @holes.has(hole.start, hole.size) and hole.start == start
@@ -91,7 +91,7 @@ pub type ChunkHoles {
   claim 64 * @chunk <= @from <= 64 * @chunk + 64 and has_edges_from(@edges, @memory, @chunk, @from)
   claim @from == 64 * @chunk + 64 or not @source.holes.covers(@from - 1)
 
-pub inline fn Edges.holes_in(self, memory: [u8], chunk: Chunk) -> ChunkHoles {
+internal inline fn Edges.holes_in(self, memory: [u8], chunk: Chunk) -> ChunkHoles {
   proved require @is_sound(memory) and 64 * chunk < span_of(memory)
   claim identical(result.source, self) and result.chunk == chunk
   claim every at in 64 * chunk..result.from { not @holes.starts_at(at) }

@@ -18,7 +18,7 @@ pub const slot_size = 4 + 4 * policy_count
 // A table's memory is zeros at first.
 pub fn memory_size(max_blocks: u32) -> Size { (Int(max_blocks) * 3 / 2 + 1) * slot_size }
 
-pub fn put(edit memory: [u8], start: Granules, starts: Starts) {
+internal fn put(edit memory: [u8], start: Granules, starts: Starts) {
   proved require is_sound(memory) and vacancies(memory) >= 1
   claim never panics
   claim is_sound(memory) and vacancies(memory) >= vacancies(old memory) - 1
@@ -37,7 +37,7 @@ pub fn put(edit memory: [u8], start: Granules, starts: Starts) {
   proof fills_one_slot(old memory, memory, start, at / slot_size)
 }
 
-pub fn get(memory: [u8], start: Granules) -> Starts {
+internal fn get(memory: [u8], start: Granules) -> Starts {
   proved require is_sound(memory) and vacancies(memory) >= 1
   claim never panics
   claim every k in 0..policy_count { result[k] == start_in(memory, start, k) }

@@ -56,7 +56,7 @@ pub fn Ghosts.new(pages: Pages, trial_length: TrialLength) -> Ghosts {
 }
 
 // Starts a trial, by copying a real zone's boundaries into every ghost.
-pub fn Ghosts.begin(
+internal fn Ghosts.begin(
   edit self,
   edit memory: [u8],
   real: HoleMap,
@@ -103,7 +103,7 @@ pub fn Ghosts.begin(
 // Feeds the ghosts an allocation, which the real zone put at `real_start`. Rivals are measured
 // against the current policy's ghost, so the caller has to prove that this one will put it there
 // too.
-pub fn Ghosts.allocate(edit self, edit memory: [u8], real_start: Granules, size: Granules) {
+internal fn Ghosts.allocate(edit self, edit memory: [u8], real_start: Granules, size: Granules) {
   require not @is_done()
   proved require @is_sound(memory) and size >= 1 and real_start + size <= @capacity
   proved require @blocks.is_clear(real_start, real_start + size)
@@ -163,7 +163,7 @@ pub fn Ghosts.allocate(edit self, edit memory: [u8], real_start: Granules, size:
 }
 
 // Feeds the ghosts the release of the block that's really at `real_start`.
-pub fn Ghosts.release(edit self, edit memory: [u8], real_start: Granules, size: Granules) {
+internal fn Ghosts.release(edit self, edit memory: [u8], real_start: Granules, size: Granules) {
   require not @is_done()
   proved require @is_sound(memory) and @blocks.has(real_start, size)
   proved require every at in real_start..real_start + size { @control().is_used(at) }

@@ -54,7 +54,7 @@ pub fn HoleMap.memory_size(self) -> Size { @tree_at + @tree.size }
 
 // Becomes a copy of a map of the same size. A map's memory is all zeros above its top, so the time
 // that this takes depends on the two tops and not on the zone's size.
-pub fn HoleMap.copy_from(edit self, edit memory: [u8], source: HoleMap, source_memory: [u8]) {
+internal fn HoleMap.copy_from(edit self, edit memory: [u8], source: HoleMap, source_memory: [u8]) {
   require @capacity == source.capacity
   proved require @is_sound(memory) and source.is_sound(source_memory)
   claim never panics
@@ -78,7 +78,7 @@ pub fn HoleMap.footprint(self) -> Size {
 
 // Finds room for a block. It goes at the bottom of a hole, or on the top if no hole is large
 // enough. If it doesn't fit there either, nothing changes.
-pub simd fn HoleMap.place(
+internal simd fn HoleMap.place(
   edit self,
   edit memory: [u8],
   policy: Policy,
@@ -120,7 +120,7 @@ pub simd fn HoleMap.place(
 }
 
 // Gives a block's room back. The caller has to know that there's such a block.
-pub simd fn HoleMap.release(edit self, edit memory: [u8], start: Granules, size: Granules) {
+internal simd fn HoleMap.release(edit self, edit memory: [u8], start: Granules, size: Granules) {
   require size >= 1, start + size <= @top
   proved require @is_sound(memory) and every at in start..start + size { @is_used(at) }
   claim @is_sound(memory) and @capacity == old @capacity
@@ -385,7 +385,7 @@ pub spec fn HoleMap.is_sound(self, memory: [u8]) -> Bool {
 // them to say that two maps that were alike have taken the same request.
 pub data Outcome { map: HoleMap, memory: List<u8>, start: Granules? }
 
-pub fn HoleMap.after_place(self, memory: [u8], policy: Policy, size: Granules) -> Outcome? {
+internal fn HoleMap.after_place(self, memory: [u8], policy: Policy, size: Granules) -> Outcome? {
   proved require @is_sound(memory)
 
   var map = copy self, bytes = copy memory
@@ -393,7 +393,7 @@ pub fn HoleMap.after_place(self, memory: [u8], policy: Policy, size: Granules) -
   Outcome { map, memory: bytes, start }
 }
 
-pub fn HoleMap.after_release(self, memory: [u8], start: Granules, size: Granules) -> Outcome? {
+internal fn HoleMap.after_release(self, memory: [u8], start: Granules, size: Granules) -> Outcome? {
   proved require @is_sound(memory) and every at in start..start + size { @is_used(at) }
 
   var map = copy self, bytes = copy memory

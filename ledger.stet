@@ -25,7 +25,7 @@ pub fn Ledger.new() -> Ledger {
 }
 
 // Returns the size of the block that starts here, if there's one.
-pub inline fn Ledger.size_of(self, memory: [u8], start: Granules) -> Granules? {
+internal inline fn Ledger.size_of(self, memory: [u8], start: Granules) -> Granules? {
   proved require @is_sound(memory)
   claim if result is some(size) { @blocks.has(start, size) } else { not @blocks.starts_at(start) }
 
@@ -38,7 +38,7 @@ pub inline fn Ledger.size_of(self, memory: [u8], start: Granules) -> Granules? {
   if lasts == 0 { Int(record.load_le32(overhang_at)) } else { lasts.trailing_zeros() + 1 }
 }
 
-pub inline fn Ledger.enter(edit self, edit memory: [u8], start: Granules, size: Granules) {
+internal inline fn Ledger.enter(edit self, edit memory: [u8], start: Granules, size: Granules) {
   require size >= 1
   proved require @is_sound(memory) and @blocks.is_clear(start, start + size)
   proved require start + size <= units.max_granules
@@ -50,7 +50,12 @@ pub inline fn Ledger.enter(edit self, edit memory: [u8], start: Granules, size: 
   @blocks.add(start, size)
 }
 
-pub inline fn Ledger.strike_out(edit self, edit memory: [u8], start: Granules, size: Granules) {
+internal inline fn Ledger.strike_out(
+  edit self,
+  edit memory: [u8],
+  start: Granules,
+  size: Granules,
+) {
   require size >= 1
   proved require @is_sound(memory) and @blocks.has(start, size)
   claim @is_sound(memory)

@@ -96,7 +96,7 @@ pub proof fn spans_are_whole(spans: Spans, at: Int, other: Int) {
   claim if spans.covering(at) is some(span) and span.covers(other) { spans.covering(other) == span }
 }
 
-pub inline fn Spans.add(edit self, start: Size, size: Size) {
+internal inline fn Spans.add(edit self, start: Size, size: Size) {
   proved require size >= 1 and start + size <= max_granules and @is_clear(start, start + size)
   claim @is_with(old self, start, size)
 
@@ -107,7 +107,7 @@ pub inline fn Spans.add(edit self, start: Size, size: Size) {
   @all = proof_only(@all + [Span { start, size }])
 }
 
-pub inline fn Spans.remove(edit self, start: Size, size: Size) {
+internal inline fn Spans.remove(edit self, start: Size, size: Size) {
   proved require @has(start, size)
   claim @is_without(old self, start, size)
 

@@ -91,7 +91,7 @@ pub fn Tree.new(chunks: Chunk) -> Tree {
 }
 
 // Becomes a copy of a tree of the same shape. Neither may have a hole past the first `chunks`.
-pub fn Tree.copy_from(
+internal fn Tree.copy_from(
   edit self,
   edit memory: [u8],
   source: Tree,
@@ -127,7 +127,7 @@ inline fn Tree.node_at(self, level: Int, entry: Chunk) -> Size {
 }
 
 // Replaces a chunk's summary.
-pub inline fn Tree.set(edit self, edit memory: [u8], chunk: Chunk, summary: Summary) {
+internal inline fn Tree.set(edit self, edit memory: [u8], chunk: Chunk, summary: Summary) {
   proved require @is_sound(memory) and chunk < @chunks
   claim @is_sound(memory) and @chunks == old @chunks
   claim has_new_leaf(@chunks, old memory, memory, chunk, summary)
@@ -158,7 +158,7 @@ pub inline fn Tree.set(edit self, edit memory: [u8], chunk: Chunk, summary: Summ
 }
 
 // Adds to a chunk's summary. This is quicker than `set`, since no sibling has to be read.
-pub inline fn Tree.add(edit self, edit memory: [u8], chunk: Chunk, summary: Summary) {
+internal inline fn Tree.add(edit self, edit memory: [u8], chunk: Chunk, summary: Summary) {
   spec merged = (old self).leaf(old memory, chunk).merged(summary)
 
   proved require @is_sound(memory) and chunk < @chunks
@@ -190,7 +190,7 @@ pub inline fn Tree.add(edit self, edit memory: [u8], chunk: Chunk, summary: Summ
 
 // Returns the lowest chunk that has such a hole, which the root has to show that there is. Each
 // node that's read adds one to `steps`.
-pub inline fn Tree.first(self, memory: [u8], want: Want, edit steps: Size) -> Chunk {
+internal inline fn Tree.first(self, memory: [u8], want: Want, edit steps: Size) -> Chunk {
   proved require @is_sound(memory) and @root.offers(want)
   claim result < @chunks and @leaf(memory, result).offers(want)
 
@@ -198,7 +198,13 @@ pub inline fn Tree.first(self, memory: [u8], want: Want, edit steps: Size) -> Ch
 }
 
 // Returns the lowest chunk above `chunk` that has such a hole.
-pub inline fn Tree.next(self, memory: [u8], want: Want, chunk: Chunk, edit steps: Size) -> Chunk? {
+internal inline fn Tree.next(
+  self,
+  memory: [u8],
+  want: Want,
+  chunk: Chunk,
+  edit steps: Size,
+) -> Chunk? {
   proved require @is_sound(memory) and chunk < @chunks
   claim if result is some(found) { found < @chunks and @leaf(memory, found).offers(want) }
 

@@ -102,4 +102,4 @@ One check is left out of the proof that requests don't panic, which is that a tr
 - **Setting up.** Tests check that `Heap.new` makes the zones as large as it can, and only fails when it should.
 - **The log's wording,** by examples.
 
-test/large.stet runs a 6 GiB region with a million blocks.
+test/large.stet runs a 6 GiB region with a million blocks. slow/importer.sh checks that the claims also prove in a program that imports the package. Run it after you change one.

@@ -101,22 +101,18 @@ internal fn Ghosts.begin(
 }
 
 // Feeds the ghosts an allocation, which the real zone put at `real_start`. Rivals are measured
-// against the current policy's ghost, so the caller has to prove that this one will put it there
-// too.
+// against the current policy's ghost, so the ghosts only stay sound if that one puts it there too.
 internal fn Ghosts.allocate(edit self, edit memory: [u8], real_start: Granules, size: Granules) {
   require not @is_done()
   proved require @is_sound(memory) and size >= 1 and real_start + size <= @capacity
   proved require @blocks.is_clear(real_start, real_start + size)
-  proved require @control().after_place(@control_in(memory), @incumbent, size) is some(outcome)
-    and outcome.start == real_start
   claim never panics except [units.tally]
   claim has_measured(old self, self) and @allocations == old @allocations + 1
-  claim @is_sound(memory)
-    and @blocks.is_with(old @blocks, real_start, size)
-    and @incumbent == old @incumbent
+  claim @blocks.is_with(old @blocks, real_start, size) and @incumbent == old @incumbent
   claim (old self).control().after_place((old self).control_in(old memory), @incumbent, size)
       is some(outcome)
     and outcome.is_left_in(@control(), @control_in(memory))
+    and (outcome.start != real_start or @is_sound(memory))
 
   var starts = [u32(0); policy_count]
   for k, edit ghost in @each {

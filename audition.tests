@@ -233,3 +233,9 @@ test "each failure says what's wrong" {
   expect Heap.new(1 << 17, 1000, quick) fails :ghosts_need(11_588)
   expect "{SetupError.ghosts_need(11_588)}".contains("a budget of 11588 bytes")
 }
+
+// A budget of 0 gets a refusal that names the ghosts' size, without making so large a region.
+test "a region of over 32 GiB is accepted while its zone is under that" {
+  expect Heap.new(each(33, 36) << 30, 0) fails :ghosts_need(_)
+  expect Heap.new(37 << 30, 0) fails :zone_too_large
+}

@@ -50,6 +50,20 @@ pub fn Plan.new(
       and result.size - result.ghosts_at == ghosts.memory_size(result.pages, trial_length)
   }
 
+  // Another page in each zone wouldn't fit.
+  claim if succeeds {
+    result.pages < units.max_pages
+      and bytes_needed(result.pages + 1, zones, trial_length) > region_size
+  }
+
+  // Each refusal is true.
+  claim if fails :region_too_small { bytes_needed(1, zones, trial_length) > region_size }
+  claim if fails :zone_too_large {
+    bytes_needed(units.max_pages, zones, trial_length) <= region_size
+  }
+
+  claim if fails :ghosts_need(needed) { needed > ghost_budget }
+
   most_pages = region_size / zones / page_size
   if most_pages > units.max_pages { fail :zone_too_large }
   if most_pages == 0 or bytes_needed(1, zones, trial_length) > region_size {

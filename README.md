@@ -34,7 +34,7 @@ fn main() {
 
 | Option | Default | Meaning |
 |-|-|-|
-| `zones` | 1 | Equal parts of the region, of under 32 GiB each. Each has its own policy. |
+| `zones` | 1 | Equal parts of the region, each with its own policy. A zone holds under 32 GiB of blocks. |
 | `policy` | `:first_fit` | What each zone starts with. policies.stet describes them. |
 | `trial_length` | 20,000 | The zone's requests in a trial. A trial only shows what happens within it, so make it longer than most blocks live. |
 | `rest_length` | 180,000 | The heap's requests before each trial. `1 << 56` turns auditions off. |
@@ -69,6 +69,9 @@ A request takes time that's logarithmic in the zone's size, under every policy. 
 
 These hold for any options and any sequence of calls, whatever you write in your blocks.
 
+**Setting up**
+- The plan that divides a region makes the zones as large as they can be. If it says that the region is too small, or that a zone would be too large, that's true.
+
 **Blocks**
 - No two live blocks overlap. A new block is inside the zone that you named, and has the size that you asked for, rounded up. No other block comes, goes or moves.
 - An allocation is refused exactly when there's no such zone, or the zone has no gap that's large enough.
@@ -99,7 +102,7 @@ One check is left out of the proof that requests don't panic, which is that a tr
 
 - **Which gap a block gets.** The proofs allow any that fits. Each policy's choice is compared with a plain list of blocks, in the real zone and in each ghost. That's also the only check that a rival's ghost follows its own policy, and is only marked as out of room when it is.
 - **Search costs.** The proofs follow a ghost's count of steps to the judge, but don't say what the count should be. The same plain list works out the cost of every search, and whole heaps are compared with it under rules where costs take wins away.
-- **Setting up.** Tests check that `Heap.new` makes the zones as large as it can, and only fails when it should.
+- **Setting up.** That `Heap.new` follows that plan and fails for no other reason, and that the budget which a refusal names would do.
 - **The log's wording,** by examples.
 
 test/large.stet runs a 6 GiB region with a million blocks. slow/importer.sh checks that the claims also prove in a program that imports the package. Run it after you change one.

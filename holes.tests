@@ -129,3 +129,14 @@ test "the map places blocks as a plain list does, while the policy changes" (see
     expect rig.memory.all(byte => byte == 0)
   }
 }
+
+test "every policy finds a hole at the far end of the largest zone" {
+  var rig = Rig.new(units.max_pages - 1)
+  floor = rig.map.capacity - 200
+  for size in [floor, 1, 198, 1] { _ = rig.place(size) }
+  rig.release(floor + 1, 198)
+  expect rig.place(198, each(Policy.all)) == floor + 1 and rig.place(1) is none
+
+  rig.release(0, floor)
+  expect rig.map.footprint() == 1 and rig.place(floor) == 0
+}

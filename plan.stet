@@ -12,7 +12,7 @@ SetupError is Shown {
   fn text(self) -> Text {
     match self {
       :region_too_small => "the region is too small for the ghosts and a page in each zone"
-      :zone_too_large => "a zone can't be larger than 32 GiB, so the region needs more zones"
+      :zone_too_large => "a zone has to be under 32 GiB, so the region needs more zones"
       :ghosts_need(bytes) =>
         "the ghosts need a budget of {bytes} bytes, or else more zones or shorter trials"
     }
@@ -64,14 +64,13 @@ pub fn Plan.new(
 
   claim if fails :ghosts_need(needed) { needed > ghost_budget }
 
-  most_pages = region_size / zones / page_size
-  if most_pages > units.max_pages { fail :zone_too_large }
-  if most_pages == 0 or bytes_needed(1, zones, trial_length) > region_size {
-    fail :region_too_small
-  }
+  if bytes_needed(1, zones, trial_length) > region_size { fail :region_too_small }
+  if bytes_needed(units.max_pages, zones, trial_length) <= region_size { fail :zone_too_large }
 
-  var pages = 1, too_many = most_pages + 1
+  var pages = 1, too_many = units.max_pages
   while too_many - pages > 1 {
+    invariant bytes_needed(pages, zones, trial_length) <= region_size
+    invariant bytes_needed(too_many, zones, trial_length) > region_size
     decreases too_many - pages
 
     middle = (pages + too_many) / 2
@@ -99,9 +98,9 @@ pub fn Plan.new(
   }
 }
 
-fn bytes_needed(pages: Pages, zones: ZoneCount, trial_length: TrialLength) -> Int {
+fn bytes_needed(pages: Pages, zones: ZoneCount, trial_length: TrialLength) -> i128 {
   per_zone = pages * page_size + books.memory_size(pages)
-  zones * per_zone + ghosts.memory_size(pages, trial_length)
+  i128(zones) * i128(per_zone) + ghosts.memory_size(pages, trial_length)
 }
 
 pub fn Plan.books_start(self, zone: Size) -> Size { @books_at + zone * @books_size }

@@ -27,3 +27,10 @@ test "extreme sizes are planned or refused" {
   expect Plan.new(1 << 56, any_budget, 1 << 21, 1).size <= 1 << 56
   expect Plan.new(32 << 30, any_budget, 1, 1).zone_size > 26 << 30
 }
+
+test "the largest zone is a page short of 32 GiB" {
+  zones = each(1, 3)
+  too_large = Size(bytes_needed(units.max_pages, zones, 100))
+  expect Plan.new(too_large, any_budget, zones, 100) fails :zone_too_large
+  expect Plan.new(too_large - 1, any_budget, zones, 100).zone_size == (32 << 30) - 4096
+}

@@ -9,3 +9,21 @@ test "the table agrees with a Map when it's as full as a trial can make it" (sta
     expect get(memory, start) == (model.get(u8(start)) else [u32(start); 4])
   }
 }
+
+// Fills a table with a run of blocks of one size, and returns how many other blocks' slots a search
+// passes, on average. With a good hash that's about 1.
+fn mean_detour(blocks: u32, size: Granules) -> Int {
+  var memory = List.filled(memory_size(blocks), u8(0)), passed = 0
+  slots = memory.size / slot_size
+  for n in 0..Int(blocks) {
+    start = n * size
+    put(edit memory, start, [0; 4])
+    passed += (slot_for(memory, start) / slot_size - first_slot(start, slots)).floor_mod(slots)
+  }
+
+  passed / Int(blocks)
+}
+
+test "a default trial of blocks of 283,376 bytes has short searches" {
+  expect mean_detour(20_000, 283_376 / 16) <= 2
+}

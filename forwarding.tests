@@ -27,3 +27,9 @@ fn mean_detour(blocks: u32, size: Granules) -> Int {
 test "a default trial of blocks of 283,376 bytes has short searches" {
   expect mean_detour(20_000, 283_376 / 16) <= 2
 }
+
+// The sizes that defeat a hash are too few to be drawn at random, so this tries them all.
+test "no block size up to 128 KiB makes searches long" {
+  sizes = List.filled_by(8192, k => k + 1)
+  expect sizes.filter(size => mean_detour(300, size) > 5) == []
+}

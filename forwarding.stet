@@ -15,6 +15,8 @@ pub type Starts = [u32; policy_count]
 // A slot has the real start plus one, or 0 if it's vacant, and then the Starts.
 pub const slot_size = 4 + 4 * policy_count
 
+const golden_ratio: u64 = 0x9e37_79b9_7f4a_7c15  // Its fraction, in 64 bits.
+
 // A table's memory is zeros at first.
 pub fn memory_size(max_blocks: u32) -> Size { (Int(max_blocks) * 3 / 2 + 1) * slot_size }
 
@@ -78,10 +80,13 @@ fn slot_for(memory: [u8], start: Granules) -> Size {
   panic("a trial has fewer requests than the table has slots")
 }
 
+// Blocks of one size have evenly spaced starts. One multiplication leaves them evenly spaced, which
+// for some sizes crowds them into neighboring slots, so the product is folded and multiplied again.
 inline fn first_slot(start: Granules, slots: Size) -> Size {
   claim slots == 0 or result < slots
 
-  Int((u64(start) *% 0x9e37_79b9_7f4a_7c15).mul_high(u64(slots)))
+  spread = u64(start) *% golden_ratio
+  Int(((spread ^ (spread >> 32)) *% golden_ratio).mul_high(u64(slots)))
 }
 
 // Where ghost `k` has the block that's really at `start`.

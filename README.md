@@ -79,7 +79,7 @@ These hold for any options and any sequence of calls, whatever you write in your
 - An allocation or a free that's refused changes nothing.
 - Allocating, freeing and holding auditions never change a byte of any zone's contents.
 - A footprint is the pages that hold part of a live block.
-- `allocate` and `free` don't panic, unless a count of requests, trials or search steps passes 2^56.
+- `allocate` and `free` always come to an end. They don't panic, unless a count of requests, trials or search steps passes 2^56.
 
 **Ghosts**
 - Throughout a trial, the current policy's ghost has the zone's own map, byte for byte, and every block at its real offset.
@@ -90,9 +90,10 @@ These hold for any options and any sequence of calls, whatever you write in your
 - After each rest, the next busy zone in the circle gets a trial. It's finished after `trial_length` of that zone's requests, or dropped when `patience` runs out.
 - A ghost's score has its mean footprint over just those requests. Each finished trial goes to its own zone's judge, once, and a dropped one ends that zone's streaks.
 - A zone changes its policy exactly when one rival has won the required number of trials in a row, by the margin and within the search allowance that you gave. Of several such rivals, the best in the latest trial takes over.
+- `policy` and `last_trial` report on the zone that you named.
 - Each switch adds a log entry that names the zone, both policies, your rules and the trials that earned it. No other entry is added, and only `take_log` removes any.
 
-The proofs don't say that a call ends or how long it takes, and they don't cover running out of memory. `stet prove` lists four small functions that claims call, and that it assumes to return. The main claims are in audition.stet, and the lemmas are in proofs/. `stet doc FILE --code` prints a file without its proofs.
+The proofs don't say how long a call takes, and they don't cover running out of memory. `stet prove -v` lists the few functions that claims call, and that it assumes to return. The main claims are in audition.stet, and the lemmas are in proofs/. `stet doc FILE --code` prints a file without its proofs.
 
 ## What's checked as it runs
 

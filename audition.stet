@@ -176,6 +176,7 @@ pub fn Heap.allocate(edit self, size: Size, zone: Int = 0) -> Size fails Refusal
   spec rounded = max(size + 15, 16) / 16 * 16
 
   claim never panics except [units.tally, Heap.is_auditioning]
+  claim terminates
 
   // A request is only refused for a good reason, and then nothing changes.
   claim if not 0 <= zone < @zones.size {
@@ -233,6 +234,7 @@ pub fn Heap.free(edit self, offset: Int) fails Refusal {
   spec zone = offset / (old self).zone_size()
 
   claim never panics except [units.tally, Heap.is_auditioning]
+  claim terminates
 
   // Only a live block can be freed, and any can. Every other block stays as it was.
   claim if (old self).is_live(offset) {
@@ -281,7 +283,15 @@ pub fn Heap.zone_size(self) -> Size { @plan.zone_size }
 // Returns the size of the ghosts' slice of the region, which never changes.
 pub fn Heap.ghost_size(self) -> Size { @region.size - @plan.ghosts_at }
 
-pub fn Heap.policy(self, zone: Int = 0) -> Policy fails Refusal { @zone(zone).judge.policy }
+pub fn Heap.policy(self, zone: Int = 0) -> Policy fails Refusal {
+  claim if 0 <= zone < @zones.size {
+    succeeds and result == @zones[zone].judge.policy
+  } else {
+    fails :no_such_zone
+  }
+
+  @zone(zone).judge.policy
+}
 
 // Returns the bytes of the 4 KiB pages that hold part of a zone's live blocks.
 pub fn Heap.footprint(self, zone: Int = 0) -> Size fails Refusal {
@@ -295,7 +305,15 @@ pub fn Heap.footprint(self, zone: Int = 0) -> Size fails Refusal {
 }
 
 // Returns a zone's latest finished trial, whether or not it led to a switch.
-pub fn Heap.last_trial(self, zone: Int = 0) -> Trial? fails Refusal { @zone(zone).last_trial }
+pub fn Heap.last_trial(self, zone: Int = 0) -> Trial? fails Refusal {
+  claim if 0 <= zone < @zones.size {
+    succeeds and result == @zones[zone].last_trial
+  } else {
+    fails :no_such_zone
+  }
+
+  @zone(zone).last_trial
+}
 
 // Removes the log's entries and returns them, oldest first. The heap never drops one itself.
 pub fn Heap.take_log(edit self) -> List<Switch> {

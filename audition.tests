@@ -239,3 +239,15 @@ test "a region of over 32 GiB is accepted while its zone is under that" {
   expect Heap.new(each(33, 36) << 30, 0) fails :ghosts_need(_)
   expect Heap.new(37 << 30, 0) fails :zone_too_large
 }
+
+test "the budget that a refusal names is the least that will do" (kib: u8, extra_zones: u8) {
+  region_size = (64 + Int(kib)) << 10
+  options = Options { ..quick, zones: 1 + Int(extra_zones % 8) }
+  _ = Heap.new(region_size, 0, options) catch :ghosts_need(needed) {
+    expect Heap.new(region_size, needed - 1, options) fails :ghosts_need(needed)
+    expect Heap.new(region_size, needed, options).ghost_size() == needed
+    return
+  }
+
+  panic("ghosts can't fit in no bytes")
+}

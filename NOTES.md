@@ -1,7 +1,10 @@
 # Notes
 
 ## Open questions about the spec
-- **What is a footprint?** It's taken to be the 4 KiB pages that hold any part of a live block, averaged over a trial. The other reading is the highest offset in use, but then one long-lived block near the top would make every policy tie.
+- **Should a trial grow with the zone?** It's a fixed 20,000 requests by default, which hardly changes a large zone. One with 100,000 live blocks stayed on worst fit for 10 million requests, with a footprint 45% above best fit's. Only a longer `trial_length` helps, and that needs a larger budget.
+- **Should a quiet zone give the ghosts up sooner?** One request earns a zone a turn, and it keeps them until `patience` runs out, which takes longer the more zones there are. A busy zone that switches after 600,000 requests on its own took 80 million beside 15 zones that each had one block. The alternative is to drop a trial as soon as it falls far behind.
+- **Should best fit tell large holes apart?** All holes of 128 KiB or more are one class, so among them it acts as first fit. It split a 40 MiB hole when there was an exact one of 128 KiB, and then had no room for 40 MiB. There are 64 classes, so more for large holes means coarser ones below, or more bookkeeping.
+- **What is a footprint?** It's taken to be the 4 KiB pages that hold any part of a live block, averaged over a trial. The other reading is the highest offset in use, but then one long-lived block near the top would make every policy tie. Empty pages aren't handed back to the operating system, so a switch may not lower the memory that the process holds.
 - **How do search costs count?** Only a smaller footprint earns a switch. A search that costs too much more takes the win away, and a cheaper one settles a tie between rivals.
 - **Whose policy changes?** Only that of the zone which was auditioned, since a trial says nothing about another zone's requests.
 
@@ -23,5 +26,4 @@
 - A rival that runs out of room for a block that the real zone could place loses that trial.
 - If several rivals complete a streak at once, the smallest footprint in the latest trial wins, then the fewest steps, and then the order first, next, best, worst.
 - A switch or a dropped trial ends all of that zone's streaks.
-- From 512 bytes up, best fit goes by size class. It looks at no more than eight holes of the request's own class before it tries a larger class, and falls back on first fit if there's none.
-- The footprint is only a measure. Empty pages aren't handed back to the operating system.
+- From 512 bytes up, best fit goes by size class, with four classes for each doubling up to 128 KiB. It looks at no more than eight holes of the request's own class before it tries a larger class, and falls back on first fit if there's none.

@@ -38,7 +38,7 @@ fn main() {
 | `policy` | `:first_fit` | What each zone starts with. policies.stet describes them. |
 | `trial_length` | 20,000 | The zone's requests in a trial. A trial only shows what happens within it, so make it longer than most blocks live. |
 | `rest_length` | 180,000 | The heap's requests before each trial. `1 << 56` turns auditions off. |
-| `patience` | 16 | A trial is dropped once it has taken this many times as long as it would with equally busy zones. |
+| `patience` | 16 | A trial is dropped once it has taken this many times as long as it would with equally busy zones, and another zone makes a request. |
 | `rules.margin_percent` | 2 | How much smaller a rival's mean footprint has to be. |
 | `rules.extra_steps` | 16 | How many more holes and index nodes it may look at for each allocation, on average. |
 | `rules.wins_needed` | 3 | How many trials in a row it has to win. This is at least 2. |
@@ -63,7 +63,11 @@ auditions    1,093      765       575      276      677
 
 ## What it costs
 
-A request takes time that's logarithmic in the zone's size, under every policy. In bench/main.stet, on a shared server, that was about 100 ns with 1,000 live blocks and 350 ns with a million. The default auditions added about half as much again. The request that starts a trial also copies the zone's map four times, which comes to a tenth of the span that's in use. Bookkeeping takes 4.4% of each zone's size. A small record for each zone, its latest trials and the log are kept outside the region.
+A request takes time that's logarithmic in the zone's size, under every policy. During a trial it also looks in a hash table, which takes a few steps on average. In bench/main.stet, on a shared server, that was about 100 ns with 1,000 live blocks and 350 ns with a million. The default auditions added about half as much again.
+
+The request that starts a trial pauses to clear that table and copy the zone's map four times. The copies come to a tenth of the span that's in use, in this zone or the last one auditioned, whichever is more. With 5 GiB in use, that took about 50 ms.
+
+Bookkeeping takes 4.4% of each zone's size. A small record for each zone and each ghost, the latest trials and the log are kept outside the region, and so outside the budget.
 
 ## What's proved
 
@@ -87,13 +91,13 @@ These hold for any options and any sequence of calls, whatever you write in your
 - The ghosts' slice is within the budget and never grows. A request changes nothing in the region but that slice and its own zone's bookkeeping.
 
 **Trials and switches**
-- After each rest, the next busy zone in the circle gets a trial. It's finished after `trial_length` of that zone's requests, or dropped when `patience` runs out.
-- A ghost's score has its mean footprint over just those requests. Each finished trial goes to its own zone's judge, once, and a dropped one ends that zone's streaks.
+- After each rest, the next busy zone in the circle gets a trial. It's finished after `trial_length` of that zone's requests, or dropped at another zone's first request once `patience` has run out.
+- A ghost's score has its mean footprint over just those requests, rounded down to a byte. Each finished trial goes to its own zone's judge, once, and a dropped one ends that zone's streaks.
 - A zone changes its policy exactly when one rival has won the required number of trials in a row, by the margin and within the search allowance that you gave. Of several such rivals, the best in the latest trial takes over.
 - `policy` and `last_trial` report on the zone that you named.
 - Each switch adds a log entry that names the zone, both policies, your rules and the trials that earned it. No other entry is added, and only `take_log` removes any.
 
-The proofs don't say how long a call takes, and they don't cover running out of memory. `stet prove -v` lists the few functions that claims call, and that it assumes to return. The main claims are in audition.stet, and the lemmas are in proofs/. `stet doc FILE --code` prints a file without its proofs.
+The proofs don't say how long a call takes, and they don't cover running out of memory. They also assume that a few functions which the claims call return. The main claims are in audition.stet, and the lemmas are in proofs/. `stet doc FILE --code` prints a file without its proofs.
 
 ## What's checked as it runs
 
@@ -104,6 +108,7 @@ One check is left out of the proof that requests don't panic, which is that a tr
 - **Which gap a block gets.** The proofs allow any that fits. Each policy's choice is compared with a plain list of blocks, in the real zone and in each ghost. That's also the only check that a rival's ghost follows its own policy, and is only marked as out of room when it is.
 - **Search costs.** The proofs follow a ghost's count of steps to the judge, but don't say what the count should be. The same plain list works out the cost of every search, and whole heaps are compared with it under rules where costs take wins away.
 - **Setting up.** That `Heap.new` follows that plan and fails for no other reason, and that the budget which a refusal names would do.
+- **The hash table's speed,** with runs of equal blocks of each size up to 128 KiB. Its hash has no secret, so someone who chose every block's offset could still slow a trial.
 - **The log's wording,** by examples.
 
 test/large.stet runs a 6 GiB region with a million blocks. slow/importer.sh checks that the claims also prove in a program that imports the package. Run it after you change one.

@@ -46,7 +46,7 @@ pub data Options {
   rest_length: RestLength = 180_000,
 
   // A trial is dropped once it has taken this many times as long as it would if every zone were
-  // equally busy, so that a quiet zone can't keep the ghosts from the others.
+  // equally busy, and another zone makes a request. So a quiet zone can't keep the ghosts for good.
   patience: Patience = 16,
 
   rules: Rules = Rules {},

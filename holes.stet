@@ -106,7 +106,6 @@ internal simd fn HoleMap.place(
   hole = @choose(memory, policy, size, edit steps)
   @rover = hole.start + size
 
-  proof edges.holes_never_touch(@edges, memory[..@tree_at], hole.start)
   rest = Hole { start: hole.start + size, size: hole.size - size }
   @erase(edit memory, hole)
   if rest.size > 0 {

@@ -69,6 +69,7 @@ pub fn Plan.new(
 
   var pages = 1, too_many = units.max_pages
   while too_many - pages > 1 {
+    // The answer stays between a count that fits and one that doesn't.
     invariant bytes_needed(pages, zones, trial_length) <= region_size
     invariant bytes_needed(too_many, zones, trial_length) > region_size
     decreases too_many - pages

@@ -111,7 +111,6 @@ internal fn Tree.copy_from(
     }
 
     proof unused_nodes_are_zeros(self, old memory, chunks, level)
-    proof unused_nodes_are_zeros(source, source_memory, chunks, level)
     entries = entries.ceil_div(fanout)
     at = @node_at(level, 0)
     end = at + entries * node_size

@@ -49,10 +49,6 @@ proof fn fills_a_gap(heap: Heap, zone: Int, start: Int, size: Int) {
       or offset + size * granule_size <= other
   } by {
     blocks_stay_in_their_zones(heap, other)
-    other_zone = other / heap.plan.zone_size
-    if other_zone < zone {
-      prove (other_zone + 1) * heap.plan.zone_size <= zone * heap.plan.zone_size
-    }
   }
 }
 

@@ -14,6 +14,7 @@ import ./ghosts { Ghosts }
 import ./judge { Judge }
 import ./plan { Plan }
 import ./policies
+import ./stretch { Stretch }
 import ./switches
 import ./units { Granules, granule_size, page_size, tally }
 
@@ -28,7 +29,7 @@ pub type TrialLength = ghosts.TrialLength
 pub type ZoneCount = plan.ZoneCount
 pub type SetupError = plan.SetupError
 pub type RestLength = Size where it >= 1
-pub type Patience = u16 where it >= 1
+pub type Patience = stretch.Patience
 
 // Time is counted in requests, which are the allocations and frees that succeed.
 pub data Options {
@@ -47,6 +48,7 @@ pub data Options {
 
   // A trial is dropped once it has taken this many times as long as it would if every zone were
   // equally busy, and another zone makes a request. So a quiet zone can't keep the ghosts for good.
+  // Nor does a zone get a trial if it has lately had less than an equal share divided by this.
   patience: Patience = 16,
 
   rules: Rules = Rules {},
@@ -65,8 +67,7 @@ Refusal is Shown {
   }
 }
 
-// A zone is busy if it has had a request since its last trial ended.
-type Zone { books: Books, judge: Judge, is_busy: Bool = false, last_trial: Trial? = none }
+type Zone { books: Books, judge: Judge, last_trial: Trial? = none }
 
 // Where a live block is, within its zone.
 data Block { zone: Size, start: Granules, size: Granules }
@@ -77,6 +78,7 @@ pub type Heap {
   options: Options,
   zones: List<Zone>,
   ghosts: Ghosts,
+  stretch: Stretch,
   is_in_trial: Bool = false,
   auditioned: Size,       // The zone of the current trial, or else of the last.
   phase_began: Size = 0,  // The number of requests when the current trial or rest began.
@@ -86,6 +88,7 @@ pub type Heap {
   pub readonly log: List<Switch> = [],
 }
   claim @zones.size == @options.zones and @auditioned < @zones.size
+  claim @stretch.counts.size == @zones.size
   claim @zones.size == @plan.zones and @region.size == @plan.size
   // Each zone's books agree with each other, whatever a caller writes in its blocks.
   claim every k, zone in @zones {
@@ -141,12 +144,13 @@ pub fn Heap.new(region_size: Size, ghost_budget: Size, options: Options = Option
       and result.requests == 0
       and result.phase_began == 0
       and result.place_in_line(0) == 1
+      and every count in result.stretch.counts { count == 0 }
   }
 
   // Each zone starts on the caller's policy, and no rival has a head start.
   claim if succeeds {
     result.options == options and result.log.is_empty() and every zone in result.zones {
-      zone.judge.policy == options.policy and zone.judge.recent.is_empty() and not zone.is_busy
+      zone.judge.policy == options.policy and zone.judge.recent.is_empty()
     }
   }
 
@@ -166,6 +170,7 @@ pub fn Heap.new(region_size: Size, ghost_budget: Size, options: Options = Option
     options,
     zones: List.filled(options.zones, zone),
     ghosts: idle,
+    stretch: Stretch.new(options.zones),
     auditioned: options.zones - 1,
   }
 }
@@ -380,7 +385,7 @@ inline fn Heap.audition(edit self, zone: Size) {
   claim logs_its_switches(old self, self)
 
   tally(edit @requests)
-  @zones[zone].is_busy = true
+  @stretch.count_request(zone)
   elapsed = @requests - @phase_began
 
   if not @is_in_trial {
@@ -392,10 +397,10 @@ inline fn Heap.audition(edit self, zone: Size) {
   }
 }
 
-// The busy zones take turns. There's always one, since a request has just been served.
+// The zones that keep pace take turns.
 fn Heap.begin_trial(edit self) {
-  later = @zones[@auditioned + 1..].find_where(zone => zone.is_busy).map(at => @auditioned + 1 + at)
-  @auditioned = later else @zones.find_where(zone => zone.is_busy) else panic("a zone is busy")
+  @auditioned = @stretch.next_in_line(@auditioned, @options.patience)
+  @stretch.restart()
   @is_in_trial = true
   @phase_began = @requests
 
@@ -444,7 +449,6 @@ fn Heap.drop_trial(edit self) {
 }
 
 fn Heap.begin_rest(edit self) {
-  @zones[@auditioned].is_busy = false
   @is_in_trial = false
   @phase_began = @requests
 }
@@ -526,9 +530,9 @@ pub spec fn changes_one_block(before: Heap, after: Heap, offset: Int, size: Int)
   }
 }
 
-// What a request that's served in zone `served` does to the turns. The zone stays busy until a
-// trial of its own ends. Once a rest is over, the first busy zone after the last one is auditioned,
-// going round in a circle, and it keeps the ghosts until that trial ends.
+// What a request that's served in zone `served` does to the turns. It counts toward that zone's
+// pace. Once a rest is over, the first zone in the circle that keeps pace is auditioned, and every
+// count starts afresh. That zone keeps the ghosts until its trial ends.
 pub spec fn takes_turns(before: Heap, after: Heap, served: Int) -> Bool {
   has_begun = not before.is_in_trial and after.is_in_trial
   has_ended = before.is_in_trial and not after.is_in_trial
@@ -539,19 +543,25 @@ pub spec fn takes_turns(before: Heap, after: Heap, served: Int) -> Bool {
     and has_begun
       == (not before.is_in_trial
         and after.requests - before.phase_began >= before.options.rest_length)
-    and (every k, zone in before.zones {
-      after.zones[k].is_busy
-        == ((zone.is_busy or k == served) and not (has_ended and k == before.auditioned))
+    and (every k, count in before.stretch.counts {
+      after.stretch.counts[k] == if has_begun { 0 } else { count + Int(k == served) }
     })
     and if has_begun {
-      after.zones[after.auditioned].is_busy and every k, zone in after.zones {
-        if zone.is_busy {
+      before.keeps_pace(after.auditioned, served) and every k in 0..before.zones.size {
+        if before.keeps_pace(k, served) {
           before.place_in_line(after.auditioned) <= before.place_in_line(k)
         }
       }
     } else {
       after.auditioned == before.auditioned
     }
+}
+
+// Whether a zone keeps pace in a stretch that ends with one more request, in zone `served`.
+pub spec fn Heap.keeps_pace(self, zone: Int, served: Int) -> Bool {
+  0 <= zone < @zones.size
+    and (@stretch.counts[zone] + Int(zone == served)) * @options.zones * @options.patience
+      >= @stretch.counts.sum() + 1
 }
 
 // This is 1 for the zone after the one that was last auditioned, and highest for that one itself.

@@ -251,3 +251,109 @@ test "the budget that a refusal names is the least that will do" (kib: u8, extra
 
   panic("ghosts can't fit in no bytes")
 }
+
+const pacing = Options { zones: 2, trial_length: 8, rest_length: 40, patience: 2 }
+
+// A heap, with the zone and the request of each trial that `allocate_in` has seen finish.
+data Watched { heap: Heap, finishes: List<(Int, Int)> = [] }
+
+fn watch(options: Options = pacing) -> Watched {
+  Watched { heap: Heap.new(64 << 20, 8 << 20, options) }
+}
+
+// Each run is a zone, and how many blocks of 16 bytes to allocate in it.
+fn Watched.allocate_in(edit self, runs: [(Int, Int)]) {
+  for (zone, requests) in runs {
+    for _ in 0..requests {
+      finished = @heap.finished_trials
+      _ = @heap.allocate(16, zone)
+      if @heap.finished_trials > finished { @finishes.push((zone, @heap.requests)) }
+    }
+  }
+}
+
+test "zones with one block each don't hold up the zone that does the work" {
+  set_time_limit(120s)
+  var heap = Heap.new(64 << 20, 8 << 20, Options { zones: 16 })
+  for zone in 1..16 { _ = heap.allocate(16, zone) }
+  dig_holes(edit heap, 0)
+
+  // That was 21 requests, so each trial ends with an allocation.
+  for trials in 1..=3 {
+    churn(edit heap, 0, trials * 200_000 - 1 - heap.requests)
+    expect heap.requests == trials * 200_000 - 1 and heap.finished_trials == trials - 1
+    block = heap.allocate(32)
+    expect heap.finished_trials == trials
+    heap.free(block)
+  }
+
+  expect heap.dropped_trials == 0
+  expect heap.log is [Switch { request: 600_000, zone: 0, from: :first_fit, to: :best_fit, .. }]
+}
+
+test "a zone below the pace is passed over, and its refused requests don't help it" {
+  var run = watch()
+  run.allocate_in([(0, 9)])
+  for _ in 0..5 { expect run.heap.allocate(64 << 20, 0) fails :zone_full }
+  run.allocate_in([(1, 39)])
+  expect run.finishes == [(1, 48)] and run.heap.dropped_trials == 0
+  expect run.heap.last_trial(0) is none and run.heap.last_trial(1) is not none
+}
+
+test "a zone that just keeps pace gets the trial" {
+  var run = watch()
+  run.allocate_in([(0, 10), (1, 30)])
+  expect run.heap.is_in_trial and run.heap.auditioned == 0
+  run.allocate_in([(1, 31)])
+  expect run.heap.dropped_trials == 0
+  run.allocate_in([(1, 1)])
+  expect run.heap.requests == 72 and run.heap.dropped_trials == 1 and run.finishes.is_empty()
+}
+
+test "the pace isn't rounded down" {
+  var run = watch(Options { ..pacing, rest_length: 41 })
+  run.allocate_in([(0, 10), (1, 39)])
+  expect run.finishes == [(1, 49)] and run.heap.last_trial(0) is none
+}
+
+test "the request that ends a rest counts in that stretch, and not in the next" {
+  var run = watch()
+  run.allocate_in([(0, 9), (1, 30), (0, 1 + 8)])
+  expect run.finishes == [(0, 48)]
+
+  // Zone 1 makes request 40, and then only 11 of the next 48.
+  run = watch()
+  run.allocate_in([(0, 39), (1, 1), (0, 8), (1, 11), (0, 29 + 8)])
+  expect run.finishes == [(0, 48), (0, 96)]
+}
+
+test "requests during another zone's trial count toward the pace" {
+  var run = watch()
+  run.allocate_in([(0, 9), (1, 31), (0, 16), (1, 56), (0, 8)])
+  expect run.finishes == [(1, 64), (0, 120)]
+}
+
+test "requests from an earlier stretch don't count toward the pace" {
+  var run = watch()
+  run.allocate_in([(0, 9), (1, 31), (0, 15), (1, 56), (0, 8)])
+  expect run.finishes == [(1, 63), (1, 111)] and run.heap.last_trial(0) is none
+}
+
+test "equally busy zones take turns from zone 0" {
+  var run = watch(Options { ..pacing, zones: 3 })
+  for request in 0..256 { run.allocate_in([(request % 3, 1)]) }
+  expect run.finishes == [(0, 64), (1, 128), (2, 192), (0, 256)]
+}
+
+test "a zone that's passed over keeps its streak" {
+  var run = watch()
+  dig_holes(edit run.heap, 0)
+  churn(edit run.heap, 0, 90)
+  before = copy run.heap.zones[0]
+  run.allocate_in([(1, 96)])
+  expect run.finishes == [(1, 144), (1, 192)] and run.heap.zones[0] == before
+
+  churn(edit run.heap, 0, 48)
+  expect run.heap.log is [Switch { request: 240, zone: 0, from: :first_fit, to: :best_fit, .. }]
+  expect run.heap.finished_trials == 5 and run.heap.dropped_trials == 0
+}

@@ -21,19 +21,16 @@ const strict = Options {
   rules: Rules { margin_percent: 1, wins_needed: 2, extra_steps: 0 },
 }
 
-data ModelZone {
-  blocks: PlainZone,
-  policy: Policy,
-  streaks: [Int; 4] = [0; 4],
-  is_busy: Bool = false,
-}
+data ModelZone { blocks: PlainZone, policy: Policy, streaks: [Int; 4] = [0; 4] }
 
-// `vetoes` counts the wins that were lost to a costly search, and `skips` the trials that began by
-// passing over an idle zone to reach a higher one.
+// `stretch` has the zone of each request since the last trial began. `vetoes` counts the wins that
+// were lost to a costly search, `skips` the trials that began by passing over a zone to reach a
+// higher one, and `laggards` the zones that were passed over although they had made a request.
 data Model {
   options: Options,
   zones: List<ModelZone>,
   auditioned: Int,
+  stretch: List<Int> = [],
   trial: PlainTrial? = none,
   elapsed: Int = 0,
   fed: Int = 0,
@@ -42,20 +39,24 @@ data Model {
   dropped: Int = 0,
   vetoes: Int = 0,
   skips: Int = 0,
+  laggards: Int = 0,
 }
 
 // Follows a request that the heap has served. `size` is none for a free.
 fn Model.follow(edit self, heap: Heap, zone: Int, start: Int, size: Int?) {
-  @zones[zone].is_busy = true
+  @stretch.push(zone)
   @elapsed += 1
   edit trial = @trial else {
     if @elapsed == @options.rest_length {
       last = @auditioned
       loop {
         @auditioned = (@auditioned + 1) % @zones.size
-        if @zones[@auditioned].is_busy { break }
+        own = @stretch.count(served => served == @auditioned)
+        if own * @options.zones * @options.patience >= @stretch.size { break }
+        if own > 0 { @laggards += 1 }
       }
 
+      @stretch.clear()
       if @auditioned > last + 1 { @skips += 1 }
       @trial = PlainTrial.new(@zones[@auditioned].blocks)
       (@elapsed, @fed) = (0, 0)
@@ -76,7 +77,6 @@ fn Model.follow(edit self, heap: Heap, zone: Int, start: Int, size: Int?) {
     @judge(heap, trial)
   }
 
-  @zones[@auditioned].is_busy = false
   @trial = none
   @elapsed = 0
 }
@@ -169,6 +169,7 @@ test "the heap agrees with the model under any options" (
   trial_length: u8,
   rest_length: u8,
   margin: u8,
+  patience: u8,
   extra_steps: u8,
   wins: u8,
 ) {
@@ -177,7 +178,7 @@ test "the heap agrees with the model under any options" (
     policy,
     trial_length: 1 + Int(trial_length % 40),
     rest_length: 1 + Int(rest_length % 20),
-    patience: 1,
+    patience: 1 + u16(patience % 3),
     rules: Rules {
       margin_percent: Int(margin % 12),
       extra_steps: extra_steps % 3,
@@ -197,4 +198,5 @@ test "the heap agrees with the model through many switches and dropped trials" {
 test "the heap agrees with the model when searches cost wins, and zones are idle" {
   model = compare_with_model(strict, 1, 100_000)
   expect model.switches.size >= 5 and model.vetoes >= 20 and model.skips >= 20
+  expect model.laggards >= 20
 }

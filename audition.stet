@@ -375,6 +375,10 @@ inline fn Heap.audition(edit self, zone: Size) {
   claim @options == old @options and @plan == old @plan and @region.size == old @region.size
   claim @zones.size == old @zones.size
     and every k in 0..@zones.size { identical(@zones[k].books, (old @zones)[k].books) }
+  claim every k, was in old @zones {
+    identical(@zones[k], was) or (old @is_in_trial and k == old @auditioned)
+  }
+
   claim takes_turns(old self, self, zone) and judges_its_trials(old self, self, zone)
   claim if @is_in_trial and not old @is_in_trial {
     @ghosts.is_fresh()
@@ -461,10 +465,14 @@ pub spec fn Heap.contents(self) -> [u8] { @region[..min(@plan.books_at, @region.
 // A trial that has had all of its requests is over.
 pub spec fn Heap.is_on_time(self) -> Bool { not @is_in_trial or not @ghosts.is_done() }
 
-// A request leaves the other zones' books alone.
+// A request leaves the other zones' books alone. Unless one of them was in a trial, it changes
+// nothing else about them either, so a zone that's passed over stays just as it was.
 pub spec fn keeps_to_its_zone(before: Heap, after: Heap, served: Int) -> Bool {
-  every k in 0..before.zones.size {
-    k == served or after.plan.books_in(after.region, k) == before.plan.books_in(before.region, k)
+  after.zones.size == before.zones.size and every k, zone in before.zones {
+    if k != served {
+      after.plan.books_in(after.region, k) == before.plan.books_in(before.region, k)
+        and (identical(after.zones[k], zone) or (before.is_in_trial and k == before.auditioned))
+    }
   }
 }
 
@@ -562,6 +570,20 @@ pub spec fn Heap.keeps_pace(self, zone: Int, served: Int) -> Bool {
   0 <= zone < @zones.size
     and (@stretch.counts[zone] + Int(zone == served)) * @options.zones * @options.patience
       >= @stretch.counts.sum() + 1
+}
+
+// Whatever the options are, a trial never goes to a zone that made no request in the stretch, and a
+// zone that made an equal share of them is never skipped.
+pub proof fn turns_follow_the_work(before: Heap, after: Heap, served: Int) {
+  require 0 <= served < before.zones.size and takes_turns(before, after, served)
+  require not before.is_in_trial and after.is_in_trial
+
+  claim after.auditioned == served or before.stretch.counts[after.auditioned] > 0
+  claim every k, count in before.stretch.counts {
+    if (count + Int(k == served)) * before.zones.size > before.stretch.counts.sum() {
+      before.place_in_line(after.auditioned) <= before.place_in_line(k)
+    }
+  }
 }
 
 // This is 1 for the zone after the one that was last auditioned, and highest for that one itself.

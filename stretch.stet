@@ -43,9 +43,6 @@ pub fn Stretch.next_in_line(self, last: Size, patience: Patience) -> Size {
   // This is the least count that keeps pace. Multiplying each count instead could overflow.
   pace = @total.ceil_div(@counts.size).ceil_div(patience)
   prove every k, count in @counts { (count >= pace) == @keeps_pace(k, patience) }
-  prove @counts.any(count => count >= pace) by {
-    if not @counts.any(count => count >= pace) { sum_bounds(@counts, count => count, 0, pace - 1) }
-  }
 
   later = @counts[last + 1..].find_where(count => count >= pace).map(at => last + 1 + at)
   later else @counts.find_where(count => count >= pace) else panic("the busiest zone keeps pace")

@@ -38,10 +38,24 @@ fn main() {
 | `policy` | `:first_fit` | What each zone starts with. policies.stet describes them. |
 | `trial_length` | 20,000 | The zone's requests in a trial. A trial only shows what happens within it, so make it longer than most blocks live. |
 | `rest_length` | 180,000 | The heap's requests before each trial. `1 << 56` turns auditions off. |
-| `patience` | 16 | A trial is dropped once it has taken this many times as long as it would with equally busy zones, and another zone makes a request. |
+| `patience` | 16 | A trial is dropped once it has taken this many times as long as it would with equally busy zones, and another zone makes a request. It also sets the pace that a zone has to keep to get a trial. |
 | `rules.margin_percent` | 2 | How much smaller a rival's mean footprint has to be. |
 | `rules.extra_steps` | 16 | How many more holes and index nodes it may look at for each allocation, on average. |
 | `rules.wins_needed` | 3 | How many trials in a row it has to win. This is at least 2. |
+
+## Which zone gets a trial
+
+When a rest ends, the heap looks at the *stretch* of requests since the previous trial began, or since the heap was made. The request that ends the rest is the last of them, and refused ones don't count. A zone *keeps pace* if its own requests in the stretch, times `zones`, times `patience`, come to at least all the requests in it. Nothing is rounded, and some zone always keeps pace.
+
+The trial goes to the first such zone in a circle, which starts at zone 0 and then has the zone that was last auditioned coming last. Every zone's count then starts afresh. A zone that's passed over keeps its policy, its streaks and its last trial, and that isn't a dropped trial.
+
+## Limits
+
+- A zone that's always below the pace is never auditioned.
+- A zone that barely keeps pace, or goes quiet once its trial has begun, can still hold the ghosts for as long as `patience` allows.
+- A trial keeps the length that you give, however large the zone. A zone with far more live blocks than a trial has requests may never switch.
+- Holes of 128 KiB or more are one class, so best fit acts as first fit among them.
+- Empty pages aren't handed back to the operating system, so a smaller footprint may not lower the memory that the process holds.
 
 ## The demo
 
@@ -65,7 +79,7 @@ auditions    1,093      765       575      276      677
 
 A request takes time that's logarithmic in the zone's size, under every policy. During a trial it also looks in a hash table, which takes a few steps on average. In bench/main.stet, on a shared server, that was about 100 ns with 1,000 live blocks and 350 ns with a million. The default auditions added about half as much again.
 
-The request that starts a trial pauses to clear that table and copy the zone's map four times. The copies come to a tenth of the span that's in use, in this zone or the last one auditioned, whichever is more. With 5 GiB in use, that took about 50 ms.
+The request that starts a trial pauses to clear that table and copy the zone's map four times. The copies come to a tenth of the span that's in use, in this zone or the last one auditioned, whichever is more. With 5 GiB in use, that took about 50 ms. It also clears every zone's count of requests.
 
 Bookkeeping takes 4.4% of each zone's size. A small record for each zone and each ghost, the latest trials and the log are kept outside the region, and so outside the budget.
 
@@ -91,7 +105,9 @@ These hold for any options and any sequence of calls, whatever you write in your
 - The ghosts' slice is within the budget and never grows. A request changes nothing in the region but that slice and its own zone's bookkeeping.
 
 **Trials and switches**
-- After each rest, the next busy zone in the circle gets a trial. It's finished after `trial_length` of that zone's requests, or dropped at another zone's first request once `patience` has run out.
+- After each rest, the first zone in the circle that keeps pace gets a trial, and there always is one. The pace is worked out exactly, from just the requests that were served in that stretch.
+- So a trial never goes to a zone that made no request in the stretch, and a zone that made an equal share is never skipped for a later one. Being passed over changes nothing about a zone.
+- A trial is finished after `trial_length` of that zone's requests, or dropped at another zone's first request once `patience` has run out.
 - A ghost's score has its mean footprint over just those requests, rounded down to a byte. Each finished trial goes to its own zone's judge, once, and a dropped one ends that zone's streaks.
 - A zone changes its policy exactly when one rival has won the required number of trials in a row, by the margin and within the search allowance that you gave. Of several such rivals, the best in the latest trial takes over.
 - `policy` and `last_trial` report on the zone that you named.

@@ -6,21 +6,31 @@ None.
 ## Rules that must always hold
 1. No two live blocks overlap, and a request is only refused when its zone has no gap that's large enough.
 2. My blocks never move, and neither the heap nor a ghost ever changes what I wrote in them.
-3. The ghosts stay in their slice of the region, which is never larger than the budget that I gave.
-4. A ghost that runs the zone's current policy gets exactly the zone's real offsets.
-5. A policy only changes after one rival has won by the margin that I gave, in the number of trials in a row that I asked for.
+3. The ghosts stay in their slice of the region, which is never larger than the budget that I gave, however long an audition lasts.
+4. Throughout an audition, every ghost places blocks as it would in one unbroken trial, so the one that runs the zone's current policy gets exactly the zone's real offsets.
+5. A policy only changes after one rival has won by the full margin that I gave, in the number of trials in a row that I asked for.
 6. Every switch is in the log, with the trials that earned it.
 7. Freeing something that isn't a live block is refused, and a request that's refused changes nothing.
-8. A trial only goes to a zone that keeps pace, and no zone that keeps pace is skipped for one that's later in the circle.
+8. An audition only goes to a zone that keeps pace, and no zone that keeps pace is skipped for one that's later in the circle.
 9. Being passed over changes nothing about a zone.
+10. A callback begins exactly when a trial has been judged and there's no reason for its audition to end.
 
 ## Other rules
 - The caller picks a block's zone, and a full zone doesn't borrow from another.
 - A block of 0 bytes takes 16, so it has an offset of its own.
 - A refused request isn't counted, and isn't fed to the ghosts.
-- When a rest ends, the trial goes to the first zone in the circle that keeps pace. The circle starts at zone 0, and from then on the zone that was last auditioned comes last.
+- An audition is a trial that starts from a copy of the zone, and then any callbacks. A callback is a further trial of that zone, which starts at once. Every ghost carries on as it stands, and one that ran out of room stays out.
+- A callback's scores and allocations cover only its own requests. It's counted and judged like any trial, and streaks carry from one audition to the next.
+- After an audition's nth trial, a rival is on course if its footprint in that trial was smaller than the current policy's, within the search allowance, and bytes saved × 100 × (`callbacks` + 1) is at least the current policy's footprint × the margin × n. Nothing is rounded beyond the scores.
+- A block is carried if it was allocated in the zone since the audition's copy, and is still live.
+- Once a trial is judged, its audition ends for the first of these that applies: the zone switched, no rival is on course, it has had all its callbacks, or more than `carried_blocks` blocks are carried. A dropped trial ends it too.
+- Each callback has its own `patience`, counted from when it begins. The rest begins when the audition ends.
+- With `callbacks` above 0, the ghosts may need up to 40 more bytes for each of `carried_blocks`. That doesn't grow with `callbacks`, and freed blocks never use it up. With `callbacks` 0, `carried_blocks` has no effect.
+- Each trial gives its callback number, which is 0 for an audition's first. In the log's text, a callback's line ends like ", in callback 2".
+- A zone gives the reason why its latest ended audition ended, even while another is under way. It has none until one has ended.
+- When a rest ends, the audition goes to the first zone in the circle that keeps pace. The circle starts at zone 0, and from then on the zone that was last auditioned comes last.
 - A zone keeps pace if its own requests in the latest stretch, times `zones`, times `patience`, come to at least all the requests in that stretch. Nothing is rounded, and no options make this panic.
-- A stretch starts when the heap is made or a trial begins, and its last request is the one that ends the next rest. No count carries over to a later stretch.
+- A stretch starts when the heap is made or an audition begins, and its last request is the one that ends the next rest. A callback neither restarts the counts nor moves the circle. No count carries over to a later stretch.
 - A zone that's passed over keeps its policy, its streaks and its last trial, and that isn't a dropped trial.
 - A trial keeps the length that I give, however large the zone.
 - A footprint is the pages that hold live bytes, averaged over a trial. Empty pages aren't handed back to the operating system.

@@ -1,9 +1,6 @@
-// A hash table from where a block really is to where each ghost put it. It only has the blocks that
-// were allocated during a trial, since an older one is in the same place for everybody.
-//
-// Nothing is ever removed. A freed block's entry can't be looked up again until a new block gets
-// that start, which overwrites it. So a table with more slots than a trial has requests never
-// fills.
+// A hash table from where a block really is to where each ghost put it. It only has the live blocks
+// that were allocated since the ghosts copied the zone. An older one is in the same place for
+// everybody.
 part proofs/forwarding
 
 import ./policies { policy_count }
@@ -55,6 +52,50 @@ internal fn get(memory: [u8], start: Granules) -> Starts {
   starts
 }
 
+// Removes a block's entry, and returns whether it had one. This leaves no marker behind, so the
+// table is as good as new however many blocks come and go.
+internal fn remove(edit memory: [u8], start: Granules) -> Bool {
+  proved require is_sound(memory) and vacancies(memory) >= 1
+  claim never panics
+
+  slots = memory.size / slot_size
+  var own = slot_for(memory, start) / slot_size
+  if memory.load_le32(own * slot_size) == 0 { return false }
+
+  // A vacancy here would cut short any search that passes it. So the entry first changes places
+  // with each later one whose search does.
+  var slot = own
+  for _ in 0..slots {
+    slot = next_slot(slot, slots)
+    key = memory.load_le32(slot * slot_size)
+    if key == 0 { break }
+    home = first_slot(Int(key) - 1, slots)
+    if steps_between(home, own, slots) < steps_between(home, slot, slots) {
+      swap_slots(edit memory, own, slot)
+      own = slot
+    }
+  }
+
+  memory.store_le32(own * slot_size, 0)
+  true
+}
+
+inline fn swap_slots(edit memory: [u8], a: Size, b: Size) {
+  var held = [u8(0); slot_size]
+  held.copy_from(memory.chunk(a, slot_size))
+  memory.copy_items(b * slot_size, a * slot_size, slot_size)
+  memory.chunk(b, slot_size).copy_from(held)
+}
+
+// A search goes round from the last slot to the first.
+fn next_slot(slot: Size, slots: Size) -> Size {
+  if slot + 1 == slots { 0 } else { slot + 1 }
+}
+
+fn steps_between(from: Size, to: Size, slots: Size) -> Int {
+  if to >= from { to - from } else { to + slots - from }
+}
+
 fn key_of(start: Granules) -> u32 { u32(start + 1) }
 
 // Returns the position of the block's slot, or of the vacant one where it belongs.
@@ -74,10 +115,10 @@ fn slot_for(memory: [u8], start: Granules) -> Size {
     prove key_in(memory, slot) == memory.load_le32(slot * slot_size)
     key = memory.load_le32(slot * slot_size)
     if key == 0 or key == key_of(start) { return slot * slot_size }
-    slot = if slot + 1 == slots { 0 } else { slot + 1 }
+    slot = next_slot(slot, slots)
   }
 
-  panic("a trial has fewer requests than the table has slots")
+  panic("the table always has a vacant slot")
 }
 
 // Blocks of one size have evenly spaced starts. One multiplication leaves them evenly spaced, which

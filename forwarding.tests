@@ -1,3 +1,5 @@
+import random
+
 test "the table agrees with a Map when it's as full as a trial can make it" (starts: List<u8>) {
   var memory = List.filled(memory_size(u32(starts.size)), u8(0)), model = Map<u8, Starts>()
   for n, start in starts {
@@ -7,6 +9,28 @@ test "the table agrees with a Map when it's as full as a trial can make it" (sta
 
   for start in 0..256 {
     expect get(memory, start) == (model.get(u8(start)) else [u32(start); 4])
+  }
+}
+
+// With only one slot to spare, runs of entries are long and often go round the table's end.
+test "the table agrees with a Map as blocks come and go" (seed: u32) {
+  var rng = random.new(seed), model = Map<Int, Starts>()
+  room = 1 + rng.below(12)
+  var memory = List.filled((room + 1) * slot_size, u8(0))
+  for step in 0..300 {
+    start = rng.below(32)
+    if model.size < room and not model.has(start) {
+      model[start] = [u32(step), u32(step + 1), u32(step + 2), u32(step + 3)]
+      put(edit memory, start, [u32(step), u32(step + 1), u32(step + 2), u32(step + 3)])
+    } else {
+      expect remove(edit memory, start) == (model.swap_remove(start) is not none)
+    }
+
+    for other in 0..32 {
+      expect get(memory, other) == (model.get(other) else [u32(other); 4])
+    }
+
+    expect memory.chunks(slot_size).list().count(slot => slot.load_le32(0) != 0) == model.size
   }
 }
 

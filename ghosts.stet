@@ -27,6 +27,7 @@ pub type Ghosts {
   pub readonly blocks: Spans,  // The real zone's, as far as the ghosts have been told.
   pub readonly requests: Size = 0,
   allocations: Size = 0,
+  pub readonly carried: Size = 0,  // The live blocks that were allocated since the copy.
 }
   claim every ghost in @each { ghost.holes.capacity == @capacity }
   claim @allocations <= @requests <= @trial_length
@@ -98,6 +99,7 @@ internal fn Ghosts.begin(
   @incumbent = incumbent
   @requests = 0
   @allocations = 0
+  @carried = 0
 }
 
 // Feeds the ghosts an allocation, which the real zone put at `real_start`. Rivals are measured
@@ -156,6 +158,7 @@ internal fn Ghosts.allocate(edit self, edit memory: [u8], real_start: Granules, 
 
   @requests += 1
   @allocations += 1
+  @carried += 1
 }
 
 // Feeds the ghosts the release of the block that's really at `real_start`.
@@ -198,6 +201,7 @@ internal fn Ghosts.release(edit self, edit memory: [u8], real_start: Granules, s
     proof maps_are_apart(before, memory, @map_size, k)
   }
 
+  if forwarding.remove(edit memory[policy_count * @map_size..], real_start) { @carried -= 1 }
   @blocks.remove(real_start, size)
   prove every k in 0..policy_count {
     @each[k].ran_out or has_the_blocks(@each[k].holes, table_in(memory, @map_size), k, @blocks)

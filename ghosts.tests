@@ -73,7 +73,10 @@ test "every ghost scores what a plain copy of the zone would" (seed: u32) {
         }
       }
 
-      if expected is not none { stage.expect_an_exact_copy(policy, model) }
+      if expected is some(trial) {
+        stage.expect_an_exact_copy(policy, model)
+        expect stage.ghosts.carried == trial.carried.size
+      }
     }
 
     expect expected is some(trial) and trial.matches(stage.ghosts.trial())

@@ -134,8 +134,13 @@ data PlainGhost {
   footprints: List<Int> = [],
 }
 
-// Runs a whole copy of a zone under each policy.
-pub type PlainTrial { ghosts: List<PlainGhost>, pub readonly allocations: Int = 0 }
+// Runs a whole copy of a zone under each policy. `carried` has the real start of each live block
+// that was allocated since the copy.
+pub type PlainTrial {
+  ghosts: List<PlainGhost>,
+  pub readonly allocations: Int = 0,
+  pub readonly carried: List<Int> = [],
+}
 
 pub fn PlainTrial.new(real: PlainZone) -> PlainTrial {
   zone = PlainZone { ..real, steps: 0 }
@@ -145,6 +150,7 @@ pub fn PlainTrial.new(real: PlainZone) -> PlainTrial {
 
 pub fn PlainTrial.place(edit self, real_start: Int, size: Int) {
   @allocations += 1
+  @carried.push(real_start)
   for edit ghost in @ghosts {
     edit zone = ghost.zone else continue
     if zone.place(ghost.policy, size) is some(start) {
@@ -157,6 +163,7 @@ pub fn PlainTrial.place(edit self, real_start: Int, size: Int) {
 }
 
 pub fn PlainTrial.release(edit self, real_start: Int) {
+  @carried.retain(start => start != real_start)
   for edit ghost in @ghosts {
     edit zone = ghost.zone else continue
     zone.release(ghost.starts.swap_remove(real_start) else panic("the block is live"))

@@ -14,8 +14,8 @@ pub const slot_size = 4 + 4 * policy_count
 
 const golden_ratio: u64 = 0x9e37_79b9_7f4a_7c15  // Its fraction, in 64 bits.
 
-// A table's memory is zeros at first.
-pub fn memory_size(max_blocks: u32) -> Size { (Int(max_blocks) * 3 / 2 + 1) * slot_size }
+// A table's memory is zeros at first. It has more slots than `max_blocks`, so it never fills.
+pub fn memory_size(max_blocks: Size) -> Size { (max_blocks * 3 / 2 + 1) * slot_size }
 
 internal fn put(edit memory: [u8], start: Granules, starts: Starts) {
   proved require is_sound(memory) and vacancies(memory) >= 1

@@ -15,7 +15,7 @@ import ./units { Granules, Pages, page_size, tally }
 pub type TrialLength = Int where 1 <= it < 1 << 32
 
 // `total_pages` adds up the footprint after each request. A ghost that has run out of room takes no
-// further part in the trial.
+// further part in the audition.
 type Ghost { holes: HoleMap, total_pages: Size = 0, steps: Size = 0, ran_out: Bool = false }
 
 pub type Ghosts {
@@ -23,28 +23,34 @@ pub type Ghosts {
   pub readonly map_size: Size,
   pub readonly capacity: Granules,
   pub readonly trial_length: TrialLength,
+  pub readonly max_carried: u32,  // The most blocks that a callback may begin with.
   pub readonly incumbent: Policy = :first_fit,
   pub readonly blocks: Spans,  // The real zone's, as far as the ghosts have been told.
+  pub readonly callback: u16 = 0,
   pub readonly requests: Size = 0,
   allocations: Size = 0,
   pub readonly carried: Size = 0,  // The live blocks that were allocated since the copy.
 }
   claim every ghost in @each { ghost.holes.capacity == @capacity }
   claim @allocations <= @requests <= @trial_length
+  claim @carried <= @max_carried + @allocations
   claim every ghost in @each { ghost.total_pages <= @requests * units.max_pages }
   claim every method {
     @trial_length == old @trial_length and @capacity == old @capacity and @map_size == old @map_size
   }
+  claim every method { @max_carried == old @max_carried }
 
-// The ghosts' memory is this many bytes, which are zeros at first. It's enough for any trial,
-// however fragmented the zone is.
-pub fn memory_size(pages: Pages, trial_length: TrialLength) -> Size {
-  policy_count * HoleMap.new(pages).memory_size() + forwarding.memory_size(u32(trial_length))
+// The ghosts' memory is this many bytes, which are zeros at first. It's enough for any audition,
+// however long it lasts and however fragmented the zone is.
+pub fn memory_size(pages: Pages, trial_length: TrialLength, max_carried: u32 = 0) -> Size {
+  policy_count * HoleMap.new(pages).memory_size()
+    + forwarding.memory_size(trial_length + max_carried)
 }
 
-pub fn Ghosts.new(pages: Pages, trial_length: TrialLength) -> Ghosts {
+pub fn Ghosts.new(pages: Pages, trial_length: TrialLength, max_carried: u32 = 0) -> Ghosts {
   claim result.capacity == pages * units.granules_per_page and result.trial_length == trial_length
-  claim result.is_new(memory_size(pages, trial_length))
+  claim result.max_carried == max_carried and result.callback == 0
+  claim result.is_new(memory_size(pages, trial_length, max_carried))
 
   map = HoleMap.new(pages)
   Ghosts {
@@ -52,11 +58,12 @@ pub fn Ghosts.new(pages: Pages, trial_length: TrialLength) -> Ghosts {
     map_size: map.memory_size(),
     capacity: map.capacity,
     trial_length,
+    max_carried,
     blocks: Spans.new(),
   }
 }
 
-// Starts a trial, by copying a real zone's boundaries into every ghost.
+// Starts an audition, by copying a real zone's boundaries into every ghost.
 internal fn Ghosts.begin(
   edit self,
   edit memory: [u8],
@@ -100,6 +107,23 @@ internal fn Ghosts.begin(
   @requests = 0
   @allocations = 0
   @carried = 0
+  @callback = 0
+}
+
+// Starts a further trial of the same audition. Only the measurements start afresh.
+internal fn Ghosts.call_back(edit self) {
+  require @carried <= @max_carried and @callback < u16.max_value()
+  claim never panics
+  claim @carries_on_from(old self)
+
+  for edit ghost in @each {
+    ghost.total_pages = 0
+    ghost.steps = 0
+  }
+
+  @requests = 0
+  @allocations = 0
+  @callback += 1
 }
 
 // Feeds the ghosts an allocation, which the real zone put at `real_start`. Rivals are measured
@@ -257,7 +281,7 @@ pub fn Ghosts.trial(self) -> Trial {
   claim never panics
   claim @reports(result)
 
-  var trial = Trial { allocations: @allocations, scores: [none; policy_count] }
+  var trial = Trial { allocations: @allocations, scores: [none; policy_count], callback: @callback }
   for k, ghost in @each {
     if ghost.ran_out { continue }
     footprint = ghost.total_pages.mul_div(page_size, @requests, :floor)
@@ -297,8 +321,8 @@ pub spec fn Ghosts.is_sound(self, memory: [u8]) -> Bool {
   table = table_in(memory, @map_size)
   policy_count * @map_size <= memory.size
     and forwarding.is_sound(table)
-    and table.size / forwarding.slot_size > @trial_length
-    and forwarding.vacancies(table) >= table.size / forwarding.slot_size - @requests
+    and table.size / forwarding.slot_size > @trial_length + @max_carried
+    and forwarding.vacancies(table) == table.size / forwarding.slot_size - @carried
     and (every k, ghost in @each {
       ghost.holes.is_sound(map_in(memory, @map_size, k))
         and (ghost.ran_out or has_the_blocks(ghost.holes, table, k, @blocks))
@@ -307,33 +331,58 @@ pub spec fn Ghosts.is_sound(self, memory: [u8]) -> Bool {
     and every start: Granules { forwarding.start_in(table, start, Int(@incumbent)) == start }
 }
 
-// Nothing has been measured yet.
+// An audition has just begun, and nothing has been measured yet.
 pub spec fn Ghosts.is_fresh(self) -> Bool {
-  @requests == 0 and @allocations == 0 and every ghost in @each {
-    not ghost.ran_out and ghost.total_pages == 0 and ghost.steps == 0
-  }
+  @callback == 0
+    and @carried == 0
+    and @requests == 0
+    and @allocations == 0
+    and every ghost in @each {
+      not ghost.ran_out and ghost.total_pages == 0 and ghost.steps == 0
+    }
+}
+
+// A callback has just begun. Nothing has been measured in it, and every ghost is otherwise as it
+// was.
+pub spec fn Ghosts.carries_on_from(self, before: Ghosts) -> Bool {
+  @callback == before.callback + 1
+    and identical(self, Ghosts {
+      ..before,
+      each: @each,
+      callback: @callback,
+      requests: 0,
+      allocations: 0,
+    })
+    and every k, was in before.each {
+      identical(@each[k], Ghost { ..was, total_pages: 0, steps: 0 })
+    }
 }
 
 // One more request has been counted, and each ghost that's still running has added the footprint
 // that it left.
 pub spec fn has_measured(before: Ghosts, after: Ghosts) -> Bool {
-  after.requests == before.requests + 1 and every k, ghost in after.each {
-    ghost.ran_out
-      or not before.each[k].ran_out
-        and ghost.total_pages
-          == before.each[k].total_pages + ghost.holes.used_pages(ghost.holes.pages())
-  }
+  after.requests == before.requests + 1
+    and after.callback == before.callback
+    and every k, ghost in after.each {
+      ghost.ran_out
+        or not before.each[k].ran_out
+          and ghost.total_pages
+            == before.each[k].total_pages + ghost.holes.used_pages(ghost.holes.pages())
+    }
 }
 
 // Each policy's score is its own ghost's mean footprint and count of steps.
 pub spec fn Ghosts.reports(self, trial: Trial) -> Bool {
-  @requests > 0 and trial.allocations == @allocations and every k, ghost in @each {
-    if trial.scores[k] is some(score) {
-      not ghost.ran_out
-        and score.footprint == ghost.total_pages * page_size / @requests
-        and score.steps == ghost.steps
-    } else {
-      ghost.ran_out
+  @requests > 0
+    and trial.allocations == @allocations
+    and trial.callback == @callback
+    and every k, ghost in @each {
+      if trial.scores[k] is some(score) {
+        not ghost.ran_out
+          and score.footprint == ghost.total_pages * page_size / @requests
+          and score.steps == ghost.steps
+      } else {
+        ghost.ran_out
+      }
     }
-  }
 }

@@ -4,13 +4,13 @@ import ./plain { PlainTrial, PlainZone }
 // A real zone and its ghosts.
 type Stage { real: HoleMap, real_memory: List<u8>, ghosts: Ghosts, memory: List<u8> }
 
-fn Stage.new(pages: Pages, trial_length: TrialLength) -> Stage {
+fn Stage.new(pages: Pages, trial_length: TrialLength, max_carried: u32 = 0) -> Stage {
   real = HoleMap.new(pages)
   Stage {
     real,
     real_memory: List.filled(real.memory_size(), 0),
-    ghosts: Ghosts.new(pages, trial_length),
-    memory: List.filled(memory_size(pages, trial_length), 0),
+    ghosts: Ghosts.new(pages, trial_length, max_carried),
+    memory: List.filled(memory_size(pages, trial_length, max_carried), 0),
   }
 }
 
@@ -26,8 +26,8 @@ fn Stage.expect_an_exact_copy(self, policy: Policy, model: PlainZone) {
   expect model.blocks.all(block => forwarding.get(table, block.start / 16)[k] == block.start / 16)
 }
 
-test "a ghost that runs out of room has no score" {
-  var stage = Stage.new(1, 2)
+test "a ghost that runs out of room has no score, until the next audition" {
+  var stage = Stage.new(1, 2, max_carried: 2)
   for size in [100, 1, 50, 105] {
     _ = stage.real.place(edit stage.real_memory, :best_fit, size)
   }
@@ -39,11 +39,21 @@ test "a ghost that runs out of room has no score" {
   stage.ghosts.allocate(edit stage.memory, 101, 50)
   stage.ghosts.allocate(edit stage.memory, 0, 100)
   expect Policy.all.filter(policy => stage.ghosts.trial().score(policy) is not none) == [:best_fit]
+
+  stage.ghosts.call_back()
+  stage.ghosts.release(edit stage.memory, 101, 50)
+  stage.ghosts.release(edit stage.memory, 0, 100)
+  expect Policy.all.filter(policy => stage.ghosts.trial().score(policy) is not none) == [:best_fit]
+
+  stage.begin(:best_fit)
+  stage.ghosts.allocate(edit stage.memory, 0, 10)
+  stage.ghosts.release(edit stage.memory, 0, 10)
+  expect Policy.all.all(policy => stage.ghosts.trial().score(policy) is not none)
 }
 
 // Each round has a different zone, so the ghosts' memory is full of the last one's holes.
-test "every ghost scores what a plain copy of the zone would" (seed: u32) {
-  var rng = random.new(seed), stage = Stage.new(12, 40)
+test "every ghost scores what a plain copy of the zone would" (seed: u32, callbacks: u8) {
+  var rng = random.new(seed), stage = Stage.new(12, 40, max_carried: 120)
   for policy in Policy.all {
     stage.real = HoleMap.new(12)
     stage.real_memory.fill(0)
@@ -76,6 +86,14 @@ test "every ghost scores what a plain copy of the zone would" (seed: u32) {
       if expected is some(trial) {
         stage.expect_an_exact_copy(policy, model)
         expect stage.ghosts.carried == trial.carried.size
+      }
+
+      if edit expected is some(trial)
+          and stage.ghosts.is_done()
+          and trial.callback < callbacks % 4 {
+        expect trial.matches(stage.ghosts.trial())
+        trial.call_back()
+        stage.ghosts.call_back()
       }
     }
 

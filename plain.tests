@@ -140,6 +140,7 @@ pub type PlainTrial {
   ghosts: List<PlainGhost>,
   pub readonly allocations: Int = 0,
   pub readonly carried: List<Int> = [],
+  pub readonly callback: Int = 0,
 }
 
 pub fn PlainTrial.new(real: PlainZone) -> PlainTrial {
@@ -171,6 +172,16 @@ pub fn PlainTrial.release(edit self, real_start: Int) {
   }
 }
 
+// Every copy carries on as it stands, and only the scores start again.
+pub fn PlainTrial.call_back(edit self) {
+  @callback += 1
+  @allocations = 0
+  for edit ghost in @ghosts {
+    ghost.footprints.clear()
+    if edit ghost.zone is some(zone) { zone.steps = 0 }
+  }
+}
+
 // Returns each policy's mean footprint and its steps, or none if it ran out of room.
 pub fn PlainTrial.scores(self) -> List<(Int, Int)?> {
   @ghosts.map(ghost => {
@@ -181,7 +192,7 @@ pub fn PlainTrial.scores(self) -> List<(Int, Int)?> {
 pub fn PlainTrial.matches(self, trial: Trial) -> Bool {
   scores: List<(Int, Int)?> =
     trial.scores.map(score => score.map(got => (Int(got.footprint), Int(got.steps))))
-  scores == @scores() and trial.allocations == @allocations
+  scores == @scores() and trial.allocations == @allocations and trial.callback == @callback
 }
 
 // Returns a size in bytes that's often tiny, and sometimes lines up with a chunk or a page.

@@ -24,6 +24,8 @@ pub Switch is Shown {
       } else {
         text.add("\n  a ghost ran out of room")
       }
+
+      if trial.callback > 0 { text.add(", in callback {trial.callback}") }
     }
 
     text

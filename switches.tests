@@ -30,3 +30,12 @@ test "an entry tells each figure of the switch" {
       8.5 KiB against 10.0 KiB (15.0% less), with 7.1 steps per allocation against 4.5
     """
 }
+
+test "only a callback's line gives its number" {
+  score = Score { footprint: 1024, steps: 1 }
+  first = Trial { allocations: 1, scores: [score; 4] }
+  trials = [first, Trial { ..first, callback: 1 }, Trial { ..first, callback: 65_535 }]
+  entry = Switch { request: 9, zone: 0, from: :next_fit, to: :best_fit, rules: Rules {}, trials }
+  line = "  1.0 KiB against 1.0 KiB (0.0% less), with 1.0 steps per allocation against 1.0"
+  expect "{entry}".lines()[1..] == [line, "{line}, in callback 1", "{line}, in callback 65535"]
+}

@@ -99,6 +99,27 @@ pub fn Judge.end_streaks(edit self) {
   @recent.clear()
 }
 
+// Whether some rival's lead is growing fast enough to reach the margin by an audition's last
+// callback. After the nth of `callbacks` + 1 trials, it needs that share of the margin.
+pub fn Judge.has_rival_on_course(self, trial: Trial, callbacks: u16) -> Bool {
+  claim never panics
+  claim result == any rival in Policy.all { is_on_course(@rules, trial, @policy, rival, callbacks) }
+
+  // A rival that wins a trial is always on course, and one that saves nothing never is.
+  claim every rival in Policy.all {
+    if trial.callback <= callbacks and wins(@rules, trial, @policy, rival) { result }
+  }
+
+  claim if result {
+    trial.score(@policy) is some(held) and any score in trial.scores {
+      score is some(offered) and offered.footprint < held.footprint
+    }
+  }
+
+  share = Share { part: Int(trial.callback) + 1, whole: Int(callbacks) + 1 }
+  Policy.all.any(rival => leads(@rules, trial, @policy, rival, share))
+}
+
 // Of the rivals that won every trial, returns the one with the smallest footprint in the latest.
 // The cheaper search settles a tie.
 fn best_rival(rules: Rules, trials: [Trial], incumbent: Policy) -> Policy? {
@@ -111,11 +132,19 @@ fn best_rival(rules: Rules, trials: [Trial], incumbent: Policy) -> Policy? {
 fn rank(score: Score) -> (Size, Size) { (score.footprint, score.steps) }
 
 fn wins(rules: Rules, trial: Trial, incumbent: Policy, rival: Policy) -> Bool {
+  leads(rules, trial, incumbent, rival, Share { part: 1, whole: 1 })
+}
+
+type TrialCount = Int where 1 <= it <= 1 << 16
+data Share { part: TrialCount, whole: TrialCount }
+
+// Whether a rival is ahead by this share of the margin, and within the search allowance.
+fn leads(rules: Rules, trial: Trial, incumbent: Policy, rival: Policy, share: Share) -> Bool {
   held = trial.score(incumbent) else return false
   offered = trial.score(rival) else return false
   saved = held.footprint - offered.footprint
   saved > 0
-    and saved * 100 >= held.footprint * rules.margin_percent
+    and i128(saved) * 100 * share.whole >= i128(held.footprint) * rules.margin_percent * share.part
     and i128(offered.steps - held.steps) <= i128(rules.extra_steps) * i128(trial.allocations)
 }
 
@@ -128,6 +157,22 @@ pub spec fn has_earned(rules: Rules, trials: [Trial], incumbent: Policy, rival: 
       and 100 * offered.footprint <= (100 - rules.margin_percent) * held.footprint
       and offered.steps <= held.steps + rules.extra_steps * trial.allocations
   }
+}
+
+// The rule for being on course, as the claims state it.
+pub spec fn is_on_course(
+  rules: Rules,
+  trial: Trial,
+  incumbent: Policy,
+  rival: Policy,
+  callbacks: Int,
+) -> Bool {
+  trial.scores[Int(incumbent)] is some(held)
+    and trial.scores[Int(rival)] is some(offered)
+    and offered.footprint < held.footprint
+    and offered.steps <= held.steps + rules.extra_steps * trial.allocations
+    and (held.footprint - offered.footprint) * 100 * (callbacks + 1)
+      >= held.footprint * rules.margin_percent * (trial.callback + 1)
 }
 
 // A smaller footprint ranks higher, then a cheaper search, and then the order of the policies.

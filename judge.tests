@@ -76,3 +76,42 @@ test "wins from before a switch don't count toward the next" {
   seen = policies_after([best_wins, both, both, both, both, both])
   expect seen == [:first_fit, :first_fit, :best_fit, :best_fit, :best_fit, :next_fit]
 }
+
+// Whether next fit is on course against first fit, after an audition's nth trial.
+fn on_course(held: Size, offered: Size, nth: Int, callbacks: u16, rules: Rules = Rules {}) -> Bool {
+  trial = Trial { ..trial_of([held, offered, held, held]), callback: u16(nth - 1) }
+  Judge.new(rules, :first_fit).has_rival_on_course(trial, callbacks)
+}
+
+test "a rival is on course with its share of the margin, and not with a byte less" {
+  // 2% of this is 16,000 bytes, which is 1,000 for each of 16 trials.
+  nth = each(1..=16)
+  expect on_course(800_000, 800_000 - 1000 * nth, nth, 15)
+  expect not on_course(800_000, 800_000 - 1000 * nth + 1, nth, 15)
+}
+
+test "the share of the margin isn't rounded" {
+  expect on_course(1000, 993, 1, 2) and not on_course(1000, 994, 1, 2)
+  expect on_course(1000, 986, 2, 2) and not on_course(1000, 987, 2, 2)
+}
+
+test "a tie is never on course, even in an empty zone or with no margin" {
+  footprint = each(0, 1000)
+  expect not on_course(footprint, footprint, 1, 15, Rules { margin_percent: 0 })
+  expect on_course(1000, 999, 16, 15, Rules { margin_percent: 0 })
+}
+
+test "a rival that searches too much or ran out of room isn't on course" {
+  judge = Judge.new(Rules {}, :first_fit)
+  var trial = trial_of([1000, 500, 1000, 1000], [5, 165, 0, 0])
+  expect judge.has_rival_on_course(trial, 15)
+  expect not judge.has_rival_on_course(trial_of([1000, 500, 1000, 1000], [5, 166, 0, 0]), 15)
+  trial.scores[Int(Policy.next_fit)] = none
+  expect not judge.has_rival_on_course(trial, 15)
+}
+
+test "the largest footprints and the most callbacks are compared exactly" {
+  held = 100 << 49
+  expect on_course(held, held / 100, 65_536, 65_535, Rules { margin_percent: 99 })
+  expect not on_course(held, held / 100 + 1, 65_536, 65_535, Rules { margin_percent: 99 })
+}

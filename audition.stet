@@ -4,6 +4,9 @@
 // Every so often it copies one zone's block boundaries into a ghost for each policy, and feeds the
 // ghosts that zone's requests. A rival that wins several such trials in a row takes the zone over.
 // That only affects where later blocks go, so nothing moves.
+//
+// An audition is the trial that starts from a copy, and then any callbacks. Those are further
+// trials in which the ghosts carry on as they stand, so that a slow lead can build up.
 
 pub module
 
@@ -43,7 +46,7 @@ pub data Options {
   // A trial lasts for this many of its zone's requests.
   trial_length: TrialLength = 20_000,
 
-  // The heap serves this many requests before each trial.
+  // The heap serves this many requests before each audition.
   rest_length: RestLength = 180_000,
 
   // A trial is dropped once it has taken this many times as long as it would if every zone were
@@ -51,8 +54,19 @@ pub data Options {
   // Nor does a zone get a trial if it has lately had less than an equal share divided by this.
   patience: Patience = 16,
 
+  // An audition may have this many callbacks, while some rival is on course to reach the margin by
+  // the last of them. 15 is a good number to start with.
+  callbacks: u16 = 0,
+
+  // A callback only begins if at most this many live blocks were allocated since the audition's
+  // copy. With callbacks on, the ghosts need 30 bytes for each.
+  carried_blocks: u32 = 80_000,
+
   rules: Rules = Rules {},
 }
+
+// Why an audition ended. After a finished trial, it's the first of these that applies.
+pub type Ending = switched | no_rival_on_course | out_of_callbacks | too_many_carried | dropped
 
 // A request that's refused changes nothing.
 pub type Refusal = no_such_zone | zone_full | not_a_block
@@ -67,7 +81,7 @@ Refusal is Shown {
   }
 }
 
-type Zone { books: Books, judge: Judge, last_trial: Trial? = none }
+type Zone { books: Books, judge: Judge, last_trial: Trial? = none, last_ending: Ending? = none }
 
 // Where a live block is, within its zone.
 data Block { zone: Size, start: Granules, size: Granules }
@@ -96,9 +110,12 @@ pub type Heap {
       and zone.books.is_sound(@plan.books_in(@region, k))
   }
   claim @ghosts.trial_length == @options.trial_length
+  claim @options.callbacks == 0 or @ghosts.max_carried == @options.carried_blocks
+  // No audition has more callbacks than the caller allows.
+  claim @ghosts.callback <= @options.callbacks
   claim @ghosts.capacity * granule_size == @plan.zone_size
     and @ghosts.is_sound(@region[@plan.ghosts_at..])
-  // Throughout a trial, the current policy's ghost has every block at its real offset.
+  // Throughout an audition, the current policy's ghost has every block at its real offset.
   claim if @is_in_trial {
     real = @zones[@auditioned]
     real_memory = real.books.map_in(@plan.books_in(@region, @auditioned))
@@ -125,7 +142,7 @@ pub type Heap {
 
 // Makes a heap in a new region of at most `region_size` bytes. That includes its bookkeeping, and a
 // slice of at most `ghost_budget` bytes for the ghosts. They need about a tenth of one zone's size,
-// and 30 bytes for each request of a trial.
+// and 30 bytes for each request of a trial. With callbacks on, add 30 for each of `carried_blocks`.
 pub fn Heap.new(region_size: Size, ghost_budget: Size, options: Options = Options {}) -> Heap
     fails SetupError {
   claim if succeeds {
@@ -150,11 +167,14 @@ pub fn Heap.new(region_size: Size, ghost_budget: Size, options: Options = Option
   // Each zone starts on the caller's policy, and no rival has a head start.
   claim if succeeds {
     result.options == options and result.log.is_empty() and every zone in result.zones {
-      zone.judge.policy == options.policy and zone.judge.recent.is_empty()
+      zone.judge.policy == options.policy
+        and zone.judge.recent.is_empty()
+        and zone.last_ending is none
     }
   }
 
-  layout = Plan.new(region_size, ghost_budget, options.zones, options.trial_length)
+  max_carried = if options.callbacks > 0 { options.carried_blocks } else { 0 }
+  layout = Plan.new(region_size, ghost_budget, options.zones, options.trial_length, max_carried)
   zone = Zone { books: Books.new(layout.pages), judge: Judge.new(options.rules, options.policy) }
 
   region = List.filled(layout.size, u8(0))
@@ -162,7 +182,7 @@ pub fn Heap.new(region_size: Size, ghost_budget: Size, options: Options = Option
     books.zeros_are_sound(zone.books, layout.books_in(region, k), layout.pages)
   }
 
-  idle = Ghosts.new(layout.pages, options.trial_length)
+  idle = Ghosts.new(layout.pages, options.trial_length, max_carried)
   proof ghosts.zeros_are_sound(idle, region[layout.ghosts_at..])
   Heap {
     region,
@@ -320,6 +340,17 @@ pub fn Heap.last_trial(self, zone: Int = 0) -> Trial? fails Refusal {
   @zone(zone).last_trial
 }
 
+// Returns why the latest of a zone's auditions to end did so, or none if none has ended.
+pub fn Heap.last_ending(self, zone: Int = 0) -> Ending? fails Refusal {
+  claim if 0 <= zone < @zones.size {
+    succeeds and result == @zones[zone].last_ending
+  } else {
+    fails :no_such_zone
+  }
+
+  @zone(zone).last_ending
+}
+
 // Removes the log's entries and returns them, oldest first. The heap never drops one itself.
 pub fn Heap.take_log(edit self) -> List<Switch> {
   claim result == old @log and identical(self, Heap { ..old self, log: [] })
@@ -379,12 +410,10 @@ inline fn Heap.audition(edit self, zone: Size) {
     identical(@zones[k], was) or (old @is_in_trial and k == old @auditioned)
   }
 
-  claim takes_turns(old self, self, zone) and judges_its_trials(old self, self, zone)
-  claim if @is_in_trial and not old @is_in_trial {
-    @ghosts.is_fresh()
-  } else {
-    identical(@ghosts, old @ghosts)
-  }
+  claim takes_turns(old self, self, zone) and acts_on_its_trials(old self, old @ghosts, self, zone)
+
+  // The ghosts' maps are only copied as an audition begins, and never between its trials.
+  claim if old @is_in_trial or not @is_in_trial { @region == old @region }
 
   claim logs_its_switches(old self, self)
 
@@ -393,7 +422,7 @@ inline fn Heap.audition(edit self, zone: Size) {
   elapsed = @requests - @phase_began
 
   if not @is_in_trial {
-    if elapsed >= @options.rest_length { @begin_trial() }
+    if elapsed >= @options.rest_length { @begin_audition() }
   } else if zone == @auditioned {
     if @ghosts.is_done() { @finish_trial() }
   } else if elapsed / @options.zones >= @options.trial_length * @options.patience {
@@ -402,7 +431,7 @@ inline fn Heap.audition(edit self, zone: Size) {
 }
 
 // The zones that keep pace take turns.
-fn Heap.begin_trial(edit self) {
+fn Heap.begin_audition(edit self) {
   @auditioned = @stretch.next_in_line(@auditioned, @options.patience)
   @stretch.restart()
   @is_in_trial = true
@@ -428,11 +457,10 @@ fn Heap.begin_trial(edit self) {
 }
 
 fn Heap.finish_trial(edit self) {
-  @begin_rest()
   trial = @ghosts.trial()
   edit zone = @zones[@auditioned]
   zone.last_trial = trial
-  if zone.judge.hear(trial) is some(verdict) {
+  ending: Ending? = if zone.judge.hear(trial) is some(verdict) {
     @log.push(Switch {
       request: @requests,
       zone: @auditioned,
@@ -441,20 +469,36 @@ fn Heap.finish_trial(edit self) {
       rules: zone.judge.rules,
       trials: verdict.trials,
     })
+
+    :switched
+  } else if not zone.judge.has_rival_on_course(trial, @options.callbacks) {
+    :no_rival_on_course
+  } else if trial.callback == @options.callbacks {
+    :out_of_callbacks
+  } else if @ghosts.carried > @options.carried_blocks {
+    :too_many_carried
+  } else {
+    none
   }
 
+  if ending is none {
+    @ghosts.call_back()
+  } else {
+    zone.last_ending = ending
+    @is_in_trial = false
+  }
+
+  @phase_began = @requests
   tally(edit @finished_trials)
 }
 
 fn Heap.drop_trial(edit self) {
-  @zones[@auditioned].judge.end_streaks()
-  tally(edit @dropped_trials)
-  @begin_rest()
-}
-
-fn Heap.begin_rest(edit self) {
+  edit zone = @zones[@auditioned]
+  zone.judge.end_streaks()
+  zone.last_ending = :dropped
   @is_in_trial = false
   @phase_began = @requests
+  tally(edit @dropped_trials)
 }
 
 // The claims above are written in terms of these definitions, which are never compiled.
@@ -476,11 +520,18 @@ pub spec fn keeps_to_its_zone(before: Heap, after: Heap, served: Int) -> Bool {
   }
 }
 
-// What a request that's served in zone `served` does to the auditions.
+// What a request that's served in zone `served` does to the auditions. `fed` is the ghosts once
+// they've had the request, and before any trial begins.
 pub spec fn holds_auditions(before: Heap, after: Heap, served: Int) -> Bool {
-  takes_turns(before, after, served)
-    and measures_its_trials(before, after, served)
-    and judges_its_trials(before, after, served)
+  takes_turns(before, after, served) and any fed: Ghosts {
+    measures_its_trials(before, fed, served) and acts_on_its_trials(before, fed, after, served)
+  }
+}
+
+spec fn acts_on_its_trials(before: Heap, fed: Ghosts, after: Heap, served: Int) -> Bool {
+  judges_its_trials(before, fed, after, served)
+    and ends_its_auditions(before, fed, after)
+    and readies_its_ghosts(before, fed, after)
 }
 
 // The size in bytes of the live block that starts at an offset, or 0 if there's none.
@@ -540,14 +591,19 @@ pub spec fn changes_one_block(before: Heap, after: Heap, offset: Int, size: Int)
 
 // What a request that's served in zone `served` does to the turns. It counts toward that zone's
 // pace. Once a rest is over, the first zone in the circle that keeps pace is auditioned, and every
-// count starts afresh. That zone keeps the ghosts until its trial ends.
+// count starts afresh. That zone keeps the ghosts until its audition ends, and
+// each of its trials is timed from when it begins.
 pub spec fn takes_turns(before: Heap, after: Heap, served: Int) -> Bool {
   has_begun = not before.is_in_trial and after.is_in_trial
   has_ended = before.is_in_trial and not after.is_in_trial
   after.zones.size == before.zones.size
     and after.requests == before.requests + 1
     and after.phase_began
-      == (if has_begun or has_ended { after.requests } else { before.phase_began })
+      == (if has_begun or has_ended or calls_back(before, after) {
+        after.requests
+      } else {
+        before.phase_began
+      })
     and has_begun
       == (not before.is_in_trial
         and after.requests - before.phase_began >= before.options.rest_length)
@@ -572,8 +628,8 @@ pub spec fn Heap.keeps_pace(self, zone: Int, served: Int) -> Bool {
       >= @stretch.counts.sum() + 1
 }
 
-// Whatever the options are, a trial never goes to a zone that made no request in the stretch, and a
-// zone that made an equal share of them is never skipped.
+// Whatever the options are, an audition never goes to a zone that made no request in the stretch,
+// and a zone that made an equal share of them is never skipped.
 pub proof fn turns_follow_the_work(before: Heap, after: Heap, served: Int) {
   require 0 <= served < before.zones.size and takes_turns(before, after, served)
   require not before.is_in_trial and after.is_in_trial
@@ -591,25 +647,38 @@ pub spec fn Heap.place_in_line(self, zone: Int) -> Int {
   if zone > @auditioned { zone - @auditioned } else { zone + @zones.size - @auditioned }
 }
 
-// What a request that's served in zone `served` does to the ghosts. A trial starts from nothing,
-// and measures each request of its own zone and no other.
-pub spec fn measures_its_trials(before: Heap, after: Heap, served: Int) -> Bool {
+// A trial measures each request of its own zone and no other.
+spec fn measures_its_trials(before: Heap, fed: Ghosts, served: Int) -> Bool {
   if before.is_in_trial and served == before.auditioned {
-    ghosts.has_measured(before.ghosts, after.ghosts)
-  } else if not before.is_in_trial and after.is_in_trial {
-    after.ghosts.is_fresh()
+    ghosts.has_measured(before.ghosts, fed)
   } else {
-    identical(after.ghosts, before.ghosts)
+    identical(fed, before.ghosts)
   }
+}
+
+// An audition starts from nothing, and a callback from where the last trial left off.
+spec fn readies_its_ghosts(before: Heap, fed: Ghosts, after: Heap) -> Bool {
+  if not before.is_in_trial and after.is_in_trial {
+    after.ghosts.is_fresh()
+  } else if calls_back(before, after) {
+    after.ghosts.carries_on_from(fed)
+  } else {
+    identical(after.ghosts, fed)
+  }
+}
+
+// One trial has finished, and another has begun at once.
+pub spec fn calls_back(before: Heap, after: Heap) -> Bool {
+  after.finished_trials > before.finished_trials and after.is_in_trial
 }
 
 // A trial is finished after `trial_length` requests, and then its zone's judge hears what the
 // ghosts measured. If it runs out of patience first, it's dropped, and that zone's streaks end.
 // Nothing else reaches a judge.
-pub spec fn judges_its_trials(before: Heap, after: Heap, served: Int) -> Bool {
+spec fn judges_its_trials(before: Heap, fed: Ghosts, after: Heap, served: Int) -> Bool {
   options = before.options
   is_fed = before.is_in_trial and served == before.auditioned
-  is_finished = is_fed and after.ghosts.requests >= options.trial_length
+  is_finished = is_fed and fed.requests >= options.trial_length
   is_dropped = before.is_in_trial
     and not is_fed
     and (after.requests - before.phase_began) / options.zones
@@ -618,12 +687,11 @@ pub spec fn judges_its_trials(before: Heap, after: Heap, served: Int) -> Bool {
   after.zones.size == before.zones.size
     and after.finished_trials == before.finished_trials + Int(is_finished)
     and after.dropped_trials == before.dropped_trials + Int(is_dropped)
-    and (not before.is_in_trial or after.is_in_trial == not (is_finished or is_dropped))
     and every k, was in before.zones {
       now = after.zones[k]
       if k == before.auditioned and is_finished {
         now.last_trial is some(trial)
-          and after.ghosts.reports(trial)
+          and fed.reports(trial)
           and judge.has_heard(was.judge, trial, now.judge)
       } else if k == before.auditioned and is_dropped {
         now.last_trial == was.last_trial and now.judge.recent.is_empty()
@@ -631,6 +699,37 @@ pub spec fn judges_its_trials(before: Heap, after: Heap, served: Int) -> Bool {
         now.last_trial == was.last_trial and now.judge == was.judge
       }
     }
+}
+
+// An audition goes on exactly until there's a reason for it to end, and its zone keeps that reason.
+spec fn ends_its_auditions(before: Heap, fed: Ghosts, after: Heap) -> Bool {
+  ending = reason_to_end(before, fed, after)
+  after.zones.size == before.zones.size
+    and (not before.is_in_trial or after.is_in_trial == (ending is none))
+    and every k, was in before.zones {
+      after.zones[k].last_ending
+        == if k == before.auditioned and ending is not none { ending } else { was.last_ending }
+    }
+}
+
+spec fn reason_to_end(before: Heap, fed: Ghosts, after: Heap) -> Ending? {
+  if after.dropped_trials > before.dropped_trials { return :dropped }
+  if after.finished_trials == before.finished_trials { return none }
+
+  options = before.options
+  policy = before.zones[before.auditioned].judge.policy
+  now = try after.zones.get(before.auditioned)
+  trial = try now.last_trial
+  if now.judge.policy != policy { return :switched }
+  if not any rival in Policy.all {
+    judge.is_on_course(options.rules, trial, policy, rival, options.callbacks)
+  } {
+    return :no_rival_on_course
+  }
+
+  if trial.callback >= options.callbacks { return :out_of_callbacks }
+  if fed.carried > options.carried_blocks { return :too_many_carried }
+  none
 }
 
 // Either every policy and the log are as they were, or the log has one more entry. That tells of

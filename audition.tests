@@ -29,6 +29,7 @@ test "a zone that's full or missing refuses a request" {
   expect heap.allocate(1, missing) fails :no_such_zone
   expect heap.policy(missing) fails :no_such_zone
   expect heap.footprint(missing) fails :no_such_zone
+  expect heap.last_ending(missing) fails :no_such_zone
 }
 
 test "only the start of a live block can be freed or read" {

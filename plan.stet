@@ -39,6 +39,7 @@ pub fn Plan.new(
   ghost_budget: Size,
   zones: ZoneCount,
   trial_length: TrialLength,
+  max_carried: u32 = 0,
 ) -> Plan fails SetupError {
   claim if succeeds {
     result.size <= region_size and result.size - result.ghosts_at <= ghost_budget
@@ -47,42 +48,48 @@ pub fn Plan.new(
   claim if succeeds {
     result.zones == zones
       and result.books_size == books.memory_size(result.pages)
-      and result.size - result.ghosts_at == ghosts.memory_size(result.pages, trial_length)
+      and result.size - result.ghosts_at
+        == ghosts.memory_size(result.pages, trial_length, max_carried)
   }
 
   // Another page in each zone wouldn't fit.
   claim if succeeds {
     result.pages < units.max_pages
-      and bytes_needed(result.pages + 1, zones, trial_length) > region_size
+      and bytes_needed(result.pages + 1, zones, trial_length, max_carried) > region_size
   }
 
   // Each refusal is true.
-  claim if fails :region_too_small { bytes_needed(1, zones, trial_length) > region_size }
+  claim if fails :region_too_small {
+    bytes_needed(1, zones, trial_length, max_carried) > region_size
+  }
+
   claim if fails :zone_too_large {
-    bytes_needed(units.max_pages, zones, trial_length) <= region_size
+    bytes_needed(units.max_pages, zones, trial_length, max_carried) <= region_size
   }
 
   claim if fails :ghosts_need(needed) { needed > ghost_budget }
 
-  if bytes_needed(1, zones, trial_length) > region_size { fail :region_too_small }
-  if bytes_needed(units.max_pages, zones, trial_length) <= region_size { fail :zone_too_large }
+  if bytes_needed(1, zones, trial_length, max_carried) > region_size { fail :region_too_small }
+  if bytes_needed(units.max_pages, zones, trial_length, max_carried) <= region_size {
+    fail :zone_too_large
+  }
 
   var pages = 1, too_many = units.max_pages
   while too_many - pages > 1 {
     // The answer stays between a count that fits and one that doesn't.
-    invariant bytes_needed(pages, zones, trial_length) <= region_size
-    invariant bytes_needed(too_many, zones, trial_length) > region_size
+    invariant bytes_needed(pages, zones, trial_length, max_carried) <= region_size
+    invariant bytes_needed(too_many, zones, trial_length, max_carried) > region_size
     decreases too_many - pages
 
     middle = (pages + too_many) / 2
-    if bytes_needed(middle, zones, trial_length) <= region_size {
+    if bytes_needed(middle, zones, trial_length, max_carried) <= region_size {
       pages = middle
     } else {
       too_many = middle
     }
   }
 
-  ghost_size = ghosts.memory_size(pages, trial_length)
+  ghost_size = ghosts.memory_size(pages, trial_length, max_carried)
   if ghost_size > ghost_budget { fail :ghosts_need(ghost_size) }
 
   books_size = books.memory_size(pages)
@@ -99,9 +106,14 @@ pub fn Plan.new(
   }
 }
 
-fn bytes_needed(pages: Pages, zones: ZoneCount, trial_length: TrialLength) -> i128 {
+fn bytes_needed(
+  pages: Pages,
+  zones: ZoneCount,
+  trial_length: TrialLength,
+  max_carried: u32 = 0,
+) -> i128 {
   per_zone = pages * page_size + books.memory_size(pages)
-  i128(zones) * i128(per_zone) + ghosts.memory_size(pages, trial_length)
+  i128(zones) * i128(per_zone) + ghosts.memory_size(pages, trial_length, max_carried)
 }
 
 pub fn Plan.books_start(self, zone: Size) -> Size { @books_at + zone * @books_size }

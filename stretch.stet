@@ -1,4 +1,4 @@
-// Counts each zone's requests since the last trial began, to tell which zones deserve the next.
+// Counts each zone's requests since the last audition began, to tell which zones deserve the next.
 import ./plan { ZoneCount }
 import ./units { tally }
 

@@ -1,0 +1,210 @@
+// Callbacks, as a caller sees them.
+import ./audition { Heap, Options, Policy, Rules, Switch, Trial }
+
+const slow_lead = Options { trial_length: 4, rest_length: 100, callbacks: 15 }
+
+// Makes 100 requests, which leave a large hole and then 32 holes of 2,048 bytes. Best fit fills the
+// small ones, whose pages are in use already, and first fit slowly eats into the large one.
+fn holed_heap(options: Options = slow_lead) -> Heap {
+  var heap = Heap.new(64 << 20, 16 << 20, options)
+  first = heap.allocate(65_536)
+  blocks = List.filled_by(64, _ => heap.allocate(2048))
+  for _ in 0..2 { _ = heap.allocate(315_392) }
+  heap.free(first)
+  for k in 1..64 by 2 { heap.free(blocks[k]) }
+  expect heap.requests == 100 and heap.footprint() == 761_856
+  heap
+}
+
+fn fill(edit heap: Heap, requests: Int) {
+  for _ in 0..requests { _ = heap.allocate(2048) }
+}
+
+fn churn(edit heap: Heap, requests: Int) {
+  for _ in 0..requests / 2 { heap.free(heap.allocate(32)) }
+}
+
+fn use_zone_1(edit heap: Heap, requests: Int) {
+  for _ in 0..requests { _ = heap.allocate(16, zone: 1) }
+}
+
+fn latest(heap: Heap, zone: Int = 0) -> Trial {
+  heap.last_trial(zone) else panic("a trial has finished")
+}
+
+fn footprints(heap: Heap, policies: [Policy]) -> List<Size?> {
+  policies.map(policy => latest(heap).score(policy)?.footprint)
+}
+
+test "a slow lead builds up over callbacks, until the zone switches" {
+  var heap = holed_heap()
+  for callback, first_fit in [768_000, 776_192, 784_384, 792_576, 800_768] {
+    fill(edit heap, 3)
+    expect heap.finished_trials == callback and heap.last_ending() is none
+    fill(edit heap, 1)
+    expect heap.finished_trials == callback + 1 and latest(heap).callback == callback
+    expect footprints(heap, [:first_fit, :best_fit]) == [Size(first_fit), 761_856]
+  }
+
+  expect heap.last_ending() == :switched and heap.policy() == :best_fit
+  [switch] = heap.take_log() else panic("there's one switch")
+  expect switch is Switch { request: 120, zone: 0, from: :first_fit, to: :best_fit, .. }
+  expect switch.trials.map(trial => trial.callback) == [2, 3, 4]
+  expect switch.trials.all(trial => trial.allocations == 4)
+  expect "{switch}".ends_with(", in callback 4")
+}
+
+test "without callbacks, an audition is one trial" {
+  var heap = holed_heap(Options { ..slow_lead, callbacks: 0 })
+  fill(edit heap, 20)
+  expect heap.finished_trials == 1 and heap.log.is_empty()
+  expect footprints(heap, [:first_fit, :best_fit]) == [768_000, 761_856]
+  expect heap.last_ending() == :no_rival_on_course
+}
+
+test "an audition ends when it has had all its callbacks" {
+  var heap = holed_heap(Options { ..slow_lead, callbacks: 3 })
+  fill(edit heap, 15)
+  expect heap.last_ending() is none
+  fill(edit heap, 1)
+  expect heap.last_ending() == :out_of_callbacks
+  fill(edit heap, 4)
+  expect heap.finished_trials == 4 and heap.log.is_empty()
+}
+
+test "a switch in the last callback is the reason that's given" {
+  var heap = holed_heap(Options { ..slow_lead, callbacks: 4 })
+  fill(edit heap, 20)
+  expect heap.log is [Switch { request: 120, .. }] and heap.last_ending() == :switched
+}
+
+test "a rival that's just on course is called back" {
+  options = Options { ..slow_lead, rules: Rules { margin_percent: 4 } }
+  var heap = holed_heap(Options { ..options, callbacks: 4 })
+  fill(edit heap, 8)
+  expect heap.finished_trials == 2 and latest(heap).callback == 1
+
+  heap = holed_heap(Options { ..options, callbacks: 3 })
+  fill(edit heap, 4)
+  expect heap.last_ending() == :no_rival_on_course
+  fill(edit heap, 4)
+  expect heap.finished_trials == 1
+}
+
+test "a callback begins with as many carried blocks as are allowed, and no more" {
+  var heap = holed_heap(Options { ..slow_lead, carried_blocks: 16 })
+  fill(edit heap, 20)
+  expect heap.log is [Switch { request: 120, .. }]
+
+  heap = holed_heap(Options { ..slow_lead, carried_blocks: 15 })
+  fill(edit heap, 15)
+  expect heap.last_ending() is none
+  fill(edit heap, 1)
+  expect heap.last_ending() == :too_many_carried
+  fill(edit heap, 4)
+  expect heap.finished_trials == 4 and heap.log.is_empty()
+}
+
+test "freed blocks aren't carried, and a lead that stops growing falls off course" {
+  var heap = holed_heap(Options { ..slow_lead, policy: :next_fit, carried_blocks: 4 })
+  fill(edit heap, 4)
+  churn(edit heap, 4)
+  for trials in 3..=9 {
+    expect heap.last_ending() is none
+    churn(edit heap, 4)
+    expect heap.finished_trials == trials
+    expect footprints(heap, [:next_fit, :best_fit]) == [770_048, 761_856]
+  }
+
+  expect heap.requests == 136 and heap.last_ending() == :no_rival_on_course
+  churn(edit heap, 28)
+  expect heap.finished_trials == 9 and heap.log.is_empty()
+}
+
+const impatient = Options { ..slow_lead, zones: 2, patience: 2 }
+
+test "a callback that runs out of patience is dropped" {
+  var heap = holed_heap(impatient)
+  fill(edit heap, 12)
+  use_zone_1(edit heap, 15)
+  expect heap.dropped_trials == 0 and heap.last_ending() is none
+  use_zone_1(edit heap, 1)
+  expect heap.requests == 128 and heap.dropped_trials == 1 and heap.finished_trials == 3
+  expect latest(heap).callback == 2
+  expect heap.last_ending(0) == :dropped and heap.last_ending(1) is none
+}
+
+test "each callback has its own patience" {
+  var heap = holed_heap(impatient)
+  fill(edit heap, 4)
+  for _ in 0..4 {
+    use_zone_1(edit heap, 12)
+    fill(edit heap, 4)
+  }
+
+  expect heap.dropped_trials == 0 and heap.log is [Switch { request: 168, zone: 0, .. }]
+}
+
+test "a callback doesn't restart the stretch, and the rest begins when the audition ends" {
+  var heap = holed_heap(Options { ..slow_lead, zones: 2 })
+  use_zone_1(edit heap, 4)
+  fill(edit heap, 20)
+  expect heap.log is [Switch { request: 124, zone: 0, .. }]
+  churn(edit heap, 100)
+  use_zone_1(edit heap, 3)
+  expect heap.last_trial(1) is none
+  use_zone_1(edit heap, 1)
+  expect heap.requests == 228 and latest(heap, 1).callback == 0
+}
+
+fn draw(edit x: Int) -> Size {
+  x = x * 48_271 % 2_147_483_647
+  x
+}
+
+// Returns the log of a service that keeps 100,000 blocks, and replaces them at random.
+fn log_of_a_long_run(callbacks: u16) -> List<Switch> {
+  var heap = Heap.new(256 << 20, 64 << 20, Options { policy: :worst_fit, callbacks }), x = 1
+  var blocks = List.filled_by(100_000, _ => heap.allocate(1 + draw(edit x) % 600))
+  for _ in 0..450_000 {
+    edit block = blocks[draw(edit x) % 100_000]
+    heap.free(block)
+    block = heap.allocate(1 + draw(edit x) % 600)
+  }
+
+  heap.take_log()
+}
+
+test "a large zone only leaves worst fit with callbacks" {
+  set_time_limit(120s)
+  [switch] = log_of_a_long_run(15) else panic("there's one switch")
+  expect switch is Switch { request: 260_000, from: :worst_fit, to: :best_fit, .. }
+  expect switch.trials.map(trial => trial.callback) == [1, 2, 3]
+  expect log_of_a_long_run(0).is_empty()
+}
+
+// A budget of 0 gets a refusal that names the ghosts' size, without making the region.
+fn budget_for(region_size: Size, options: Options) -> Size {
+  _ = Heap.new(region_size, 0, options) catch :ghosts_need(needed) { return needed }
+  panic("ghosts can't fit in no bytes")
+}
+
+test "only callbacks make room for carried blocks, however many callbacks there are" (
+  carried_blocks: u32,
+  trial_length: u16,
+) {
+  options = Options { zones: 64, trial_length: 1 + Int(trial_length), carried_blocks }
+  without = budget_for(1 << 40, Options { ..options, carried_blocks: 0 })
+  expect budget_for(1 << 40, options) == without
+
+  needed = budget_for(1 << 40, Options { ..options, callbacks: 1 })
+  expect needed <= without + 40 * Int(carried_blocks)
+  expect budget_for(1 << 40, Options { ..options, callbacks: 65_535 }) == needed
+}
+
+test "a budget that's too small for the carried blocks is refused, with the one that would do" {
+  needed = budget_for(64 << 20, slow_lead)
+  expect Heap.new(64 << 20, needed - 1, slow_lead) fails :ghosts_need(needed)
+  expect Heap.new(64 << 20, needed, slow_lead).ghost_size() == needed
+  expect Heap.new(64 << 20, needed - 1, Options { ..slow_lead, callbacks: 0 }).requests == 0
+}

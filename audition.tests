@@ -195,6 +195,8 @@ test "no options or calls make the heap panic" (
   trial_length: u8,
   rest_length: u8,
   patience: Patience,
+  callbacks: u16,
+  carried_blocks: u8,
   rules: Rules,
   calls: List<Call>,
 ) {
@@ -203,6 +205,8 @@ test "no options or calls make the heap panic" (
     trial_length: 1 + Int(trial_length % 4),
     rest_length: 1 + Int(rest_length % 4),
     patience,
+    callbacks,
+    carried_blocks: carried_blocks % 8,
     rules,
   }
 

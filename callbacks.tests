@@ -72,6 +72,12 @@ test "an audition ends when it has had all its callbacks" {
   expect heap.finished_trials == 4 and heap.log.is_empty()
 }
 
+test "having had all its callbacks is given before carrying too many blocks" {
+  var heap = holed_heap(Options { ..slow_lead, callbacks: 3, carried_blocks: 15 })
+  fill(edit heap, 16)
+  expect heap.last_ending() == :out_of_callbacks
+}
+
 test "a switch in the last callback is the reason that's given" {
   var heap = holed_heap(Options { ..slow_lead, callbacks: 4 })
   fill(edit heap, 20)
@@ -119,6 +125,19 @@ test "freed blocks aren't carried, and a lead that stops growing falls off cours
   expect heap.requests == 136 and heap.last_ending() == :no_rival_on_course
   churn(edit heap, 28)
   expect heap.finished_trials == 9 and heap.log.is_empty()
+}
+
+// Best fit stays a little ahead, and the streak that it needs is longer than any audition.
+test "the longest audition needs no room for the blocks that it has freed" {
+  rules = Rules { margin_percent: 1, wins_needed: 1 << 20 }
+  options = Options { ..slow_lead, policy: :next_fit, callbacks: 65_535, carried_blocks: 4, rules }
+  var heap = holed_heap(options)
+  fill(edit heap, 4)
+  churn(edit heap, 4 * 65_534)
+  expect heap.last_ending() is none
+  churn(edit heap, 4)
+  expect heap.last_ending() == :out_of_callbacks and latest(heap).callback == 65_535
+  expect footprints(heap, [:next_fit, :best_fit]) == [770_048, 761_856]
 }
 
 const impatient = Options { ..slow_lead, zones: 2, patience: 2 }

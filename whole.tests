@@ -1,6 +1,6 @@
 // Compares the heap, auditions and all, with a plain model that's written from the documentation.
 import random
-import ./audition { Heap, Options, Policy, Rules }
+import ./audition { Ending, Heap, Options, Policy, Rules }
 import ./plain { PlainTrial, PlainZone }
 
 // These rules never hold a search's cost against a rival.
@@ -21,11 +21,26 @@ const strict = Options {
   rules: Rules { margin_percent: 1, wins_needed: 2, extra_steps: 0 },
 }
 
-data ModelZone { blocks: PlainZone, policy: Policy, streaks: [Int; 4] = [0; 4] }
+// These hold callbacks, and often carry too many blocks for one.
+const persistent = Options {
+  ..lenient,
+  trial_length: 12,
+  callbacks: 2,
+  carried_blocks: 10,
+  rules: Rules { margin_percent: 3, wins_needed: 3, extra_steps: 1 },
+}
 
-// `stretch` has the zone of each request since the last trial began. `vetoes` counts the wins that
-// were lost to a costly search, `skips` the trials that began by passing over a zone to reach a
-// higher one, and `laggards` the zones that were passed over although they had made a request.
+data ModelZone {
+  blocks: PlainZone,
+  policy: Policy,
+  streaks: [Int; 4] = [0; 4],
+  ending: Ending? = none,
+}
+
+// `stretch` has the zone of each request since the last audition began. `vetoes` counts the wins
+// that were lost to a costly search, `skips` the auditions that began by passing over a zone to
+// reach a higher one, and `laggards` the zones that were passed over although they had made a
+// request. `endings` has the reason and the last callback number of each audition.
 data Model {
   options: Options,
   zones: List<ModelZone>,
@@ -35,6 +50,7 @@ data Model {
   elapsed: Int = 0,
   fed: Int = 0,
   switches: List<(Policy, Policy)> = [],
+  endings: List<(Ending, Int)> = [],
   finished: Int = 0,
   dropped: Int = 0,
   vetoes: Int = 0,
@@ -65,10 +81,12 @@ fn Model.follow(edit self, heap: Heap, zone: Int, start: Int, size: Int?) {
     return
   }
 
-  if zone != @auditioned {
+  callback = trial.callback
+  ending: Ending? = if zone != @auditioned {
     if @elapsed < @options.trial_length * @zones.size * @options.patience { return }
     @dropped += 1
     @zones[@auditioned].streaks = [0; 4]
+    :dropped
   } else {
     if size is some(bytes) { trial.place(start, bytes) } else { trial.release(start) }
     @fed += 1
@@ -77,11 +95,18 @@ fn Model.follow(edit self, heap: Heap, zone: Int, start: Int, size: Int?) {
     @judge(heap, trial)
   }
 
-  @trial = none
-  @elapsed = 0
+  (@elapsed, @fed) = (0, 0)
+  if ending is some(reason) {
+    @zones[@auditioned].ending = reason
+    @endings.push((reason, callback))
+    @trial = none
+  } else if edit @trial is some(judged) {
+    judged.call_back()
+  }
 }
 
-fn Model.judge(edit self, heap: Heap, trial: PlainTrial) {
+// Returns why the audition ends, if it does.
+fn Model.judge(edit self, heap: Heap, trial: PlainTrial) -> Ending? {
   reported = heap.last_trial(@auditioned) else panic("a trial has ended")
   expect trial.matches(reported)
 
@@ -89,17 +114,28 @@ fn Model.judge(edit self, heap: Heap, trial: PlainTrial) {
   rules = @options.rules
   scores = trial.scores()
   (held, held_steps) = scores[Int(zone.policy)] else panic("the real zone had room")
+  var is_any_on_course = false
   for k, score in scores {
     (offered, steps) = score else (held, held_steps)
     is_smaller = offered < held and offered * 100 <= held * (100 - rules.margin_percent)
     is_cheap = steps - held_steps <= rules.extra_steps * trial.allocations
     if is_smaller and not is_cheap { @vetoes += 1 }
     zone.streaks[k] = if is_smaller and is_cheap { zone.streaks[k] + 1 } else { 0 }
+
+    saved = held - offered
+    needed = held * rules.margin_percent * (trial.callback + 1)
+    if saved > 0 and is_cheap and saved * 100 * (Int(@options.callbacks) + 1) >= needed {
+      is_any_on_course = true
+    }
   }
 
   winners = Policy.all.filter(policy => zone.streaks[Int(policy)] == rules.wins_needed)
-  winner =
-    winners.min_by(policy => scores[Int(policy)] else panic("a winner has a score")) else return
+  winner = winners.min_by(policy => scores[Int(policy)] else panic("a winner has a score")) else {
+    if not is_any_on_course { return :no_rival_on_course }
+    if trial.callback == @options.callbacks { return :out_of_callbacks }
+    if trial.carried.size > @options.carried_blocks { return :too_many_carried }
+    return none
+  }
 
   entry = heap.log.last() else panic("the switch is in the log")
   expect entry.request == heap.requests and entry.zone == @auditioned
@@ -109,6 +145,7 @@ fn Model.judge(edit self, heap: Heap, trial: PlainTrial) {
   @switches.push((zone.policy, winner))
   zone.policy = winner
   zone.streaks = [0; 4]
+  :switched
 }
 
 // Each block is filled with a byte of its own, which is checked when it's freed and at the end.
@@ -153,6 +190,7 @@ fn compare_with_model(options: Options, seed: Int, steps: Int) -> Model {
 
     expect heap.policy(zone) == model.zones[zone].policy and heap.log.size == model.switches.size
     expect heap.finished_trials == model.finished and heap.dropped_trials == model.dropped
+    for k, modeled in model.zones { expect heap.last_ending(k) == modeled.ending }
     expect heap.footprint(zone) == model.zones[zone].blocks.footprint()
   }
 
@@ -172,6 +210,8 @@ test "the heap agrees with the model under any options" (
   patience: u8,
   extra_steps: u8,
   wins: u8,
+  callbacks: u8,
+  carried_blocks: u8,
 ) {
   options = Options {
     zones: 1 + Int(zones % 5),
@@ -179,6 +219,8 @@ test "the heap agrees with the model under any options" (
     trial_length: 1 + Int(trial_length % 40),
     rest_length: 1 + Int(rest_length % 20),
     patience: 1 + u16(patience % 3),
+    callbacks: [u16(0), 0, 1, 3, 15, 65_535][callbacks % 6],
+    carried_blocks: carried_blocks % 40,
     rules: Rules {
       margin_percent: Int(margin % 12),
       extra_steps: extra_steps % 3,
@@ -199,4 +241,11 @@ test "the heap agrees with the model when searches cost wins, and zones are idle
   model = compare_with_model(strict, 1, 100_000)
   expect model.switches.size >= 5 and model.vetoes >= 20 and model.skips >= 20
   expect model.laggards >= 20
+}
+
+test "the heap agrees with the model when callbacks end for every reason" {
+  model = compare_with_model(persistent, 1, 100_000)
+  for ending in Ending.all {
+    expect model.endings.count(((why, callback)) => why == ending and callback > 0) >= 5
+  }
 }

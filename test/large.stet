@@ -5,6 +5,11 @@ import random
 
 fn main() {
   options = Options { policy: :worst_fit, rest_length: 100_000 }
+  run(options)
+  run(Options { ..options, callbacks: 65_535, carried_blocks: 1_000_000 })
+}
+
+fn run(options: Options) {
   var heap = Heap.new(6 << 30, ghost_budget: 600 << 20, options: options), rng = random.new(1)
 
   // This puts everything else above 4 GiB.
@@ -29,6 +34,10 @@ fn main() {
   }
 
   if heap.finished_trials < 20 { panic("too few trials were run") }
+  if options.callbacks > 0 and (heap.last_trial()?.callback else 0) < 20 {
+    panic("no audition was long")
+  }
+
   if heap.bytes(marked) != "sixteen bytes...".bytes { panic("a block's contents changed") }
 
   for block in live + [floor, marked] { heap.free(block) }

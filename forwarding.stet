@@ -20,7 +20,9 @@ pub fn memory_size(max_blocks: Size) -> Size { (max_blocks * 3 / 2 + 1) * slot_s
 internal fn put(edit memory: [u8], start: Granules, starts: Starts) {
   proved require is_sound(memory) and vacancies(memory) >= 1
   claim never panics
-  claim is_sound(memory) and vacancies(memory) >= vacancies(old memory) - 1
+  claim is_sound(memory)
+    and vacancies(memory) == vacancies(old memory) - Int(not has(old memory, start))
+  claim has(memory, start) and keeps_the_others(old memory, memory, start)
   claim every other: Granules {
     every k in 0..policy_count {
       start_in(memory, other, k)
@@ -57,30 +59,53 @@ internal fn get(memory: [u8], start: Granules) -> Starts {
 internal fn remove(edit memory: [u8], start: Granules) -> Bool {
   proved require is_sound(memory) and vacancies(memory) >= 1
   claim never panics
+  claim result == has(old memory, start)
+  claim is_sound(memory) and vacancies(memory) == vacancies(old memory) + Int(result)
+  claim not has(memory, start) and keeps_the_others(old memory, memory, start)
+  claim every k in 0..policy_count { start_in(memory, start, k) == start }
 
   slots = memory.size / slot_size
   var own = slot_for(memory, start) / slot_size
+  proof finds_the_only_slot(memory, start, own)
+  prove key_in(memory, own) == memory.load_le32(own * slot_size)
   if memory.load_le32(own * slot_size) == 0 { return false }
 
   // A vacancy here would cut short any search that passes it. So the entry first changes places
   // with each later one whose search does.
-  var slot = own
-  for _ in 0..slots {
-    slot = next_slot(slot, slots)
+  var slot = next_slot(own, slots)
+  spec vacant = first_vacancy(memory)
+  loop {
+    invariant is_sound(memory) and vacancies(memory) == vacancies(old memory)
+    invariant keeps_the_others(old memory, memory, start) and key_in(memory, own) == start + 1
+    invariant slot < slots and key_in(memory, vacant) == 0 and is_bypassed_up_to(memory, own, slot)
+    decreases steps_between(slot, vacant, slots)
+
+    prove key_in(memory, slot) == memory.load_le32(slot * slot_size)
     key = memory.load_le32(slot * slot_size)
     if key == 0 { break }
     home = first_slot(Int(key) - 1, slots)
+    prove home == home_of(key - 1, slots)
     if steps_between(home, own, slots) < steps_between(home, slot, slots) {
+      spec before = memory
       swap_slots(edit memory, own, slot)
+      proof moves_back(before, memory, start, own, slot, vacant)
       own = slot
     }
+
+    slot = next_slot(slot, slots)
   }
 
+  spec before = memory
   memory.store_le32(own * slot_size, 0)
+  proof empties_one_slot(before, memory, start, own, slot)
   true
 }
 
 inline fn swap_slots(edit memory: [u8], a: Size, b: Size) {
+  proved require a < slots_in(memory) and b < slots_in(memory) and a != b
+  claim never panics
+  claim has_swapped(old memory, memory, a, b)
+
   var held = [u8(0); slot_size]
   held.copy_from(memory.chunk(a, slot_size))
   memory.copy_items(b * slot_size, a * slot_size, slot_size)
@@ -138,6 +163,21 @@ pub spec fn start_in(memory: [u8], start: Int, k: Int) -> Int {
   entry_in(memory, slot, k)
 }
 
+pub spec fn has(memory: [u8], start: Granules) -> Bool {
+  opaque
+  any slot in 0..slots_in(memory) { key_in(memory, slot) == start + 1 }
+}
+
+// Only the entry for `start` may have come, gone or changed.
+pub spec fn keeps_the_others(before: [u8], after: [u8], start: Int) -> Bool {
+  (every other: Granules { other == start or has(after, other) == has(before, other) })
+    and every other: Granules {
+      every k in 0..policy_count {
+        other == start or start_in(after, other, k) == start_in(before, other, k)
+      }
+    }
+}
+
 pub spec fn vacancies(memory: [u8]) -> Int {
   range_list(0, slots_in(memory)).count(slot => key_in(memory, slot) == 0)
 }
@@ -147,6 +187,6 @@ pub spec fn is_sound(memory: [u8]) -> Bool {
   opaque
   every slot in 0..slots_in(memory) {
     key = key_in(memory, slot)
-    key == 0 or is_slot_for(memory, key - 1, slot)
+    key == 0 or key - 1 <= units.max_granules and is_slot_for(memory, key - 1, slot)
   }
 }

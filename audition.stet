@@ -221,6 +221,7 @@ pub fn Heap.allocate(edit self, size: Size, zone: Int = 0) -> Size fails Refusal
 
   claim if succeeds { keeps_to_its_zone(old self, self, zone) }
   claim if succeeds { holds_auditions(old self, self, zone) }
+  claim if succeeds { carries_its_blocks(old self, self, zone, result, true) }
 
   claim logs_its_switches(old self, self)
 
@@ -271,6 +272,7 @@ pub fn Heap.free(edit self, offset: Int) fails Refusal {
   claim if fails { identical(self, old self) }
   claim if succeeds { keeps_to_its_zone(old self, self, zone) }
   claim if succeeds { holds_auditions(old self, self, zone) }
+  claim if succeeds { carries_its_blocks(old self, self, zone, offset, false) }
 
   claim logs_its_switches(old self, self)
 
@@ -413,7 +415,11 @@ inline fn Heap.audition(edit self, zone: Size) {
   claim takes_turns(old self, self, zone) and acts_on_its_trials(old self, old @ghosts, self, zone)
 
   // The ghosts' maps are only copied as an audition begins, and never between its trials.
-  claim if old @is_in_trial or not @is_in_trial { @region == old @region }
+  claim if @is_in_trial and not old @is_in_trial {
+    @ghosts.carries_nothing(@region[@plan.ghosts_at..])
+  } else {
+    @region == old @region
+  }
 
   claim logs_its_switches(old self, self)
 
@@ -483,6 +489,7 @@ fn Heap.finish_trial(edit self) {
 
   if ending is none {
     @ghosts.call_back()
+    proof ghosts.stay_sound_in_a_callback(old @ghosts, @ghosts, @region[@plan.ghosts_at..])
   } else {
     zone.last_ending = ending
     @is_in_trial = false
@@ -664,6 +671,27 @@ spec fn readies_its_ghosts(before: Heap, fed: Ghosts, after: Heap) -> Bool {
     after.ghosts.carries_on_from(fed)
   } else {
     identical(after.ghosts, fed)
+  }
+}
+
+// What allocating or freeing the block at `offset` does to the carried blocks. Those are the ones
+// that were allocated in the auditioned zone since its copy, and are still live.
+pub spec fn carries_its_blocks(
+  before: Heap,
+  after: Heap,
+  served: Int,
+  offset: Int,
+  is_new: Bool,
+) -> Bool {
+  was_in = before.region[before.plan.ghosts_at..]
+  now_in = after.region[after.plan.ghosts_at..]
+  if not before.is_in_trial {
+    not after.is_in_trial or after.ghosts.carries_nothing(now_in)
+  } else if served == before.auditioned {
+    start = (offset - served * before.plan.zone_size) / granule_size
+    ghosts.carries_one(before.ghosts, was_in, after.ghosts, now_in, start, is_new)
+  } else {
+    after.ghosts.carried == before.ghosts.carried and now_in == was_in
   }
 }
 

@@ -163,7 +163,7 @@ pub spec fn start_in(memory: [u8], start: Int, k: Int) -> Int {
   entry_in(memory, slot, k)
 }
 
-pub spec fn has(memory: [u8], start: Granules) -> Bool {
+pub spec fn has(memory: [u8], start: Int) -> Bool {
   opaque
   any slot in 0..slots_in(memory) { key_in(memory, slot) == start + 1 }
 }

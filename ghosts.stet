@@ -77,6 +77,7 @@ internal fn Ghosts.begin(
   proved require every at: Int { real.is_used(at) == blocks.covers(at) }
   claim never panics
   claim @is_fresh() and @is_sound(memory) and @shadows(memory, real, real_memory, blocks, incumbent)
+  claim @carries_nothing(memory)
 
   for k, edit ghost in @each {
     invariant every other in 0..policy_count {
@@ -116,7 +117,14 @@ internal fn Ghosts.call_back(edit self) {
   claim never panics
   claim @carries_on_from(old self)
 
-  for edit ghost in @each {
+  for k, edit ghost in @each {
+    invariant every other, was in old @each {
+      identical(
+        @each[other],
+        if other < k { Ghost { ..was, total_pages: 0, steps: 0 } } else { was },
+      )
+    }
+
     ghost.total_pages = 0
     ghost.steps = 0
   }
@@ -134,6 +142,7 @@ internal fn Ghosts.allocate(edit self, edit memory: [u8], real_start: Granules, 
   proved require @blocks.is_clear(real_start, real_start + size)
   claim never panics except [units.tally]
   claim has_measured(old self, self) and @allocations == old @allocations + 1
+  claim carries_one(old self, old memory, self, memory, real_start, true)
   claim @blocks.is_with(old @blocks, real_start, size) and @incumbent == old @incumbent
   claim (old self).control().after_place((old self).control_in(old memory), @incumbent, size)
       is some(outcome)
@@ -161,6 +170,7 @@ internal fn Ghosts.allocate(edit self, edit memory: [u8], real_start: Granules, 
   }
 
   spec before = memory
+  prove not forwarding.has(table_in(memory, @map_size), real_start)
   forwarding.put(edit memory[policy_count * @map_size..], real_start, starts)
   @blocks.add(real_start, size)
   proof maps_are_apart(before, memory, @map_size, policy_count)
@@ -192,6 +202,7 @@ internal fn Ghosts.release(edit self, edit memory: [u8], real_start: Granules, s
   proved require every at in real_start..real_start + size { @control().is_used(at) }
   claim never panics
   claim has_measured(old self, self) and @allocations == old @allocations
+  claim carries_one(old self, old memory, self, memory, real_start, false)
   claim @is_sound(memory)
     and @blocks.is_without(old @blocks, real_start, size)
     and @incumbent == old @incumbent
@@ -225,17 +236,20 @@ internal fn Ghosts.release(edit self, edit memory: [u8], real_start: Granules, s
     proof maps_are_apart(before, memory, @map_size, k)
   }
 
+  spec before = memory
   if forwarding.remove(edit memory[policy_count * @map_size..], real_start) { @carried -= 1 }
   @blocks.remove(real_start, size)
+  proof maps_are_apart(before, memory, @map_size, policy_count)
   prove every k in 0..policy_count {
     @each[k].ran_out or has_the_blocks(@each[k].holes, table_in(memory, @map_size), k, @blocks)
   } by {
     loses_a_block(
       (old @each)[k].holes,
+      table_in(before, @map_size),
       old @blocks,
       @each[k].holes,
-      @blocks,
       table_in(memory, @map_size),
+      @blocks,
       k,
       real_start,
       size,
@@ -315,7 +329,8 @@ pub spec fn Ghosts.shadows(
 }
 
 // Each ghost that's still running has room set aside for each real block, and for nothing else. The
-// current policy's ghost never runs out of room, and has each block at its real start.
+// current policy's ghost never runs out of room, and has each block at its real start. Only
+// live blocks take up room in the table.
 pub spec fn Ghosts.is_sound(self, memory: [u8]) -> Bool {
   opaque
   table = table_in(memory, @map_size)
@@ -323,12 +338,39 @@ pub spec fn Ghosts.is_sound(self, memory: [u8]) -> Bool {
     and forwarding.is_sound(table)
     and table.size / forwarding.slot_size > @trial_length + @max_carried
     and forwarding.vacancies(table) == table.size / forwarding.slot_size - @carried
+    and (every start: Granules { not forwarding.has(table, start) or @blocks.starts_at(start) })
     and (every k, ghost in @each {
       ghost.holes.is_sound(map_in(memory, @map_size, k))
         and (ghost.ran_out or has_the_blocks(ghost.holes, table, k, @blocks))
     })
     and not @each[Int(@incumbent)].ran_out
     and every start: Granules { forwarding.start_in(table, start, Int(@incumbent)) == start }
+}
+
+// Whether the block that's really at `start` is one of those that `carried` counts.
+pub spec fn Ghosts.carries(self, memory: [u8], start: Int) -> Bool {
+  forwarding.has(table_in(memory, @map_size), start)
+}
+
+pub spec fn Ghosts.carries_nothing(self, memory: [u8]) -> Bool {
+  @carried == 0 and every start: Granules { not @carries(memory, start) }
+}
+
+// The block at `start` is carried if it's new, and not if it has been freed. No other has changed.
+pub spec fn carries_one(
+  before: Ghosts,
+  before_memory: [u8],
+  after: Ghosts,
+  memory: [u8],
+  start: Int,
+  is_new: Bool,
+) -> Bool {
+  after.carried
+      == before.carried + (if is_new { 1 } else { -Int(before.carries(before_memory, start)) })
+    and every other: Granules {
+      after.carries(memory, other)
+        == if other == start { is_new } else { before.carries(before_memory, other) }
+    }
 }
 
 // An audition has just begun, and nothing has been measured yet.

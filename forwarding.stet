@@ -67,7 +67,6 @@ internal fn remove(edit memory: [u8], start: Granules) -> Bool {
   slots = memory.size / slot_size
   var own = slot_for(memory, start) / slot_size
   proof finds_the_only_slot(memory, start, own)
-  prove key_in(memory, own) == memory.load_le32(own * slot_size)
   if memory.load_le32(own * slot_size) == 0 { return false }
 
   // A vacancy here would cut short any search that passes it. So the entry first changes places

@@ -117,14 +117,7 @@ internal fn Ghosts.call_back(edit self) {
   claim never panics
   claim @carries_on_from(old self)
 
-  for k, edit ghost in @each {
-    invariant every other, was in old @each {
-      identical(
-        @each[other],
-        if other < k { Ghost { ..was, total_pages: 0, steps: 0 } } else { was },
-      )
-    }
-
+  for edit ghost in @each {
     ghost.total_pages = 0
     ghost.steps = 0
   }

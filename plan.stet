@@ -76,8 +76,10 @@ pub fn Plan.new(
 
   var pages = 1, too_many = units.max_pages
   while too_many - pages > 1 {
-    // The answer stays between a count that fits and one that doesn't.
+    // The answer stays between a count that fits,
     invariant bytes_needed(pages, zones, trial_length, max_carried) <= region_size
+
+    // and one that doesn't.
     invariant bytes_needed(too_many, zones, trial_length, max_carried) > region_size
     decreases too_many - pages
 

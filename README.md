@@ -26,34 +26,64 @@ fn main() {
 
 | Call | What it does |
 |-|-|
-| `Heap.new(region_size, ghost_budget, options)` | Makes a heap. The ghosts need about a tenth of one zone, and 30 bytes for each request of a trial. If that's over the budget, it fails with the budget that would do. |
+| `Heap.new(region_size, ghost_budget, options)` | Makes a heap. The ghosts need about a tenth of one zone, and 30 bytes for each request of a trial. Callbacks add 30 for each of `carried_blocks`. If that's over the budget, it fails with the budget that would do. |
 | `allocate(size, zone = 0)` | Returns the offset of a block, which isn't cleared. Offsets and sizes are multiples of 16. It fails if the zone is full. |
 | `free(offset)`, `bytes(offset)` | Free a block, or lend its contents. Both fail unless a live block starts there. As with `malloc`, don't keep a freed offset, since a new block may get it. |
 | `policy(zone)`, `footprint(zone)`, `last_trial(zone)` | Say how a zone is doing. Its footprint is the bytes of the 4 KiB pages that hold part of a live block. |
+| `last_ending(zone)` | Says why the zone's latest ended audition ended, or returns none if none has. It fails if there's no such zone. |
 | `log`, `take_log()` | Read or remove the switches so far. |
 
 | Option | Default | Meaning |
 |-|-|-|
 | `zones` | 1 | Equal parts of the region, each with its own policy. A zone holds under 32 GiB of blocks. |
 | `policy` | `:first_fit` | What each zone starts with. policies.stet describes them. |
-| `trial_length` | 20,000 | The zone's requests in a trial. A trial only shows what happens within it, so make it longer than most blocks live. |
-| `rest_length` | 180,000 | The heap's requests before each trial. `1 << 56` turns auditions off. |
-| `patience` | 16 | A trial is dropped once it has taken this many times as long as it would with equally busy zones, and another zone makes a request. It also sets the pace that a zone has to keep to get a trial. |
+| `trial_length` | 20,000 | The zone's requests in a trial. Without callbacks, a trial only shows what happens within it, so make it longer than most blocks live. |
+| `rest_length` | 180,000 | The heap's requests before each audition. `1 << 56` turns auditions off. |
+| `patience` | 16 | A trial is dropped once it has taken this many times as long as it would with equally busy zones, and another zone makes a request. It also sets the pace that a zone has to keep to be auditioned. |
+| `callbacks` | 0 | The most callbacks that one audition may have, up to 65,535. |
+| `carried_blocks` | 80,000 | The most carried blocks that a callback may begin with, which is under 2^32. It has no effect without callbacks. |
 | `rules.margin_percent` | 2 | How much smaller a rival's mean footprint has to be. |
 | `rules.extra_steps` | 16 | How many more holes and index nodes it may look at for each allocation, on average. |
 | `rules.wins_needed` | 3 | How many trials in a row it has to win. This is at least 2. |
 
-## Which zone gets a trial
+## Callbacks
 
-When a rest ends, the heap looks at the *stretch* of requests since the previous trial began, or since the heap was made. The request that ends the rest is the last of them, and refused ones don't count. A zone *keeps pace* if its own requests in the stretch, times `zones`, times `patience`, come to at least all the requests in it. Nothing is rounded, and some zone always keeps pace.
+A bad policy may do its damage slowly, and each new copy of the zone throws a rival's lead away. Callbacks let a promising rival keep it. They're off by default, and 15 is a good number to start with:
 
-The trial goes to the first such zone in a circle, which starts at zone 0 and then has the zone that was last auditioned coming last. Every zone's count then starts afresh. A zone that's passed over keeps its policy, its streaks and its last trial, and that isn't a dropped trial.
+```stet
+var heap = Heap.new(64 << 20, ghost_budget: 9 << 20, options: Options { callbacks: 15 })
+```
+
+An *audition* is a trial that starts from a copy, and then any *callbacks*. A callback is a further trial of that zone, which starts at once, with no rest and no new copy. Every ghost carries on as it stands, and one that ran out of room stays out. A callback's scores and allocations cover only its own requests, and it has its own `patience`. It's counted and judged like any trial, and streaks carry from one audition to the next.
+
+After an audition's nth trial, a rival is *on course* if its footprint in that trial was smaller than the current policy's, within the search allowance, and bytes saved × 100 × (`callbacks` + 1) is at least the current policy's footprint × the margin × n. A block is *carried* if it was allocated in the zone since the audition's copy, and is still live.
+
+Once a trial is judged, the audition ends for the first of the top four reasons below that applies. If none does, a callback begins. The rest begins when the audition ends.
+
+| `last_ending(zone)` | Why the audition ended | To let it go on |
+|-|-|-|
+| `:switched` | The zone switched. | |
+| `:no_rival_on_course` | No rival is on course. | Raise `callbacks` or `trial_length`, if `last_trial` shows a rival ahead. |
+| `:out_of_callbacks` | It has had all its callbacks. | Raise `callbacks`. |
+| `:too_many_carried` | More than `carried_blocks` blocks are carried. | Raise `carried_blocks`. |
+| `:dropped` | One of its trials was dropped, which also ends the zone's streaks. | Raise `patience`. |
+
+Each trial, in the log or from `last_trial`, has a `callback` number, which is 0 for an audition's first. In the log's text, a callback's line ends like ", in callback 2".
+
+## Which zone is auditioned
+
+When a rest ends, the heap looks at the *stretch* of requests since the previous audition began, or since the heap was made. The request that ends the rest is the last of them, and refused ones don't count. A zone *keeps pace* if its own requests in the stretch, times `zones`, times `patience`, come to at least all the requests in it. Nothing is rounded, and some zone always keeps pace.
+
+The audition goes to the first such zone in a circle, which starts at zone 0 and then has the zone that was last auditioned coming last. Every zone's count then starts afresh. A callback neither restarts the counts nor moves the circle. A zone that's passed over keeps its policy, its streaks and its last trial, and that isn't a dropped trial.
 
 ## Limits
 
 - A zone that's always below the pace is never auditioned.
 - A zone that barely keeps pace, or goes quiet once its trial has begun, can still hold the ghosts for as long as `patience` allows.
-- A trial keeps the length that you give, however large the zone. A zone with far more live blocks than a trial has requests may never switch.
+- A trial keeps the length that you give, however large the zone. A zone with far more live blocks than a trial has requests may never switch without callbacks.
+- Even with callbacks, a lead can be too slow to stay on course.
+- One zone can hold the ghosts for `callbacks` + 1 trials, each with its own `patience`, while the others wait.
+- A switch doesn't promise a smaller footprint afterwards. The rival built its lead in a ghost, and the real blocks stay where they are.
 - Holes of 128 KiB or more are one class, so best fit acts as first fit among them.
 - Empty pages aren't handed back to the operating system, so a smaller footprint may not lower the memory that the process holds.
 
@@ -79,13 +109,17 @@ auditions    1,093      765       575      276      677
 
 A request takes time that's logarithmic in the zone's size, under every policy. During a trial it also looks in a hash table, which takes a few steps on average. In bench/main.stet, on a shared server, that was about 100 ns with 1,000 live blocks and 350 ns with a million. The default auditions added about half as much again.
 
-The request that starts a trial pauses to clear that table and copy the zone's map four times. The copies come to a tenth of the span that's in use, in this zone or the last one auditioned, whichever is more. With 5 GiB in use, that took about 50 ms. It also clears every zone's count of requests.
+The request that starts an audition pauses to clear that table and copy the zone's map four times. The copies come to a tenth of the span that's in use, in this zone or the last one auditioned, whichever is more. With 5 GiB in use, that took about 50 ms. It also clears every zone's count of requests.
+
+Callbacks cost memory and time:
+- The table needs 30 more bytes for each of `carried_blocks`, which is 2.4 MB by default. That comes out of the region and the budget, so the zones are a little smaller, and it's cleared as each audition begins. It doesn't grow with `callbacks`, and freed blocks never use it up.
+- A request in a callback costs what it does in any trial, which was five or six times as much as in a rest. With 15 callbacks and the default lengths, up to 64% of requests can be in a trial, where otherwise 10% are. In the benchmark they added next to nothing with 1,000 live blocks, about 40% with 100,000 and under 10% with a million. Starting a callback copies nothing.
 
 Bookkeeping takes 4.4% of each zone's size. A small record for each zone and each ghost, the latest trials and the log are kept outside the region, and so outside the budget.
 
 ## What's proved
 
-These hold for any options and any sequence of calls, whatever you write in your blocks.
+These hold for any options, with callbacks on or off, and any sequence of calls, whatever you write in your blocks.
 
 **Setting up**
 - The plan that divides a region makes the zones as large as they can be. If it says that the region is too small, or that a zone would be too large, that's true.
@@ -100,17 +134,21 @@ These hold for any options and any sequence of calls, whatever you write in your
 - `allocate` and `free` always come to an end. They don't panic, unless a count of requests, trials or search steps passes 2^56.
 
 **Ghosts**
-- Throughout a trial, the current policy's ghost has the zone's own map, byte for byte, and every block at its real offset.
+- Throughout an audition, the current policy's ghost has the zone's own map, byte for byte, and every block at its real offset.
 - A rival's ghost has room set aside for each real block and nothing else, until it runs out of room.
-- The ghosts' slice is within the budget and never grows. A request changes nothing in the region but that slice and its own zone's bookkeeping.
+- Beginning a callback changes nothing about any ghost but its scores, so each carries on as in one unbroken trial.
+- The count of carried blocks is exactly those that were allocated in the zone since the copy and are still live, and only they take up room in the table.
+- The ghosts' slice is within the budget and never grows, however long an audition lasts. A request changes nothing in the region but that slice and its own zone's bookkeeping.
 
 **Trials and switches**
-- After each rest, the first zone in the circle that keeps pace gets a trial, and there always is one. The pace is worked out exactly, from just the requests that were served in that stretch.
-- So a trial never goes to a zone that made no request in the stretch, and a zone that made an equal share is never skipped for a later one. Being passed over changes nothing about a zone.
-- A trial is finished after `trial_length` of that zone's requests, or dropped at another zone's first request once `patience` has run out.
+- After each rest, the first zone in the circle that keeps pace is auditioned, and there always is one. The pace is worked out exactly, from just the requests that were served in that stretch.
+- So an audition never goes to a zone that made no request in the stretch, and a zone that made an equal share is never skipped for a later one. Being passed over changes nothing about a zone.
+- A trial is finished after `trial_length` of that zone's requests, or dropped at another zone's first request once its own `patience` has run out.
 - A ghost's score has its mean footprint over just those requests, rounded down to a byte. Each finished trial goes to its own zone's judge, once, and a dropped one ends that zone's streaks.
-- A zone changes its policy exactly when one rival has won the required number of trials in a row, by the margin and within the search allowance that you gave. Of several such rivals, the best in the latest trial takes over.
-- `policy` and `last_trial` report on the zone that you named.
+- A callback begins exactly when a trial finishes and none of the four reasons applies. Otherwise the zone keeps the first that does, or that the trial was dropped, and the rest begins. Each trial has its callback number.
+- So no audition has more callbacks than you allowed. None is held unless some rival has just done better than the current policy, and a rival that has just won a trial is always on course.
+- A zone changes its policy exactly when one rival has won the required number of trials in a row, by the full margin and within the search allowance that you gave. Of several such rivals, the best in the latest trial takes over.
+- `policy`, `last_trial` and `last_ending` report on the zone that you named.
 - Each switch adds a log entry that names the zone, both policies, your rules and the trials that earned it. No other entry is added, and only `take_log` removes any.
 
 The proofs don't say how long a call takes, and they don't cover running out of memory. They also assume that a few functions which the claims call return. The main claims are in audition.stet, and the lemmas are in proofs/. `stet doc FILE --code` prints a file without its proofs.
@@ -123,8 +161,8 @@ One check is left out of the proof that requests don't panic, which is that a tr
 
 - **Which gap a block gets.** The proofs allow any that fits. Each policy's choice is compared with a plain list of blocks, in the real zone and in each ghost. That's also the only check that a rival's ghost follows its own policy, and is only marked as out of room when it is.
 - **Search costs.** The proofs follow a ghost's count of steps to the judge, but don't say what the count should be. The same plain list works out the cost of every search, and whole heaps are compared with it under rules where costs take wins away.
-- **Setting up.** That `Heap.new` follows that plan and fails for no other reason, and that the budget which a refusal names would do.
+- **Setting up.** That `Heap.new` follows that plan and fails for no other reason, that the budget which a refusal names would do, and what callbacks add to it.
 - **The hash table's speed,** with runs of equal blocks of each size up to 128 KiB. Its hash has no secret, so someone who chose every block's offset could still slow a trial.
 - **The log's wording,** by examples.
 
-test/large.stet runs a 6 GiB region with a million blocks. slow/importer.sh checks that the claims also prove in a program that imports the package. Run it after you change one.
+test/large.stet runs a 6 GiB region with a million blocks, with and without callbacks. slow/importer.sh checks that the claims also prove in a program that imports the package. Run it after you change one.

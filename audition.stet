@@ -51,7 +51,7 @@ pub data Options {
 
   // A trial is dropped once it has taken this many times as long as it would if every zone were
   // equally busy, and another zone makes a request. So a quiet zone can't keep the ghosts for good.
-  // Nor does a zone get a trial if it has lately had less than an equal share divided by this.
+  // Nor is a zone auditioned if it has lately had less than an equal share divided by this.
   patience: Patience = 16,
 
   // An audition may have this many callbacks, while some rival is on course to reach the margin by

@@ -227,3 +227,7 @@ test "a budget that's too small for the carried blocks is refused, with the one 
   expect Heap.new(64 << 20, needed, slow_lead).ghost_size() == needed
   expect Heap.new(64 << 20, needed - 1, Options { ..slow_lead, callbacks: 0 }).requests == 0
 }
+
+test "the README's budget is enough for its callbacks" {
+  expect budget_for(64 << 20, Options { callbacks: 15 }) <= 9 << 20
+}

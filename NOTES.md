@@ -10,15 +10,21 @@ None.
 4. Throughout an audition, every ghost places blocks as it would in one unbroken trial, so the one that runs the zone's current policy gets exactly the zone's real offsets.
 5. A policy only changes after one rival has won by the full margin that I gave, in the number of trials in a row that I asked for.
 6. Every switch is in the log, with the trials that earned it.
-7. Freeing something that isn't a live block is refused, and a request that's refused changes nothing.
+7. Freeing or shrinking something that isn't a live block is refused, and a request or a shrink that's refused changes nothing.
 8. An audition only goes to a zone that keeps pace, and no zone that keeps pace is skipped for one that's later in the circle.
 9. Being passed over changes nothing about a zone.
 10. A callback begins exactly when a trial has been judged and there's no reason for its audition to end.
+11. Shrinking a live block to its own size or less always succeeds, even in a full zone, and keeps what I wrote in the part that remains.
+12. A shrink makes no other block come, go, move or have its contents changed.
 
 ## Other rules
 - The caller picks a block's zone, and a full zone doesn't borrow from another.
 - A block of 0 bytes takes 16, so it has an offset of its own.
 - A refused request isn't counted, and isn't fed to the ghosts.
+- A shrink's size is rounded up as an allocation's is. If that's the size that the block has, the shrink succeeds and changes nothing. If it's larger, the shrink is refused, even where there's room. An offset where no live block starts is refused first, whatever the size.
+- The bytes that a shrink gives back are free at once, and join any free space that follows them. Next fit's place doesn't move.
+- A shrink isn't a request, so it doesn't count toward `requests`, a rest, a trial, patience or a zone's pace. It takes about as long as a free, and the heap needs no more memory for it.
+- During its zone's audition, a shrink also shrinks the block in every ghost that's still running, wherever that ghost put it. Scores are only taken at requests, so they show it from the next one. It doesn't change whether the block is carried.
 - An audition is a trial that starts from a copy of the zone, and then any callbacks. A callback is a further trial of that zone, which starts at once. Every ghost carries on as it stands, and one that ran out of room stays out.
 - A callback's scores and allocations cover only its own requests. It's counted and judged like any trial, and streaks carry from one audition to the next.
 - After an audition's nth trial, a rival is on course if its footprint in that trial was smaller than the current policy's, within the search allowance, and bytes saved × 100 × (`callbacks` + 1) is at least the current policy's footprint × the margin × n. Nothing is rounded beyond the scores.

@@ -252,6 +252,27 @@ internal fn Ghosts.release(edit self, edit memory: [u8], real_start: Granules, s
   @requests += 1
 }
 
+// Cuts the block that's really at `real_start` down to its first `kept` granules, wherever each
+// ghost put it. That isn't a request, so nothing is measured.
+internal fn Ghosts.shrink(
+  edit self,
+  edit memory: [u8],
+  real_start: Granules,
+  size: Granules,
+  kept: Granules,
+) {
+  require 1 <= kept < size
+
+  starts = forwarding.get(memory[policy_count * @map_size..], real_start)
+  for k, edit ghost in @each {
+    if ghost.ran_out { continue }
+    ghost.holes.release(edit memory.chunk(k, @map_size), Int(starts[k]) + kept, size - kept)
+  }
+
+  @blocks.remove(real_start, size)
+  @blocks.add(real_start, kept)
+}
+
 // Returns the block's start in this ghost, which means nothing if it has run out of room.
 inline fn Ghost.place(edit self, edit memory: [u8], policy: Policy, size: Granules) -> u32 {
   proved require @holes.is_sound(memory) and size >= 1 and @total_pages <= 1 << 55

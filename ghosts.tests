@@ -26,8 +26,9 @@ fn Stage.expect_an_exact_copy(self, policy: Policy, model: PlainZone) {
   expect model.blocks.all(block => forwarding.get(table, block.start / 16)[k] == block.start / 16)
 }
 
-test "a ghost that runs out of room has no score, until the next audition" {
-  var stage = Stage.new(1, 2, max_carried: 2)
+// Makes two requests of a trial. Only best fit has room for the second, a block of 100 at 0.
+fn outlast_the_rivals(trial_length: TrialLength) -> Stage {
+  var stage = Stage.new(1, trial_length, max_carried: 2)
   for size in [100, 1, 50, 105] {
     _ = stage.real.place(edit stage.real_memory, :best_fit, size)
   }
@@ -38,6 +39,11 @@ test "a ghost that runs out of room has no score, until the next audition" {
   stage.begin(:best_fit)
   stage.ghosts.allocate(edit stage.memory, 101, 50)
   stage.ghosts.allocate(edit stage.memory, 0, 100)
+  stage
+}
+
+test "a ghost that runs out of room has no score, until the next audition" {
+  var stage = outlast_the_rivals(2)
   expect Policy.all.filter(policy => stage.ghosts.trial().score(policy) is not none) == [:best_fit]
 
   stage.ghosts.call_back()
@@ -49,6 +55,20 @@ test "a ghost that runs out of room has no score, until the next audition" {
   stage.ghosts.allocate(edit stage.memory, 0, 10)
   stage.ghosts.release(edit stage.memory, 0, 10)
   expect Policy.all.all(policy => stage.ghosts.trial().score(policy) is not none)
+}
+
+test "a shrink leaves alone a ghost that ran out of room before it had the block" {
+  var stage = outlast_the_rivals(3)
+  before = copy stage
+  stage.ghosts.shrink(edit stage.memory, 0, 100, 1)
+  for k, policy in Policy.all {
+    map_size = stage.ghosts.map_size
+    is_unchanged = stage.memory.chunk(k, map_size) == before.memory.chunk(k, map_size)
+    expect is_unchanged == (policy != :best_fit)
+  }
+
+  stage.ghosts.allocate(edit stage.memory, 1, 99)
+  expect Policy.all.filter(policy => stage.ghosts.trial().score(policy) is not none) == [:best_fit]
 }
 
 // Each round has a different zone, so the ghosts' memory is full of the last one's holes.
@@ -80,6 +100,17 @@ test "every ghost scores what a plain copy of the zone would" (seed: u32, callba
         if edit expected is some(trial) {
           trial.release(block.start)
           stage.ghosts.release(edit stage.memory, block.start / 16, block.size / 16)
+        }
+      }
+
+      if rng.chance(0.3) and rng.choice(model.blocks) is some(block) and block.size > 16 {
+        (start, size) = (block.start / 16, block.size / 16)
+        kept = rng.between(1, size - 1)
+        model.shrink(start * 16, kept * 16)
+        stage.real.release(edit stage.real_memory, start + kept, size - kept)
+        if edit expected is some(trial) {
+          trial.shrink(start * 16, kept * 16)
+          stage.ghosts.shrink(edit stage.memory, start, size, kept)
         }
       }
 

@@ -114,6 +114,11 @@ pub fn PlainZone.place(edit self, policy: Policy, asked: Int) -> Int? {
 
 pub fn PlainZone.release(edit self, start: Int) { @blocks.retain(block => block.start != start) }
 
+pub fn PlainZone.shrink(edit self, start: Int, asked: Int) {
+  edit block = @blocks.first_where(live => live.start == start) else panic("the block is live")
+  block.size = max(asked, 1).round_up(16)
+}
+
 // Returns the bytes of the pages that hold part of a block.
 pub fn PlainZone.footprint(self) -> Int {
   var pages = List<Int>()
@@ -169,6 +174,14 @@ pub fn PlainTrial.release(edit self, real_start: Int) {
     edit zone = ghost.zone else continue
     zone.release(ghost.starts.swap_remove(real_start) else panic("the block is live"))
     ghost.footprints.push(zone.footprint())
+  }
+}
+
+// A shrink isn't a request, so it adds no footprint to the mean.
+pub fn PlainTrial.shrink(edit self, real_start: Int, size: Int) {
+  for edit ghost in @ghosts {
+    edit zone = ghost.zone else continue
+    zone.shrink(ghost.starts.get(real_start) else panic("the block is live"), size)
   }
 }
 

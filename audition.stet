@@ -68,8 +68,8 @@ pub data Options {
 // Why an audition ended. After a finished trial, it's the first of these that applies.
 pub type Ending = switched | no_rival_on_course | out_of_callbacks | too_many_carried | dropped
 
-// A request that's refused changes nothing.
-pub type Refusal = no_such_zone | zone_full | not_a_block
+// A call that's refused changes nothing.
+pub type Refusal = no_such_zone | zone_full | not_a_block | larger_than_block
 
 Refusal is Shown {
   fn text(self) -> Text {
@@ -77,6 +77,7 @@ Refusal is Shown {
       :no_such_zone => "the heap has no such zone"
       :zone_full => "the zone has no gap that's large enough"
       :not_a_block => "no live block starts at that offset"
+      :larger_than_block => "the new size is larger than the block"
     }
   }
 }
@@ -228,7 +229,7 @@ pub fn Heap.allocate(edit self, size: Size, zone: Int = 0) -> Size fails Refusal
   is_fed = @is_auditioning(zone)
   edit home = @zones.get(zone) else fail :no_such_zone
   if size > @plan.zone_size { fail :zone_full }
-  granules = max(size.ceil_div(granule_size), 1)
+  granules = granules_for(size)
 
   at = @plan.books_start(zone)
   proof plan.books_are_inside(@plan, @region, zone)
@@ -297,8 +298,29 @@ pub fn Heap.free(edit self, offset: Int) fails Refusal {
   proof changes_one_offset(old self, self, block.zone, block.start, 0)
 }
 
-// Returns a live block's contents, to read or to change. Their size is what was asked for, rounded
-// up to a multiple of 16.
+// Cuts the block that starts at `offset` down to `size` bytes, rounded up as an allocation's are.
+// It keeps its offset and that much of its contents, and the rest is free at once. A block never
+// grows. This only corrects an earlier allocation, so it isn't counted as a request.
+pub fn Heap.shrink(edit self, offset: Int, size: Size) fails Refusal {
+  block = @block_at(offset)
+  kept = granules_for(size)
+  if kept > block.size { fail :larger_than_block }
+  if kept == block.size { return }
+
+  at = @plan.books_start(block.zone)
+  @zones[block.zone].books.shrink(
+    edit @region[at..at + @plan.books_size],
+    block.start,
+    block.size,
+    kept,
+  )
+  if @is_auditioning(block.zone) {
+    @ghosts.shrink(edit @region[@plan.ghosts_at..], block.start, block.size, kept)
+  }
+}
+
+// Returns a live block's contents, to read or to change. Their size is what was last asked for,
+// rounded up to a multiple of 16.
 pub fn Heap.bytes(self, offset: Int) -> edit [u8] fails Refusal {
   block = @block_at(offset)
   @region[offset..offset + block.size * granule_size]
@@ -359,6 +381,9 @@ pub fn Heap.take_log(edit self) -> List<Switch> {
 
   replace(edit @log, [])
 }
+
+// Even an empty block takes a granule, so that it has an offset of its own.
+inline fn granules_for(size: Size) -> Size { max(size.ceil_div(granule_size), 1) }
 
 fn Heap.zone(self, zone: Int) -> read Zone fails Refusal {
   @zones.get(zone) else fail :no_such_zone

@@ -32,7 +32,7 @@ test "a zone that's full or missing refuses a request" {
   expect heap.last_ending(missing) fails :no_such_zone
 }
 
-test "only the start of a live block can be freed or read" {
+test "only the start of a live block can be freed, read or shrunk" {
   var heap = small_heap()
   live = heap.allocate(3000)
   freed = heap.allocate(64)
@@ -45,6 +45,7 @@ test "only the start of a live block can be freed or read" {
     each(freed, live + 1, live + 16, 1024, -16, heap.zone_size(), Int.max_value(), Int.min_value())
   expect heap.free(wrong) fails :not_a_block
   expect heap.bytes(wrong) fails :not_a_block
+  expect heap.shrink(wrong, each(0, 3000, 1 << 56)) fails :not_a_block
   expect heap == before
 }
 
@@ -233,6 +234,7 @@ test "no options or calls make the heap panic" (
 
 test "each failure says what's wrong" {
   expect "{Refusal.zone_full}" == "the zone has no gap that's large enough"
+  expect "{Refusal.larger_than_block}" == "the new size is larger than the block"
 
   // That is four maps of 2,832 bytes, and a table of 13 slots.
   expect Heap.new(1 << 17, 1000, quick) fails :ghosts_need(11_588)

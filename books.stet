@@ -69,6 +69,22 @@ internal inline fn Books.release(edit self, edit memory: [u8], start: Granules, 
   @holes.release(edit memory[..map_size], start, size)
 }
 
+// Cuts a block down to its first `kept` granules, and gives the rest back.
+internal inline fn Books.shrink(
+  edit self,
+  edit memory: [u8],
+  start: Granules,
+  size: Granules,
+  kept: Granules,
+) {
+  require 1 <= kept < size
+
+  map_size = @holes.memory_size()
+  @ledger.strike_out(edit memory[map_size..], start, size)
+  @ledger.enter(edit memory[map_size..], start, kept)
+  @holes.release(edit memory[..map_size], start + kept, size - kept)
+}
+
 // Returns the size of the block that starts here, if there's one.
 internal inline fn Books.size_of(self, memory: [u8], start: Granules) -> Granules? {
   proved require @is_sound(memory)

@@ -118,7 +118,7 @@ internal simd fn HoleMap.place(
   Placement { start: hole.start, steps }
 }
 
-// Gives a block's room back. The caller has to know that there's such a block.
+// Gives back a block's room, or the end of it. The caller has to know that there's such a block.
 internal simd fn HoleMap.release(edit self, edit memory: [u8], start: Granules, size: Granules) {
   require size >= 1, start + size <= @top
   proved require @is_sound(memory) and every at in start..start + size { @is_used(at) }

@@ -190,7 +190,13 @@ test "a refusal during a trial changes nothing" {
   expect heap == before
 }
 
-type Call = allocate(size: u16, zone: u8) | allocate_any(Size, Int) | free_live(u8) | free_any(Int)
+type Call =
+  | allocate(size: u16, zone: u8)
+  | allocate_any(Size, Int)
+  | free_live(u8)
+  | free_any(Int)
+  | shrink_live(pick: u8, size: u16)
+  | shrink_any(Int, Size)
 
 test "no options or calls make the heap panic" (
   trial_length: u8,
@@ -224,6 +230,17 @@ test "no options or calls make the heap panic" (
         heap.free(live.swap_remove(at))
       } else {
         expect heap.free(offset) fails :not_a_block
+      }
+      :shrink_live(pick, size) => if not live.is_empty() {
+        block = live[Int(pick) % live.size]
+        heap.shrink(block, Int(size) % (heap.bytes(block).size + 1))
+      }
+      :shrink_any(offset, size) => if live.all(block => block != offset) {
+        expect heap.shrink(offset, size) fails :not_a_block
+      } else if size > heap.bytes(offset).size {
+        expect heap.shrink(offset, size) fails :larger_than_block
+      } else {
+        heap.shrink(offset, size)
       }
     }
   }

@@ -105,6 +105,12 @@ fn Model.follow(edit self, heap: Heap, zone: Int, start: Int, size: Int?) {
   }
 }
 
+// A shrink isn't a request, so it only changes the block, in its zone and in any copies of that.
+fn Model.shrink(edit self, zone: Int, start: Int, size: Int) {
+  @zones[zone].blocks.shrink(start, size)
+  if zone == @auditioned and edit @trial is some(trial) { trial.shrink(start, size) }
+}
+
 // Returns why the audition ends, if it does.
 fn Model.judge(edit self, heap: Heap, trial: PlainTrial) -> Ending? {
   reported = heap.last_trial(@auditioned) else panic("a trial has ended")
@@ -149,7 +155,7 @@ fn Model.judge(edit self, heap: Heap, trial: PlainTrial) -> Ending? {
 }
 
 // Each block is filled with a byte of its own, which is checked when it's freed and at the end.
-fn compare_with_model(options: Options, seed: Int, steps: Int) -> Model {
+fn compare_with_model(options: Options, seed: Int, steps: Int, shrinks: Bool = false) -> Model {
   var heap = Heap.new(options.zones << 16, 1 << 14, options), marks = Map<Int, u8>()
   blank = ModelZone { blocks: PlainZone { capacity: heap.zone_size() }, policy: options.policy }
   zones = List.filled(options.zones, blank)
@@ -168,7 +174,15 @@ fn compare_with_model(options: Options, seed: Int, steps: Int) -> Model {
 
     zone = if rng.chance(share) { high } else { low }
     base = zone * heap.zone_size()
-    if rng.chance(if model.zones[zone].blocks.blocks.size < target { 0.8 } else { 0.2 }) {
+    if shrinks and rng.chance(0.3) and rng.choice(model.zones[zone].blocks.blocks) is some(block) {
+      size = rng.below(block.size + 32)
+      if size > block.size {
+        expect heap.shrink(base + block.start, size) fails :larger_than_block
+      } else {
+        heap.shrink(base + block.start, size)
+        model.shrink(zone, block.start, size)
+      }
+    } else if rng.chance(if model.zones[zone].blocks.blocks.size < target { 0.8 } else { 0.2 }) {
       size = plain.mixed_size(edit rng)
       policy = model.zones[zone].policy
       start = model.zones[zone].blocks.place(policy, size) else {
@@ -228,7 +242,7 @@ test "the heap agrees with the model under any options" (
     },
   }
 
-  _ = compare_with_model(options, seed, 1000)
+  for shrinks in [false, true] { _ = compare_with_model(options, seed, 1000, shrinks) }
 }
 
 test "the heap agrees with the model through many switches and dropped trials" {
@@ -245,6 +259,13 @@ test "the heap agrees with the model when searches cost wins, and zones are idle
 
 test "the heap agrees with the model when callbacks end for every reason" {
   model = compare_with_model(persistent, 1, 100_000)
+  for ending in Ending.all {
+    expect model.endings.count(((why, callback)) => why == ending and callback > 0) >= 5
+  }
+}
+
+test "the heap agrees with the model when blocks are shrunk, however auditions end" {
+  model = compare_with_model(persistent, 1, 250_000, shrinks: true)
   for ending in Ending.all {
     expect model.endings.count(((why, callback)) => why == ending and callback > 0) >= 5
   }

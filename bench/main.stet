@@ -1,4 +1,5 @@
-// Times the heap. Each round frees a random live block and allocates another in its place.
+// Times the heap. Each round frees a random live block and allocates another in its place. Then
+// shrinks are timed beside frees.
 import audition { Heap, Options, Policy }
 import random
 
@@ -23,6 +24,25 @@ fn time_requests(blocks: Size, options: Options) -> Text {
   "{(Clock.monotonic() - start).micros() * 1000 / (2 * rounds)}".pad_start(12)
 }
 
+// Returns the mean time to shrink a block to 16 bytes, or else to free it, in nanoseconds. That's
+// done to every other block, in a random order.
+fn time_giving_back(is_shrink: Bool, options: Options) -> Text {
+  var heap = Heap.new(1 << 30, ghost_budget: 1 << 29, options: options), rng = random.new(1)
+  var chosen = List<Size>()
+  for _ in 0..500_000 {
+    chosen.push(heap.allocate(rng.between(17, 600)))
+    _ = heap.allocate(rng.between(17, 600))
+  }
+
+  rng.shuffle(edit chosen)
+  start = Clock.monotonic()
+  for offset in chosen {
+    if is_shrink { heap.shrink(offset, 16) } else { heap.free(offset) }
+  }
+
+  "{(Clock.monotonic() - start).micros() * 1000 / chosen.size}".pad_start(12)
+}
+
 fn main() {
   Console.print("ns for a request, with no trials, with the default options and with 15 callbacks")
   Console.print(
@@ -36,5 +56,13 @@ fn main() {
 
     line.add(time_requests(blocks, Options {}))
     Console.print(line + time_requests(blocks, Options { callbacks: 15 }))
+  }
+
+  Console.print("\nns with a million blocks\n                 shrink        free")
+  for (name, rest_length) in [("in a rest", never_rested), ("in a trial", 1)] {
+    options = Options { rest_length, trial_length: 2_000_000 }
+    Console.print(
+      name.pad_start(11) + time_giving_back(true, options) + time_giving_back(false, options)
+    )
   }
 }

@@ -38,6 +38,16 @@ fn run(options: Options) {
     panic("no audition was long")
   }
 
+  // Every block gives back its second half, through rests and trials. Then so does the largest.
+  for block in live {
+    heap.shrink(block, heap.bytes(block).size / 2)
+    heap.free(heap.allocate(rng.between(1, 1000)))
+  }
+
+  footprint = heap.footprint()
+  heap.shrink(floor, 2 << 30)
+  if heap.footprint() != footprint - (2 << 30) { panic("a shrink didn't free its pages") }
+
   if heap.bytes(marked) != "sixteen bytes...".bytes { panic("a block's contents changed") }
 
   for block in live + [floor, marked] { heap.free(block) }

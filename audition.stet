@@ -302,21 +302,58 @@ pub fn Heap.free(edit self, offset: Int) fails Refusal {
 // It keeps its offset and that much of its contents, and the rest is free at once. A block never
 // grows. This only corrects an earlier allocation, so it isn't counted as a request.
 pub fn Heap.shrink(edit self, offset: Int, size: Size) fails Refusal {
+  spec zone = offset / (old self).zone_size()
+  spec rounded = max(size + 15, 16) / 16 * 16
+  spec had = (old self).block_size(offset)
+
+  claim never panics except [Heap.is_auditioning]
+  claim terminates
+
+  // Any live block can be shrunk to its own size or less. Every other block stays as it was.
+  claim if not (old self).is_live(offset) {
+    fails :not_a_block
+  } else if rounded > had {
+    fails :larger_than_block
+  } else {
+    succeeds and changes_one_block(old self, self, offset, rounded)
+  }
+
+  claim if fails or rounded == had { identical(self, old self) }
+
+  // The rest of its room is a gap at once, so a later block can have it.
+  claim if succeeds and rounded < had { @is_gap(zone, offset + rounded, had - rounded) }
+
+  claim if succeeds { keeps_to_its_zone(old self, self, zone) }
+  claim is_not_a_request(old self, self)
+
   block = @block_at(offset)
   kept = granules_for(size)
   if kept > block.size { fail :larger_than_block }
   if kept == block.size { return }
 
+  is_fed = @is_auditioning(block.zone)
   at = @plan.books_start(block.zone)
+  proof plan.books_are_inside(@plan, @region, block.zone)
   @zones[block.zone].books.shrink(
     edit @region[at..at + @plan.books_size],
     block.start,
     block.size,
     kept,
   )
-  if @is_auditioning(block.zone) {
+  proof plan.books_are_inside(@plan, @region, block.zone)
+  proof plan.books_are_apart(@plan, old @region, @region, block.zone)
+  if is_fed {
+    spec before = @region
+    proof books.map_is_sound(
+      (old @zones)[block.zone].books,
+      @plan.books_in(old @region, block.zone),
+    )
     @ghosts.shrink(edit @region[@plan.ghosts_at..], block.start, block.size, kept)
+    proof plan.books_are_apart(@plan, before, @region, -1)
   }
+
+  proof changes_one_offset(old self, self, block.zone, block.start, kept)
+  proof fills_a_gap(self, block.zone, block.start + kept, block.size - kept)
 }
 
 // Returns a live block's contents, to read or to change. Their size is what was last asked for,
@@ -552,6 +589,23 @@ pub spec fn keeps_to_its_zone(before: Heap, after: Heap, served: Int) -> Bool {
   }
 }
 
+// Only the zones' books and the ghosts' maps may have changed. So no count, turn, score, streak or
+// policy has, and nor has the log.
+pub spec fn is_not_a_request(before: Heap, after: Heap) -> Bool {
+  was_in = before.region[before.plan.ghosts_at..]
+  now_in = after.region[after.plan.ghosts_at..]
+  identical(after, Heap {
+    ..before,
+    region: after.region,
+    zones: after.zones,
+    ghosts: after.ghosts,
+  })
+    and (every k, was in before.zones {
+      identical(after.zones[k], Zone { ..was, books: after.zones[k].books })
+    })
+    and ghosts.only_changes_maps(before.ghosts, was_in, after.ghosts, now_in)
+}
+
 // What a request that's served in zone `served` does to the auditions. `fed` is the ghosts once
 // they've had the request, and before any trial begins.
 pub spec fn holds_auditions(before: Heap, after: Heap, served: Int) -> Bool {
@@ -596,6 +650,23 @@ pub proof fn lends_only_live_blocks(heap: Heap, offset: Int) {
   } else {
     heap.bytes(offset) fails :not_a_block
   }
+}
+
+// After a shrink, every block that was live lends what it did before, up to its new size.
+pub proof fn shrinking_loses_nothing(
+  before: Heap,
+  after: Heap,
+  offset: Int,
+  size: Int,
+  block: Int,
+) {
+  require 0 < size <= before.block_size(offset) and changes_one_block(before, after, offset, size)
+  require after.contents() == before.contents() and before.is_live(block)
+  claim after.bytes(block)
+    == if block == offset { before.bytes(block)[..size] } else { before.bytes(block) }
+
+  lends_only_live_blocks(before, block)
+  lends_only_live_blocks(after, block)
 }
 
 // These bytes are aligned and inside the zone, and no live block has any of them.

@@ -78,8 +78,16 @@ internal inline fn Books.shrink(
   kept: Granules,
 ) {
   require 1 <= kept < size
+  proved require @is_sound(memory) and @blocks().has(start, size)
+  claim never panics
+  claim @is_sound(memory) and @holes.capacity == old @holes.capacity
+  claim @blocks().is_cut_from((old self).blocks(), start, size, kept)
+  claim (old @holes).after_release((old self).map_in(old memory), start + kept, size - kept)
+      is some(outcome)
+    and outcome.is_left_in(@holes, @map_in(memory))
 
   map_size = @holes.memory_size()
+  prove @holes.is_used(start + size - 1)
   @ledger.strike_out(edit memory[map_size..], start, size)
   @ledger.enter(edit memory[map_size..], start, kept)
   @holes.release(edit memory[..map_size], start + kept, size - kept)

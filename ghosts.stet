@@ -262,15 +262,59 @@ internal fn Ghosts.shrink(
   kept: Granules,
 ) {
   require 1 <= kept < size
+  proved require @is_sound(memory) and @blocks.has(real_start, size)
+  proved require every at in real_start..real_start + size { @control().is_used(at) }
+  claim never panics
+  claim only_changes_maps(old self, old memory, self, memory)
+  claim @is_sound(memory) and @blocks.is_cut_from(old @blocks, real_start, size, kept)
+  claim (old self).control()
+        .after_release((old self).control_in(old memory), real_start + kept, size - kept)
+      is some(outcome)
+    and outcome.is_left_in(@control(), @control_in(memory))
 
   starts = forwarding.get(memory[policy_count * @map_size..], real_start)
+  prove every k in 0..policy_count {
+    @each[k].ran_out or every at in starts[k]..starts[k] + size { @each[k].holes.is_used(at) }
+  } by {
+    has_room_for_a_block(@each[k].holes, table_in(memory, @map_size), k, @blocks, real_start)
+  }
+
   for k, edit ghost in @each {
-    if ghost.ran_out { continue }
-    ghost.holes.release(edit memory.chunk(k, @map_size), Int(starts[k]) + kept, size - kept)
+    invariant table_in(memory, @map_size) == table_in(old memory, @map_size)
+    invariant every other in 0..policy_count {
+      was = (old @each)[other]
+      was_in = map_in(old memory, @map_size, other)
+      now_in = map_in(memory, @map_size, other)
+      if other < k {
+        has_shrunk(was, was_in, starts[other], size, kept, @each[other], now_in)
+      } else {
+        identical(@each[other], was) and now_in == was_in
+      }
+    }
+
+    spec before = memory
+    proof maps_are_inside(memory, @map_size, k)
+    ghost.shrink(edit memory.chunk(k, @map_size), starts[k], size, kept)
+    proof maps_are_apart(before, memory, @map_size, k)
   }
 
   @blocks.remove(real_start, size)
   @blocks.add(real_start, kept)
+  prove every k in 0..policy_count {
+    @each[k].ran_out or has_the_blocks(@each[k].holes, table_in(memory, @map_size), k, @blocks)
+  } by {
+    cuts_a_block(
+      (old @each)[k].holes,
+      old @blocks,
+      @each[k].holes,
+      @blocks,
+      table_in(memory, @map_size),
+      k,
+      real_start,
+      size,
+      kept,
+    )
+  }
 }
 
 // Returns the block's start in this ghost, which means nothing if it has run out of room.
@@ -300,6 +344,17 @@ inline fn Ghost.release(edit self, edit memory: [u8], start: u32, size: Granules
   prove @holes.is_used(start + size - 1)
   @holes.release(edit memory, Int(start), size)
   @total_pages += @holes.footprint()
+}
+
+inline fn Ghost.shrink(edit self, edit memory: [u8], start: u32, size: Granules, kept: Granules) {
+  proved require @holes.is_sound(memory) and kept < size
+  proved require @ran_out or every at in start..start + size { @holes.is_used(at) }
+  claim never panics
+  claim has_shrunk(old self, old memory, start, size, kept, self, memory)
+
+  if @ran_out { return }
+  prove @holes.is_used(start + size - 1)
+  @holes.release(edit memory, Int(start) + kept, size - kept)
 }
 
 pub fn Ghosts.is_done(self) -> Bool { @requests >= @trial_length }
@@ -425,6 +480,21 @@ pub spec fn has_measured(before: Ghosts, after: Ghosts) -> Bool {
           and ghost.total_pages
             == before.each[k].total_pages + ghost.holes.used_pages(ghost.holes.pages())
     }
+}
+
+// Nothing has been counted or measured, no ghost has run out of room or come back, and the same
+// blocks are carried.
+pub spec fn only_changes_maps(
+  before: Ghosts,
+  before_memory: [u8],
+  after: Ghosts,
+  memory: [u8],
+) -> Bool {
+  identical(after, Ghosts { ..before, each: after.each, blocks: after.blocks })
+    and (every k, was in before.each {
+      identical(after.each[k], Ghost { ..was, holes: after.each[k].holes })
+    })
+    and table_in(memory, after.map_size) == table_in(before_memory, before.map_size)
 }
 
 // Each policy's score is its own ghost's mean footprint and count of steps.

@@ -70,6 +70,20 @@ pub spec fn Spans.is_without(self, before: Spans, start: Int, size: Int) -> Bool
   }
 }
 
+// The span at `start` has been cut down to its first `kept` positions.
+pub spec fn Spans.is_cut_from(self, before: Spans, start: Int, size: Int, kept: Int) -> Bool {
+  every at: Int {
+    @covering(at)
+      == if start <= at < start + kept {
+        some(Span { start, size: kept })
+      } else if start <= at < start + size {
+        none
+      } else {
+        before.covering(at)
+      }
+  }
+}
+
 pub spec fn Spans.ends_below(self, limit: Int) -> Bool {
   every at: Int {
     if @covering(at) is some(span) { span.end() < limit }

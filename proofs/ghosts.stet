@@ -93,6 +93,27 @@ spec fn has_released(
         and outcome.is_left_in(after.holes, memory))
 }
 
+spec fn has_shrunk(
+  before: Ghost,
+  before_memory: [u8],
+  start: Int,
+  size: Granules,
+  kept: Granules,
+  after: Ghost,
+  memory: [u8],
+) -> Bool {
+  before.holes.is_sound(before_memory)
+    and after.holes.is_sound(memory)
+    and after.holes.capacity == before.holes.capacity
+    and identical(after, Ghost { ..before, holes: after.holes })
+    and (after.ran_out
+      or 0 <= start + kept <= units.max_granules
+        and kept < size
+        and before.holes.has_taken(after.holes, start + kept, size - kept)
+        and before.holes.after_release(before_memory, start + kept, size - kept) is some(outcome)
+        and outcome.is_left_in(after.holes, memory))
+}
+
 spec fn has_added_up(before: Ghost, after: Ghost) -> Bool {
   after.total_pages == before.total_pages + after.holes.used_pages(after.holes.pages())
 }
@@ -204,6 +225,39 @@ proof fn loses_a_block(
     every other: Granules {
       is_forwarded(table, k, blocks, other, at)
         == (other != start and is_forwarded(old_table, k, old_blocks, other, at))
+    }
+  }
+}
+
+proof fn cuts_a_block(
+  old_map: HoleMap,
+  old_blocks: Spans,
+  map: HoleMap,
+  blocks: Spans,
+  table: [u8],
+  k: Int,
+  start: Granules,
+  size: Granules,
+  kept: Granules,
+) {
+  spec first = forwarding.start_in(table, start, k)
+
+  require has_the_blocks(old_map, table, k, old_blocks)
+    and old_map.has_taken(map, first + kept, size - kept)
+  require 1 <= kept < size
+    and old_blocks.has(start, size)
+    and blocks.is_cut_from(old_blocks, start, size, kept)
+
+  claim has_the_blocks(map, table, k, blocks)
+
+  prove every at: Int {
+    is_forwarded(table, k, old_blocks, start, at) == (first <= at < first + size)
+  }
+
+  prove every at: Int {
+    every other: Granules {
+      is_forwarded(table, k, blocks, other, at)
+        == (is_forwarded(table, k, old_blocks, other, at) and (other != start or at < first + kept))
     }
   }
 }

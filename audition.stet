@@ -664,9 +664,6 @@ pub proof fn shrinking_loses_nothing(
   require after.contents() == before.contents() and before.is_live(block)
   claim after.bytes(block)
     == if block == offset { before.bytes(block)[..size] } else { before.bytes(block) }
-
-  lends_only_live_blocks(before, block)
-  lends_only_live_blocks(after, block)
 }
 
 // These bytes are aligned and inside the zone, and no live block has any of them.

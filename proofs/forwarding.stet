@@ -155,8 +155,6 @@ proof fn moves_back(before: [u8], after: [u8], start: Granules, own: Int, slot: 
     if at != own and at != slot and key_in(before, at) != 0 {
       is_slot_for(after, key_in(before, at) - 1, at)
     }
-  } by {
-    finds_its_entry(before, at)
   }
 
   prove every other: Granules { has(after, other) == has(before, other) }

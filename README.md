@@ -29,6 +29,7 @@ fn main() {
 | `Heap.new(region_size, ghost_budget, options)` | Makes a heap. The ghosts need about a tenth of one zone, and 30 bytes for each request of a trial. Callbacks add 30 for each of `carried_blocks`. If that's over the budget, it fails with the budget that would do. |
 | `allocate(size, zone = 0)` | Returns the offset of a block, which isn't cleared. Offsets and sizes are multiples of 16. It fails if the zone is full. |
 | `free(offset)`, `bytes(offset)` | Free a block, or lend its contents. Both fail unless a live block starts there. As with `malloc`, don't keep a freed offset, since a new block may get it. |
+| `shrink(offset, size)` | Gives back the end of a block. It keeps its offset, and its contents up to the new size, which is rounded up as an allocation's is, so 0 keeps 16 bytes. It fails with `:not_a_block` unless a live block starts there, and otherwise with `:larger_than_block` if the block would have to grow. |
 | `policy(zone)`, `footprint(zone)`, `last_trial(zone)` | Say how a zone is doing. Its footprint is the bytes of the 4 KiB pages that hold part of a live block. |
 | `last_ending(zone)` | Says why the zone's latest ended audition ended, or returns none if none has. It fails if there's no such zone. |
 | `log`, `take_log()` | Read or remove the switches so far. |
@@ -45,6 +46,12 @@ fn main() {
 | `rules.margin_percent` | 2 | How much smaller a rival's mean footprint has to be. |
 | `rules.extra_steps` | 16 | How many more holes and index nodes it may look at for each allocation, on average. |
 | `rules.wins_needed` | 3 | How many trials in a row it has to win. This is at least 2. |
+
+## Shrinking
+
+If you allocate for the largest message before you know the real size, shrink the block once you do. The bytes beyond the new size are free at once, just as a freed block's are, and next fit's place doesn't move. Shrinking a block to the size that it has changes nothing.
+
+A shrink only corrects an earlier allocation, so it isn't a request. It doesn't count toward `requests`, a rest, a trial, `patience` or a zone's pace. During an audition the ghosts shrink the block too, and their scores show it from the zone's next request.
 
 ## Callbacks
 
@@ -109,6 +116,8 @@ auditions    1,093      765       575      276      677
 
 A request takes time that's logarithmic in the zone's size, under every policy. During a trial it also looks in a hash table, which takes a few steps on average. In bench/main.stet, on a shared server, that was about 100 ns with 1,000 live blocks and 350 ns with a million. The default auditions added about half as much again.
 
+A shrink takes about as long as a free, in a rest or in a trial, and the heap needs no more memory for it.
+
 The request that starts an audition pauses to clear that table and copy the zone's map four times. The copies come to a tenth of the span that's in use, in this zone or the last one auditioned, whichever is more. With 5 GiB in use, that took about 50 ms. It also clears every zone's count of requests.
 
 Callbacks cost memory and time:
@@ -128,17 +137,18 @@ These hold for any options, with callbacks on or off, and any sequence of calls,
 - No two live blocks overlap. A new block is inside the zone that you named, and has the size that you asked for, rounded up. No other block comes, goes or moves.
 - An allocation is refused exactly when there's no such zone, or the zone has no gap that's large enough.
 - `free` and `bytes` are refused exactly when no live block starts at the offset. `free` removes just that block, and `bytes` lends just its contents.
-- An allocation or a free that's refused changes nothing.
-- Allocating, freeing and holding auditions never change a byte of any zone's contents.
+- `shrink` is refused exactly when no live block starts at the offset, or else when the rounded size is larger than the block, and it says which. Otherwise just that block takes the new size, and the rest of its room is a gap. Every block lends what it did before, up to its new size.
+- An allocation, a free or a shrink that's refused changes nothing. Nor does a shrink to the size that the block has.
+- Allocating, freeing, shrinking and holding auditions never change a byte of any zone's contents.
 - A footprint is the pages that hold part of a live block.
-- `allocate` and `free` always come to an end. They don't panic, unless a count of requests, trials or search steps passes 2^56.
+- `allocate`, `free` and `shrink` always come to an end. They don't panic, unless a count of requests, trials or search steps passes 2^56.
 
 **Ghosts**
 - Throughout an audition, the current policy's ghost has the zone's own map, byte for byte, and every block at its real offset.
 - A rival's ghost has room set aside for each real block and nothing else, until it runs out of room.
 - Beginning a callback changes nothing about any ghost but its scores, so each carries on as in one unbroken trial.
 - The count of carried blocks is exactly those that were allocated in the zone since the copy and are still live, and only they take up room in the table.
-- The ghosts' slice is within the budget and never grows, however long an audition lasts. A request changes nothing in the region but that slice and its own zone's bookkeeping.
+- The ghosts' slice is within the budget and never grows, however long an audition lasts. A request or a shrink changes nothing in the region but that slice and its own zone's bookkeeping.
 
 **Trials and switches**
 - After each rest, the first zone in the circle that keeps pace is auditioned, and there always is one. The pace is worked out exactly, from just the requests that were served in that stretch.
@@ -148,6 +158,7 @@ These hold for any options, with callbacks on or off, and any sequence of calls,
 - A callback begins exactly when a trial finishes and none of the four reasons applies. Otherwise the zone keeps the first that does, or that the trial was dropped, and the rest begins. Each trial has its callback number.
 - So no audition has more callbacks than you allowed. None is held unless some rival has just done better than the current policy, and a rival that has just won a trial is always on course.
 - A zone changes its policy exactly when one rival has won the required number of trials in a row, by the full margin and within the search allowance that you gave. Of several such rivals, the best in the latest trial takes over.
+- A shrink changes no count, turn, score, streak or policy, nor the log or which blocks are carried.
 - `policy`, `last_trial` and `last_ending` report on the zone that you named.
 - Each switch adds a log entry that names the zone, both policies, your rules and the trials that earned it. No other entry is added, and only `take_log` removes any.
 
@@ -155,14 +166,15 @@ The proofs don't say how long a call takes, and they don't cover running out of 
 
 ## What's checked as it runs
 
-One check is left out of the proof that requests don't panic, which is that a trial isn't fed after its last request. A separate claim shows that it can't fail. Outside `allocate` and `free`, indexes and sums that aren't proved are checked too.
+One check is left out of the proof that requests and shrinks don't panic, which is that a trial isn't fed after its last request. A separate claim shows that it can't fail. Outside `allocate`, `free` and `shrink`, indexes and sums that aren't proved are checked too.
 
 ## What's only tested
 
-- **Which gap a block gets.** The proofs allow any that fits. Each policy's choice is compared with a plain list of blocks, in the real zone and in each ghost. That's also the only check that a rival's ghost follows its own policy, and is only marked as out of room when it is.
+- **Which gap a block gets.** The proofs allow any that fits. Each policy's choice is compared with a plain list of blocks, in the real zone and in each ghost. That's also the only check that a rival's ghost follows its own policy, and is only marked as out of room when it is. That a shrink leaves next fit's place alone is tested in the same way.
 - **Search costs.** The proofs follow a ghost's count of steps to the judge, but don't say what the count should be. The same plain list works out the cost of every search, and whole heaps are compared with it under rules where costs take wins away.
 - **Setting up.** That `Heap.new` follows that plan and fails for no other reason, that the budget which a refusal names would do, and what callbacks add to it.
 - **The hash table's speed,** with runs of equal blocks of each size up to 128 KiB. Its hash has no secret, so someone who chose every block's offset could still slow a trial.
+- **A shrink's speed,** which bench/main.stet prints beside a free's.
 - **The log's wording,** by examples.
 
-test/large.stet runs a 6 GiB region with a million blocks, with and without callbacks. slow/importer.sh checks that the claims also prove in a program that imports the package. Run it after you change one.
+test/large.stet runs a 6 GiB region with a million blocks, with and without callbacks, and shrinks them. slow/importer.sh checks that the claims also prove in a program that imports the package. Run it after you change one.

@@ -15,7 +15,8 @@ import heaps/audition { Heap }
 fn borrow_a_block(edit heap: Heap) -> Size {
   claim if succeeds { result % 16 == 0 }
 
-  offset = heap.allocate(5)
+  offset = heap.allocate(50)
+  heap.shrink(offset, 5)
   heap.free(offset)
   offset
 }

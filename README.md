@@ -130,49 +130,55 @@ Bookkeeping takes 4.4% of each zone's size. A small record for each zone and eac
 
 These hold for any options, with callbacks on or off, and any sequence of calls, whatever you write in your blocks.
 
-**Setting up**
-- The plan that divides a region makes the zones as large as they can be. If it says that the region is too small, or that a zone would be too large, that's true.
-
 **Blocks**
 - No two live blocks overlap. A new block is inside the zone that you named, and has the size that you asked for, rounded up. No other block comes, goes or moves.
 - An allocation is refused exactly when there's no such zone, or the zone has no gap that's large enough.
 - `free` and `bytes` are refused exactly when no live block starts at the offset. `free` removes just that block, and `bytes` lends just its contents.
-- `shrink` is refused exactly when no live block starts at the offset, or else when the rounded size is larger than the block, and it says which. Otherwise just that block takes the new size, and the rest of its room is a gap. Every block lends what it did before, up to its new size.
+- `shrink` is refused exactly when no live block starts at the offset, or the rounded size is larger than the block, and it says which. Otherwise just that block takes the new size, and the rest of its room is free.
 - An allocation, a free or a shrink that's refused changes nothing. Nor does a shrink to the size that the block has.
-- Allocating, freeing, shrinking and holding auditions never change a byte of any zone's contents.
-- A footprint is the pages that hold part of a live block.
-- `allocate`, `free` and `shrink` always come to an end. They don't panic, unless a count of requests, trials or search steps passes 2^56.
+- Allocating, freeing, shrinking and holding auditions never change what you wrote in a live block.
+- `footprint` gives the bytes of the pages that hold part of a live block.
+- `allocate`, `free` and `shrink` always come to an end. Given a size from 0 to 2^56, they don't panic, unless a count of requests, trials or search steps passes 2^56.
+
+**The region**
+- The region is never larger than you asked for.
+- The ghosts' slice of it is within your budget and never grows, however long an audition lasts.
+- A request or a shrink changes nothing in the region but that slice and its own zone's bookkeeping.
 
 **Ghosts**
-- Throughout an audition, the current policy's ghost has the zone's own map, byte for byte, and every block at its real offset.
+- Throughout an audition, the current policy's ghost is an exact copy of the zone's layout, with every block at its real offset.
 - A rival's ghost has room set aside for each real block and nothing else, until it runs out of room.
 - Beginning a callback changes nothing about any ghost but its scores, so each carries on as in one unbroken trial.
-- The count of carried blocks is exactly those that were allocated in the zone since the copy and are still live, and only they take up room in the table.
-- The ghosts' slice is within the budget and never grows, however long an audition lasts. A request or a shrink changes nothing in the region but that slice and its own zone's bookkeeping.
+- The carried blocks are counted exactly, and a freed block uses none of the room that's kept for them.
 
-**Trials and switches**
-- After each rest, the first zone in the circle that keeps pace is auditioned, and there always is one. The pace is worked out exactly, from just the requests that were served in that stretch.
-- So an audition never goes to a zone that made no request in the stretch, and a zone that made an equal share is never skipped for a later one. Being passed over changes nothing about a zone.
-- A trial is finished after `trial_length` of that zone's requests, or dropped at another zone's first request once its own `patience` has run out.
-- A ghost's score has its mean footprint over just those requests, rounded down to a byte. Each finished trial goes to its own zone's judge, once, and a dropped one ends that zone's streaks.
-- A callback begins exactly when a trial finishes and none of the four reasons applies. Otherwise the zone keeps the first that does, or that the trial was dropped, and the rest begins. Each trial has its callback number.
+**Trials**
+- After each rest, the audition goes to the next zone in turn that keeps pace, and there always is one. The pace is worked out exactly as "Which zone is auditioned" says.
+- So an audition never goes to a zone that has made no request since the last one began, and a zone that made an equal share is never skipped for a later one. Being passed over changes nothing about a zone.
+- A trial is finished after `trial_length` of its zone's requests. If its `patience` runs out first, the next request in another zone drops it, and that ends its zone's streaks.
+- A ghost's score has its mean footprint over just that trial's requests, rounded down to a byte.
+- A callback begins exactly when a trial finishes and none of the reasons to end under "Callbacks" applies. Otherwise the rest begins, and `last_ending` gives the first reason that applies, or that the trial was dropped. Each trial has the right callback number.
 - So no audition has more callbacks than you allowed. None is held unless some rival has just done better than the current policy, and a rival that has just won a trial is always on course.
-- A zone changes its policy exactly when one rival has won the required number of trials in a row, by the full margin and within the search allowance that you gave. Of several such rivals, the best in the latest trial takes over.
 - A shrink changes no count, turn, score, streak or policy, nor the log or which blocks are carried.
-- `policy`, `last_trial` and `last_ending` report on the zone that you named.
-- Each switch adds a log entry that names the zone, both policies, your rules and the trials that earned it. No other entry is added, and only `take_log` removes any.
 
-The proofs don't say how long a call takes, and they don't cover running out of memory. They also assume that a few functions which the claims call return. The main claims are in audition.stet, and the lemmas are in proofs/. `stet doc FILE --code` prints a file without its proofs.
+**Switches**
+- When a trial finishes, its zone switches exactly if one rival has now won the required number of trials in a row, by the full margin and within the search allowance that you gave. Of several such rivals, the best in that trial takes over.
+- A policy never changes at any other time. That's proved for every call except the request that drops a trial, where it's only tested.
+- Each switch adds a log entry that names the zone, both policies, your rules and the trials that earned it. No other entry is added, and only `take_log` removes any.
+- `policy`, `last_trial` and `last_ending` report on the zone that you named.
+
+The proofs don't say how long a call takes. They don't cover running out of memory, which ends the program, as when the machine won't reserve your region. They also assume that a few helpers which the claims call don't panic or run forever. The main claims are in audition.stet, and the lemmas are in proofs/. `stet doc FILE --code` prints a file without its proofs.
 
 ## What's checked as it runs
 
-One check is left out of the proof that requests and shrinks don't panic, which is that a trial isn't fed after its last request. A separate claim shows that it can't fail. Outside `allocate`, `free` and `shrink`, indexes and sums that aren't proved are checked too.
+- A size below 0 or above 2^56 isn't refused. It panics in your call, so check a size that comes from outside.
+- Requests and shrinks check that a trial isn't still running after its last request. The proof that they don't panic leaves that check out, and a separate claim shows that it can't fail.
+- Outside `allocate`, `free` and `shrink`, indexes and sums that aren't proved are checked too.
 
 ## What's only tested
 
 - **Which gap a block gets.** The proofs allow any that fits. Each policy's choice is compared with a plain list of blocks, in the real zone and in each ghost. That's also the only check that a rival's ghost follows its own policy, and is only marked as out of room when it is. That a shrink leaves next fit's place alone is tested in the same way.
-- **Search costs.** The proofs follow a ghost's count of steps to the judge, but don't say what the count should be. The same plain list works out the cost of every search, and whole heaps are compared with it under rules where costs take wins away.
-- **Setting up.** That `Heap.new` follows that plan and fails for no other reason, that the budget which a refusal names would do, and what callbacks add to it.
+- **Search costs.** It's proved that a ghost is judged on the steps that it counted, but not that it counts them correctly. The same plain list works out the cost of every search, and whole heaps are compared with it under rules where costs take wins away.
+- **Setting up.** `Heap.new` makes the zones as large as the region allows, and only fails for the reason that it gives. The proof of that trusts the code's own sum of the bytes that a heap needs, and stops short of `Heap.new` itself. Tests cover the rest, including that the budget which a refusal names would do, and what callbacks add to it.
 - **The hash table's speed,** with runs of equal blocks of each size up to 128 KiB. Its hash has no secret, so someone who chose every block's offset could still slow a trial.
 - **A shrink's speed,** which bench/main.stet prints beside a free's.
 - **The log's wording,** by examples.

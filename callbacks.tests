@@ -231,3 +231,19 @@ test "a budget that's too small for the carried blocks is refused, with the one 
 test "the README's budget is enough for its callbacks" {
   expect budget_for(64 << 20, Options { callbacks: 15 }) <= 9 << 20
 }
+
+// Returns what a heap of 64 MiB says of a budget that's too small.
+fn refusal_of(budget: Size, options: Options) -> Text {
+  _ = Heap.new(64 << 20, budget, options) catch e { return "{e}" }
+  panic("the budget is too small")
+}
+
+test "a refused budget's advice includes carrying fewer blocks" {
+  advice = ", or else more zones, shorter trials or, with callbacks, fewer carried blocks"
+  expect refusal_of(2 << 20, Options { callbacks: 15 })
+    == "the ghosts need a budget of 8446100 bytes{advice}"
+  expect refusal_of(2 << 20, Options {}) == "the ghosts need a budget of 6249236 bytes{advice}"
+
+  advised = Options { callbacks: 15, zones: 16, carried_blocks: 30_000 }
+  expect Heap.new(64 << 20, 2 << 20, advised).ghost_size() <= 2 << 20
+}

@@ -1,5 +1,5 @@
 // Callbacks, as a caller sees them.
-import ./audition { Heap, Options, Policy, Rules, Switch, Trial }
+import ./audition { Heap, Options, Patience, Policy, RestLength, Rules, Switch, Trial }
 
 const slow_lead = Options { trial_length: 4, rest_length: 100, callbacks: 15 }
 
@@ -246,4 +246,33 @@ test "a refused budget's advice includes carrying fewer blocks" {
 
   advised = Options { callbacks: 15, zones: 16, carried_blocks: 30_000 }
   expect Heap.new(64 << 20, 2 << 20, advised).ghost_size() <= 2 << 20
+}
+
+// Whatever makes the ghosts large, the text has to name a way to undo it.
+test "a caller who takes all of a refusal's advice needs next to no budget" (
+  zones: u8,
+  trial_length: u16,
+  callbacks: u16,
+  carried_blocks: u16,
+  rest_length: RestLength,
+  patience: Patience,
+  rules: Rules,
+) {
+  var options = Options {
+    zones: 1 + Int(zones),
+    trial_length: 1 + Int(trial_length),
+    rest_length,
+    patience,
+    callbacks,
+    carried_blocks,
+    rules,
+  }
+
+  advice = refusal_of(0, options)
+  if advice.contains("more zones") { options.zones = 10_000 }
+  if advice.contains("shorter trials") { options.trial_length = 1 }
+  if advice.contains("fewer carried blocks") { options.carried_blocks = 0 }
+
+  // That's four maps of one page, and a table of two slots.
+  expect budget_for(64 << 20, options) == 1000
 }

@@ -32,6 +32,7 @@ None.
 - Once a trial is judged, its audition ends for the first of these that applies: the zone switched, no rival is on course, it has had all its callbacks, or more than `carried_blocks` blocks are carried. A dropped trial ends it too.
 - Each callback has its own `patience`, counted from when it begins. The rest begins when the audition ends.
 - With `callbacks` above 0, the ghosts may need up to 40 more bytes for each of `carried_blocks`. That doesn't grow with `callbacks`, and freed blocks never use it up. With `callbacks` 0, `carried_blocks` has no effect.
+- Whatever the options are, the text of a refused budget ends ", or else more zones, shorter trials or, with callbacks, fewer carried blocks".
 - Each trial gives its callback number, which is 0 for an audition's first. In the log's text, a callback's line ends like ", in callback 2".
 - A zone gives the reason why its latest ended audition ended, even while another is under way. It has none until one has ended.
 - When a rest ends, the audition goes to the first zone in the circle that keeps pace. The circle starts at zone 0, and from then on the zone that was last auditioned comes last.

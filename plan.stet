@@ -13,8 +13,8 @@ SetupError is Shown {
     match self {
       :region_too_small => "the region is too small for the ghosts and a page in each zone"
       :zone_too_large => "a zone has to be under 32 GiB, so the region needs more zones"
-      :ghosts_need(bytes) =>
-        "the ghosts need a budget of {bytes} bytes, or else more zones or shorter trials"
+      :ghosts_need(bytes) => "the ghosts need a budget of {bytes} bytes, or else more zones, "
+        + "shorter trials or, with callbacks, fewer carried blocks"
     }
   }
 }

@@ -381,3 +381,16 @@ test "a zone that's passed over keeps its streak" {
   expect run.heap.log is [Switch { request: 240, zone: 0, from: :first_fit, to: :best_fit, .. }]
   expect run.heap.finished_trials == 5 and run.heap.dropped_trials == 0
 }
+
+test "dropping a trial doesn't complete a streak" {
+  var heap = Heap.new(64 << 20, 16 << 20, Options { ..pacing, rest_length: 6 })
+  dig_holes(edit heap, 0)
+  churn(edit heap, 0, 28)  // Best fit has won twice, and a third trial has begun.
+  churn(edit heap, 1, 30)
+  block = heap.allocate(32, zone: 1)
+  expect heap.finished_trials == 2 and heap.dropped_trials == 0
+
+  heap.free(block)
+  expect heap.requests == 66 and heap.dropped_trials == 1
+  expect heap.policy(0) == :first_fit and heap.log.is_empty()
+}

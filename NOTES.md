@@ -8,7 +8,7 @@ None.
 2. My blocks never move, and neither the heap nor a ghost ever changes what I wrote in them.
 3. The ghosts stay in their slice of the region, which is never larger than the budget that I gave, however long an audition lasts.
 4. Throughout an audition, every ghost places blocks as it would in one unbroken trial, so the one that runs the zone's current policy gets exactly the zone's real offsets.
-5. A policy only changes after one rival has won by the full margin that I gave, in the number of trials in a row that I asked for.
+5. A policy only changes after one rival has won by the full margin that I gave, in the number of trials in a row that I asked for, and only on the request that finishes a trial.
 6. Every switch is in the log, with the trials that earned it.
 7. Freeing or shrinking something that isn't a live block is refused, and a request or a shrink that's refused changes nothing.
 8. An audition only goes to a zone that keeps pace, and no zone that keeps pace is skipped for one that's later in the circle.

@@ -162,7 +162,7 @@ These hold for any options, with callbacks on or off, and any sequence of calls,
 
 **Switches**
 - When a trial finishes, its zone switches exactly if one rival has now won the required number of trials in a row, by the full margin and within the search allowance that you gave. Of several such rivals, the best in that trial takes over.
-- A policy never changes at any other time. That's proved for every call except the request that drops a trial, where it's only tested.
+- A policy never changes at any other time, including on the request that drops a trial.
 - Each switch adds a log entry that names the zone, both policies, your rules and the trials that earned it. No other entry is added, and only `take_log` removes any.
 - `policy`, `last_trial` and `last_ending` report on the zone that you named.
 

@@ -134,6 +134,12 @@ pub type Heap {
   claim every pub method except [bytes] {
     if (old self).is_on_time() { @is_on_time() }
   }
+  // A policy only changes on the request that finishes one of its zone's trials.
+  claim every pub method except [bytes] {
+    every k, was in old @zones {
+      @zones[k].judge.policy == was.judge.policy or finishes_a_trial(old self, self, k)
+    }
+  }
   // The options, the region and its division are fixed for good.
   claim every pub method except [bytes] {
     @options == old @options and @plan == old @plan and @region.size == old @region.size
@@ -788,14 +794,23 @@ pub spec fn carries_its_blocks(
   }
 }
 
+// This zone's trial had one request to go, and has now had it.
+pub spec fn finishes_a_trial(before: Heap, after: Heap, zone: Int) -> Bool {
+  before.is_in_trial
+    and before.auditioned == zone
+    and before.ghosts.requests + 1 == before.options.trial_length
+    and after.requests == before.requests + 1
+    and after.finished_trials == before.finished_trials + 1
+}
+
 // One trial has finished, and another has begun at once.
 pub spec fn calls_back(before: Heap, after: Heap) -> Bool {
   after.finished_trials > before.finished_trials and after.is_in_trial
 }
 
 // A trial is finished after `trial_length` requests, and then its zone's judge hears what the
-// ghosts measured. If it runs out of patience first, it's dropped, and that zone's streaks end.
-// Nothing else reaches a judge.
+// ghosts measured. If it runs out of patience first, it's dropped, and that zone's streaks end
+// but its policy stays. Nothing else reaches a judge.
 spec fn judges_its_trials(before: Heap, fed: Ghosts, after: Heap, served: Int) -> Bool {
   options = before.options
   is_fed = before.is_in_trial and served == before.auditioned
@@ -815,7 +830,9 @@ spec fn judges_its_trials(before: Heap, fed: Ghosts, after: Heap, served: Int) -
           and fed.reports(trial)
           and judge.has_heard(was.judge, trial, now.judge)
       } else if k == before.auditioned and is_dropped {
-        now.last_trial == was.last_trial and now.judge.recent.is_empty()
+        now.last_trial == was.last_trial
+          and now.judge.recent.is_empty()
+          and now.judge.policy == was.judge.policy
       } else {
         now.last_trial == was.last_trial and now.judge == was.judge
       }

@@ -38,7 +38,7 @@ fn main() {
 |-|-|-|
 | `zones` | 1 | Equal parts of the region, each with its own policy. A zone holds under 32 GiB of blocks. |
 | `policy` | `:first_fit` | What each zone starts with. policies.stet describes them. |
-| `trial_length` | 20,000 | The zone's requests in a trial. Without callbacks, a trial only shows what happens within it, so make it longer than most blocks live. |
+| `trial_length` | 20,000 | The zone's requests in a trial. Without callbacks, a trial only shows what happens within it, so make it at least five times the zone's live blocks (see Limits). |
 | `rest_length` | 180,000 | The heap's requests before each audition. `1 << 56` turns auditions off. |
 | `patience` | 16 | A trial is dropped once it has taken this many times as long as it would with equally busy zones, and another zone makes a request. It also sets the pace that a zone has to keep to be auditioned. |
 | `callbacks` | 0 | The most callbacks that one audition may have, up to 65,535. |
@@ -87,7 +87,7 @@ The audition goes to the first such zone in a circle, which starts at zone 0 and
 
 - A zone that's always below the pace is never auditioned.
 - A zone that barely keeps pace, or goes quiet once its trial has begun, can still hold the ghosts for as long as `patience` allows.
-- A trial keeps the length that you give, however large the zone. A zone with far more live blocks than a trial has requests may never switch without callbacks.
+- **Without callbacks, a zone may never switch once its live blocks are more than about a quarter of `trial_length`,** which is 5,000 by default. A rival starts each trial from the zone's own layout, and has to average the whole margin within it, which takes replacing most blocks more than once. Starting on worst fit, with blocks of 1 to 600 bytes that were replaced at random, a zone of 5,000 switched. One of 7,000 never did, and kept a footprint of 3,300 KiB against first fit's 2,264. Other habits will move the limit. The cure is to set `callbacks` to 15, or `trial_length` to at least five times the live blocks. A trial never grows with its zone by itself.
 - Even with callbacks, a lead can be too slow to stay on course.
 - One zone can hold the ghosts for `callbacks` + 1 trials, each with its own `patience`, while the others wait.
 - A switch doesn't promise a smaller footprint afterwards. The rival built its lead in a ghost, and the real blocks stay where they are.
@@ -183,4 +183,4 @@ The proofs don't say how long a call takes. They don't cover running out of memo
 - **A shrink's speed,** which bench/main.stet prints beside a free's.
 - **The log's wording,** by examples.
 
-test/large.stet runs a 6 GiB region with a million blocks, with and without callbacks, and shrinks them. slow/importer.sh checks that the claims also prove in a program that imports the package. Run it after you change one.
+test/large.stet runs a 6 GiB region with a million blocks, with and without callbacks, and shrinks them. test/limit.stet checks the limit on live blocks, and its cures. slow/importer.sh checks that the claims also prove in a program that imports the package. Run it after you change one.

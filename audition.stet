@@ -63,6 +63,10 @@ pub data Options {
   carried_blocks: u32 = 80_000,
 
   rules: Rules = Rules {},
+
+  // If someone else chooses your blocks' sizes, draw this at random and keep it from them.
+  // Otherwise they can choose sizes that make a trial slow. It only affects timing.
+  hash_secret: u64 = 0,
 }
 
 // Why an audition ended. After a finished trial, it's the first of these that applies.

@@ -1,5 +1,6 @@
 import random
 import ./plain { PlainZone }
+import ./forwarding
 
 const quick = Options { trial_length: 8, rest_length: 4 }
 
@@ -393,4 +394,62 @@ test "dropping a trial doesn't complete a streak" {
   heap.free(block)
   expect heap.requests == 66 and heap.dropped_trials == 1
   expect heap.policy(0) == :first_fit and heap.log.is_empty()
+}
+
+// Returns a heap whose first trial has just begun.
+fn heap_in_a_trial(options: Options) -> Heap {
+  var heap = Heap.new(64 << 20, 16 << 20, Options { ..options, rest_length: 2 })
+  churn(edit heap, 0, 2)
+  heap
+}
+
+fn Heap.hash_table(self) -> [u8] {
+  @region[@plan.ghosts_at + Policy.all.size * @ghosts.map_size..]
+}
+
+// Allocates these blocks in one trial. A search of the hash table can go to the end of a run of
+// full slots, so this returns the length of the run that a block is in, on average.
+fn crowding(sizes: [Size], options: Options) -> F64 {
+  var heap = heap_in_a_trial(options), run = 0, total = 0
+  for size in sizes { _ = heap.allocate(size) }
+  for slot in heap.hash_table().chunks(forwarding.slot_size) {
+    run = if slot.load_le32(0) == 0 { 0 } else { run + 1 }
+    if run > 0 { total += 2 * run - 1 }
+  }
+
+  F64(total) / F64(sizes.size)
+}
+
+fn costs_no_more_than_shuffled(sizes: [Size], options: Options) -> Bool {
+  var shuffled = copy sizes, rng = random.new(1)
+  rng.shuffle(edit shuffled)
+  crowding(sizes, options) <= 3.0 * crowding(shuffled, options)
+}
+
+// Returns the sizes of blocks that each end at a granule that `is_wanted`, in an empty zone.
+fn choose_sizes(blocks: Int, is_wanted: fn(Size) -> Bool) -> List<Size> {
+  var sizes = List<Size>(), start = 0, end = 0
+  while sizes.size < blocks {
+    end += 1
+    if not is_wanted(end) { continue }
+    sizes.push((end - start) * 16)
+    start = end
+  }
+
+  sizes
+}
+
+test "sizes that crowd the hash table by default don't under a secret" {
+  set_time_limit(120s)
+
+  // This is the default hash, as anyone could copy it from the source.
+  sizes = choose_sizes(10_000, start => {
+    spread = u64(start) *% 0x9e37_79b9_7f4a_7c15
+    (spread ^ (spread >> 32)) *% 0x9e37_79b9_7f4a_7c15 < u64.max_value() / 100
+  })
+
+  expect not costs_no_more_than_shuffled(sizes[..1000], Options {})
+  for hash_secret in [u64(1), 1 << 32, 1 << 63, u64.max_value()] {
+    expect costs_no_more_than_shuffled(sizes, Options { hash_secret })
+  }
 }

@@ -453,3 +453,34 @@ test "sizes that crowd the hash table by default don't under a secret" {
     expect costs_no_more_than_shuffled(sizes, Options { hash_secret })
   }
 }
+
+// Finds out by trying whether a block at this granule hashes to the first twentieth of the table.
+fn hashes_low(edit heap: Heap, start: Size) -> Bool {
+  below = heap.allocate(start * 16)
+  block = heap.allocate(16)
+  table = heap.hash_table()
+  is_low = table[..table.size / 20 / forwarding.slot_size * forwarding.slot_size].chunks(
+    forwarding.slot_size
+  ).any(slot => Int(slot.load_le32(0)) == start + 1)
+
+  heap.free(block)
+  heap.free(below)
+  if not heap.is_in_trial { churn(edit heap, 0, 2) }
+  is_low
+}
+
+test "sizes that crowd the hash table under any secret don't under another" (
+  secret: u64,
+  unrelated: u64,
+) {
+  set_time_limit(120s)
+  options = Options { trial_length: 400, hash_secret: secret }
+  var heap = heap_in_a_trial(options)
+  sizes = choose_sizes(150, start => hashes_low(edit heap, start))
+  expect not costs_no_more_than_shuffled(sizes, options)
+
+  neighbors = List.filled_by(64, bit => secret ^ (u64(1) << bit)) + [secret +% 1, secret -% 1]
+  for hash_secret in (neighbors + [~secret, unrelated]).filter(other => other != secret) {
+    expect costs_no_more_than_shuffled(sizes, Options { ..options, hash_secret })
+  }
+}

@@ -16,6 +16,7 @@ None.
 10. A callback begins exactly when a trial has been judged and there's no reason for its audition to end.
 11. Shrinking a live block to its own size or less always succeeds, even in a full zone, and keeps what I wrote in the part that remains.
 12. A shrink makes no other block come, go, move or have its contents changed.
+13. `hash_secret` only affects timing. Every offset, footprint, score, count of steps, switch and ending is the same under every secret, and so is the ghosts' budget.
 
 ## Other rules
 - The caller picks a block's zone, and a full zone doesn't borrow from another.

@@ -46,6 +46,20 @@ fn main() {
 | `rules.margin_percent` | 2 | How much smaller a rival's mean footprint has to be. |
 | `rules.extra_steps` | 16 | How many more holes and index nodes it may look at for each allocation, on average. |
 | `rules.wins_needed` | 3 | How many trials in a row it has to win. This is at least 2. |
+| `hash_secret` | 0 | Any u64, which keeps others from choosing sizes that make a trial slow. It only affects timing. |
+
+## If others choose your sizes
+
+During a trial, each request looks its block's offset up in a hash table. Whoever chooses your blocks' sizes, as the sender of a message does, can also choose offsets that crowd it. That made 10,000 blocks take 60 times as long, and it grows with the square of their number.
+
+**The default `hash_secret` is no defense,** and nor is any other that they can read or guess. So if sizes come from people that you don't trust, draw a secret each time that your program starts, and keep it out of logs. The package draws no random numbers itself.
+
+```stet
+hash_secret = Random.bytes(8).load_le64(0)
+var heap = Heap.new(64 << 20, ghost_budget: 8 << 20, options: Options { hash_secret })
+```
+
+Sizes that were chosen to be slow under one secret cost about what shuffled ones do under another, even a neighboring one. Every offset, footprint, score, switch and budget is the same under every secret. The hash isn't cryptographic, so it isn't meant to stop someone who can time your requests one by one.
 
 ## Shrinking
 
@@ -179,7 +193,8 @@ The proofs don't say how long a call takes. They don't cover running out of memo
 - **Which gap a block gets.** The proofs allow any that fits. Each policy's choice is compared with a plain list of blocks, in the real zone and in each ghost. That's also the only check that a rival's ghost follows its own policy, and is only marked as out of room when it is. That a shrink leaves next fit's place alone is tested in the same way.
 - **Search costs.** It's proved that a ghost is judged on the steps that it counted, but not that it counts them correctly. The same plain list works out the cost of every search, and whole heaps are compared with it under rules where costs take wins away.
 - **Setting up.** `Heap.new` makes the zones as large as the region allows, and only fails for the reason that it gives. The proof of that trusts the code's own sum of the bytes that a heap needs, and stops short of `Heap.new` itself. Tests cover the rest, including that the budget which a refusal names would do, and what callbacks add to it.
-- **The hash table's speed,** with runs of equal blocks of each size up to 128 KiB. Its hash has no secret, so someone who chose every block's offset could still slow a trial.
+- **The hash table's speed,** with runs of equal blocks of each size up to 128 KiB. Sizes that crowd it under one secret are tried under others.
+- **That the secret only affects timing.** All that's proved above holds under every secret. That two secrets give the same offsets and scores is tested, against the plain list.
 - **A shrink's speed,** which bench/main.stet prints beside a free's.
 - **The log's wording,** by examples.
 

@@ -193,7 +193,7 @@ pub fn Heap.new(region_size: Size, ghost_budget: Size, options: Options = Option
     books.zeros_are_sound(zone.books, layout.books_in(region, k), layout.pages)
   }
 
-  idle = Ghosts.new(layout.pages, options.trial_length, max_carried)
+  idle = Ghosts.new(layout.pages, options.trial_length, max_carried, options.hash_secret)
   proof ghosts.zeros_are_sound(idle, region[layout.ghosts_at..])
   Heap {
     region,

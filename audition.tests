@@ -484,3 +484,16 @@ test "sizes that crowd the hash table under any secret don't under another" (
     expect costs_no_more_than_shuffled(sizes, Options { ..options, hash_secret })
   }
 }
+
+test "a secret changes no budget, score or switch" {
+  set_time_limit(120s)
+  var heap = Heap.new(64 << 20, 16 << 20, Options { hash_secret: each(u64(0), 1, u64.max_value()) })
+  expect heap.ghost_size() == 6_249_236
+  dig_holes(edit heap, 0)
+  churn(edit heap, 0, 600_000 - 6)
+  expect heap.log is [Switch { request: 600_000, from: :first_fit, to: :best_fit, .. }]
+
+  scores = (heap.last_trial() else panic("a trial has finished")).scores
+  expect scores.map(score => score?.footprint) == [6144, 5120, 4096, 6144]
+  expect scores.map(score => score?.steps) == [50_000, 65_000, 50_000, 50_000]
+}

@@ -14,13 +14,24 @@ pub const slot_size = 4 + 4 * policy_count
 
 const golden_ratio: u64 = 0x9e37_79b9_7f4a_7c15  // Its fraction, in 64 bits.
 
+// What a table mixes into its hash. Each call on one table has to be given the same.
+pub type Salt { bits: u64 }
+
+// Secrets that are nearly alike would crowd nearly the same starts, so each bit is first spread
+// over all the others.
+pub fn Salt.new(secret: u64) -> Salt {
+  var bits = secret
+  for _ in 0..3 { bits = (bits ^ (bits >> 32)) *% golden_ratio }
+  Salt { bits }
+}
+
 // A table's memory is zeros at first. It has more slots than `max_blocks`, so it never fills.
 pub fn memory_size(max_blocks: Size) -> Size { (max_blocks * 3 / 2 + 1) * slot_size }
 
-internal fn put(edit memory: [u8], start: Granules, starts: Starts) {
-  proved require is_sound(memory) and vacancies(memory) >= 1
+internal fn put(edit memory: [u8], salt: Salt, start: Granules, starts: Starts) {
+  proved require is_sound(memory, salt) and vacancies(memory) >= 1
   claim never panics
-  claim is_sound(memory)
+  claim is_sound(memory, salt)
     and vacancies(memory) == vacancies(old memory) - Int(not has(old memory, start))
   claim has(memory, start) and keeps_the_others(old memory, memory, start)
   claim every other: Granules {
@@ -30,21 +41,21 @@ internal fn put(edit memory: [u8], start: Granules, starts: Starts) {
     }
   }
 
-  at = slot_for(memory, start)
+  at = slot_for(memory, salt, start)
   edit slot = memory[at..at + slot_size]
   slot.store_le32(0, key_of(start))
   for k in 0..policy_count { slot.store_le32(4 + 4 * k, starts[k]) }
   prove every k in 0..policy_count { entry_in(memory, at / slot_size, k) == starts[k] }
-  proof fills_one_slot(old memory, memory, start, at / slot_size)
+  proof fills_one_slot(old memory, memory, salt, start, at / slot_size)
 }
 
-internal fn get(memory: [u8], start: Granules) -> Starts {
-  proved require is_sound(memory) and vacancies(memory) >= 1
+internal fn get(memory: [u8], salt: Salt, start: Granules) -> Starts {
+  proved require is_sound(memory, salt) and vacancies(memory) >= 1
   claim never panics
   claim every k in 0..policy_count { result[k] == start_in(memory, start, k) }
 
-  at = slot_for(memory, start)
-  proof finds_the_only_slot(memory, start, at / slot_size)
+  at = slot_for(memory, salt, start)
+  proof finds_the_only_slot(memory, salt, start, at / slot_size)
   slot = memory[at..at + slot_size]
   var starts = [u32(start); policy_count]
   if slot.load_le32(0) != 0 {
@@ -56,17 +67,17 @@ internal fn get(memory: [u8], start: Granules) -> Starts {
 
 // Removes a block's entry, and returns whether it had one. This leaves no marker behind, so the
 // table is as good as new however many blocks come and go.
-internal fn remove(edit memory: [u8], start: Granules) -> Bool {
-  proved require is_sound(memory) and vacancies(memory) >= 1
+internal fn remove(edit memory: [u8], salt: Salt, start: Granules) -> Bool {
+  proved require is_sound(memory, salt) and vacancies(memory) >= 1
   claim never panics
   claim result == has(old memory, start)
-  claim is_sound(memory) and vacancies(memory) == vacancies(old memory) + Int(result)
+  claim is_sound(memory, salt) and vacancies(memory) == vacancies(old memory) + Int(result)
   claim not has(memory, start) and keeps_the_others(old memory, memory, start)
   claim every k in 0..policy_count { start_in(memory, start, k) == start }
 
   slots = memory.size / slot_size
-  var own = slot_for(memory, start) / slot_size
-  proof finds_the_only_slot(memory, start, own)
+  var own = slot_for(memory, salt, start) / slot_size
+  proof finds_the_only_slot(memory, salt, start, own)
   if memory.load_le32(own * slot_size) == 0 { return false }
 
   // A vacancy here would cut short any search that passes it. So the entry first changes places
@@ -74,20 +85,22 @@ internal fn remove(edit memory: [u8], start: Granules) -> Bool {
   var slot = next_slot(own, slots)
   spec vacant = first_vacancy(memory)
   loop {
-    invariant is_sound(memory) and vacancies(memory) == vacancies(old memory)
+    invariant is_sound(memory, salt) and vacancies(memory) == vacancies(old memory)
     invariant keeps_the_others(old memory, memory, start) and key_in(memory, own) == start + 1
-    invariant slot < slots and key_in(memory, vacant) == 0 and is_bypassed_up_to(memory, own, slot)
+    invariant slot < slots
+      and key_in(memory, vacant) == 0
+      and is_bypassed_up_to(memory, salt, own, slot)
     decreases steps_between(slot, vacant, slots)
 
     prove key_in(memory, slot) == memory.load_le32(slot * slot_size)
     key = memory.load_le32(slot * slot_size)
     if key == 0 { break }
-    home = first_slot(Int(key) - 1, slots)
-    prove home == home_of(key - 1, slots)
+    home = first_slot(salt, Int(key) - 1, slots)
+    prove home == home_of(salt, key - 1, slots)
     if steps_between(home, own, slots) < steps_between(home, slot, slots) {
       spec before = memory
       swap_slots(edit memory, own, slot)
-      proof moves_back(before, memory, start, own, slot, vacant)
+      proof moves_back(before, memory, salt, start, own, slot, vacant)
       own = slot
     }
 
@@ -96,7 +109,7 @@ internal fn remove(edit memory: [u8], start: Granules) -> Bool {
 
   spec before = memory
   memory.store_le32(own * slot_size, 0)
-  proof empties_one_slot(before, memory, start, own, slot)
+  proof empties_one_slot(before, memory, salt, start, own, slot)
   true
 }
 
@@ -123,17 +136,17 @@ fn steps_between(from: Size, to: Size, slots: Size) -> Int {
 fn key_of(start: Granules) -> u32 { u32(start + 1) }
 
 // Returns the position of the block's slot, or of the vacant one where it belongs.
-fn slot_for(memory: [u8], start: Granules) -> Size {
+fn slot_for(memory: [u8], salt: Salt, start: Granules) -> Size {
   proved require vacancies(memory) >= 1
   claim never panics
-  claim result % slot_size == 0 and is_slot_for(memory, start, result / slot_size)
+  claim result % slot_size == 0 and is_slot_for(memory, salt, start, result / slot_size)
 
   slots = memory.size / slot_size
-  var slot = first_slot(start, slots)
+  var slot = first_slot(salt, start, slots)
   for probes in 0..slots {
-    invariant probes == slots or 0 <= slot < slots and distance(memory, start, slot) == probes
+    invariant probes == slots or 0 <= slot < slots and distance(memory, salt, start, slot) == probes
     invariant every other in 0..slots {
-      if distance(memory, start, other) < probes { is_anothers(memory, start, other) }
+      if distance(memory, salt, start, other) < probes { is_anothers(memory, start, other) }
     }
 
     prove key_in(memory, slot) == memory.load_le32(slot * slot_size)
@@ -147,10 +160,10 @@ fn slot_for(memory: [u8], start: Granules) -> Size {
 
 // Blocks of one size have evenly spaced starts. One multiplication leaves them evenly spaced, which
 // for some sizes crowds them into neighboring slots, so the product is folded and multiplied again.
-inline fn first_slot(start: Granules, slots: Size) -> Size {
+inline fn first_slot(salt: Salt, start: Granules, slots: Size) -> Size {
   claim slots == 0 or result < slots
 
-  spread = u64(start) *% golden_ratio
+  spread = (u64(start) ^ salt.bits) *% golden_ratio
   Int(((spread ^ (spread >> 32)) *% golden_ratio).mul_high(u64(slots)))
 }
 
@@ -182,10 +195,10 @@ pub spec fn vacancies(memory: [u8]) -> Int {
 }
 
 // Each entry is in the slot where a search for it would stop.
-pub spec fn is_sound(memory: [u8]) -> Bool {
+pub spec fn is_sound(memory: [u8], salt: Salt) -> Bool {
   opaque
   every slot in 0..slots_in(memory) {
     key = key_in(memory, slot)
-    key == 0 or key - 1 <= units.max_granules and is_slot_for(memory, key - 1, slot)
+    key == 0 or key - 1 <= units.max_granules and is_slot_for(memory, salt, key - 1, slot)
   }
 }

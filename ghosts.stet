@@ -4,7 +4,7 @@
 // table. They're given nothing else that they could change.
 part proofs/ghosts
 
-import ./forwarding
+import ./forwarding { Salt }
 import ./holes { HoleMap }
 import ./judge { Score, Trial }
 import ./policies { Policy, policy_count }
@@ -24,6 +24,7 @@ pub type Ghosts {
   pub readonly capacity: Granules,
   pub readonly trial_length: TrialLength,
   pub readonly max_carried: u32,  // The most blocks that a callback may begin with.
+  salt: Salt,
   pub readonly incumbent: Policy = :first_fit,
   pub readonly blocks: Spans,  // The real zone's, as far as the ghosts have been told.
   pub readonly callback: u16 = 0,
@@ -47,7 +48,12 @@ pub fn memory_size(pages: Pages, trial_length: TrialLength, max_carried: u32 = 0
     + forwarding.memory_size(trial_length + max_carried)
 }
 
-pub fn Ghosts.new(pages: Pages, trial_length: TrialLength, max_carried: u32 = 0) -> Ghosts {
+pub fn Ghosts.new(
+  pages: Pages,
+  trial_length: TrialLength,
+  max_carried: u32 = 0,
+  hash_secret: u64 = 0,
+) -> Ghosts {
   claim result.capacity == pages * units.granules_per_page and result.trial_length == trial_length
   claim result.max_carried == max_carried and result.callback == 0
   claim result.is_new(memory_size(pages, trial_length, max_carried))
@@ -59,6 +65,7 @@ pub fn Ghosts.new(pages: Pages, trial_length: TrialLength, max_carried: u32 = 0)
     capacity: map.capacity,
     trial_length,
     max_carried,
+    salt: Salt.new(hash_secret),
     blocks: Spans.new(),
   }
 }
@@ -102,7 +109,7 @@ internal fn Ghosts.begin(
   spec before = memory
   memory[policy_count * @map_size..].fill(0)
   proof maps_are_apart(before, memory, @map_size, policy_count)
-  proof starts_as_a_copy(real, table_in(memory, @map_size), blocks)
+  proof starts_as_a_copy(real, table_in(memory, @map_size), @salt, blocks)
   @blocks = blocks
   @incumbent = incumbent
   @requests = 0
@@ -164,7 +171,7 @@ internal fn Ghosts.allocate(edit self, edit memory: [u8], real_start: Granules, 
 
   spec before = memory
   prove not forwarding.has(table_in(memory, @map_size), real_start)
-  forwarding.put(edit memory[policy_count * @map_size..], real_start, starts)
+  forwarding.put(edit memory[policy_count * @map_size..], @salt, real_start, starts)
   @blocks.add(real_start, size)
   proof maps_are_apart(before, memory, @map_size, policy_count)
   prove every k in 0..policy_count {
@@ -203,7 +210,7 @@ internal fn Ghosts.release(edit self, edit memory: [u8], real_start: Granules, s
       is some(outcome)
     and outcome.is_left_in(@control(), @control_in(memory))
 
-  starts = forwarding.get(memory[policy_count * @map_size..], real_start)
+  starts = forwarding.get(memory[policy_count * @map_size..], @salt, real_start)
   prove every k in 0..policy_count {
     @each[k].ran_out or every at in starts[k]..starts[k] + size { @each[k].holes.is_used(at) }
   } by {
@@ -230,7 +237,7 @@ internal fn Ghosts.release(edit self, edit memory: [u8], real_start: Granules, s
   }
 
   spec before = memory
-  if forwarding.remove(edit memory[policy_count * @map_size..], real_start) { @carried -= 1 }
+  if forwarding.remove(edit memory[policy_count * @map_size..], @salt, real_start) { @carried -= 1 }
   @blocks.remove(real_start, size)
   proof maps_are_apart(before, memory, @map_size, policy_count)
   prove every k in 0..policy_count {
@@ -272,7 +279,7 @@ internal fn Ghosts.shrink(
       is some(outcome)
     and outcome.is_left_in(@control(), @control_in(memory))
 
-  starts = forwarding.get(memory[policy_count * @map_size..], real_start)
+  starts = forwarding.get(memory[policy_count * @map_size..], @salt, real_start)
   prove every k in 0..policy_count {
     @each[k].ran_out or every at in starts[k]..starts[k] + size { @each[k].holes.is_used(at) }
   } by {
@@ -404,7 +411,7 @@ pub spec fn Ghosts.is_sound(self, memory: [u8]) -> Bool {
   opaque
   table = table_in(memory, @map_size)
   policy_count * @map_size <= memory.size
-    and forwarding.is_sound(table)
+    and forwarding.is_sound(table, @salt)
     and table.size / forwarding.slot_size > @trial_length + @max_carried
     and forwarding.vacancies(table) == table.size / forwarding.slot_size - @carried
     and (every start: Granules { not forwarding.has(table, start) or @blocks.starts_at(start) })

@@ -23,7 +23,9 @@ fn Stage.expect_an_exact_copy(self, policy: Policy, model: PlainZone) {
   k = Int(policy)
   expect @ghosts.each[k].holes == @real and @memory.chunk(k, @ghosts.map_size) == @real_memory
   table = @memory[policy_count * @ghosts.map_size..]
-  expect model.blocks.all(block => forwarding.get(table, block.start / 16)[k] == block.start / 16)
+  expect model.blocks.all(
+    block => forwarding.get(table, @ghosts.salt, block.start / 16)[k] == block.start / 16
+  )
 }
 
 // Makes two requests of a trial. Only best fit has room for the second, a block of 100 at 0.

@@ -226,6 +226,7 @@ test "the heap agrees with the model under any options" (
   wins: u8,
   callbacks: u8,
   carried_blocks: u8,
+  hash_secret: u64,
 ) {
   options = Options {
     zones: 1 + Int(zones % 5),
@@ -240,6 +241,7 @@ test "the heap agrees with the model under any options" (
       extra_steps: extra_steps % 3,
       wins_needed: 2 + Int(wins % 2),
     },
+    hash_secret,
   }
 
   for shrinks in [false, true] { _ = compare_with_model(options, seed, 1000, shrinks) }

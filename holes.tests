@@ -140,3 +140,46 @@ test "every policy finds a hole at the far end of the largest zone" {
   rig.release(0, floor)
   expect rig.map.footprint() == 1 and rig.place(floor) == 0
 }
+
+// Returns a zone with this many holes, if they fit. Each hole and each block between them is as
+// likely to be tiny as to be a good part of the zone.
+fn scattered(pages: Pages, holes: Int, edit rng: random.Rng) -> Rig {
+  var rig = Rig.new(pages), doomed = List<Hole>()
+  for k in 0..2 * holes + 1 {
+    size = 1 + rng.below(1 << rng.below(rig.map.capacity.bit_width() - 1))
+    start = rig.place(size) else break
+    if k % 2 == 1 { doomed.push(Hole { start, size }) }
+  }
+
+  if rng.chance(0.5) and rig.map.top < rig.map.capacity {
+    _ = rig.place(rig.map.capacity - rig.map.top)
+  }
+
+  for hole in doomed { rig.release(hole.start, hole.size) }
+  rig
+}
+
+test "a copy is exact, whatever it replaces" (seed: u32) {
+  var rng = random.new(seed)
+  for pages in [1, 4, 5, 64, 65, 1025, 3000] {
+    var ghost = Rig.new(pages)
+    for holes in [3, 40, 0, 1, 10, 10] {
+      real = scattered(pages, holes, edit rng)
+      ghost.map.copy_from(edit ghost.memory, real.map, real.memory)
+      expect ghost.map == real.map and ghost.memory == real.memory
+    }
+  }
+}
+
+// This plants a marker in every 192 bytes, where no search looks, and counts those that are lost.
+test "a copy only writes a few KiB for each hole, however far apart they are" (seed: u32) {
+  var rng = random.new(seed)
+  (stale_holes, holes) = (rng.below(12), rng.below(12))
+  var ghost = scattered(1 << 16, stale_holes, edit rng)
+  real = scattered(1 << 16, holes, edit rng)
+
+  for at in 191..ghost.memory.size by 192 { ghost.memory[at] = 0xaa }
+  ghost.map.copy_from(edit ghost.memory, real.map, real.memory)
+  written = 192 * ghost.memory.chunks(192).list().count(piece => piece[191] != 0xaa)
+  expect written <= 8192 * (stale_holes + holes + 1)
+}

@@ -9,12 +9,16 @@ part proofs/holes
 import ./edges { Edges, Hole }
 import ./policies { Policy }
 import ./spans { Spans }
-import ./summaries { HoleSize, Summary, Tree, Want, class_of }
+import ./summaries { HoleSize, Summary, Tree, Want, class_of, fanout }
 import ./units { Chunk, Granules, Pages, chunk_of, granules_per_chunk, granules_per_page, tally }
 
 // A request's own size class may have any number of holes that are just too small. Best fit moves
 // on after this many, so that every search stays logarithmic.
 const max_misfits = 8
+
+// A group is the chunks that one node of the tree's lowest level covers.
+const granules_per_group = fanout * granules_per_chunk
+const group_size = fanout * edges.record_size
 
 fn whole_pages(hole: Hole) -> Size {
   max(hole.end() / granules_per_page - hole.start.ceil_div(granules_per_page), 0)
@@ -52,20 +56,95 @@ pub fn HoleMap.new(pages: Pages) -> HoleMap {
 
 pub fn HoleMap.memory_size(self) -> Size { @tree_at + @tree.size }
 
-// Becomes a copy of a map of the same size. A map's memory is all zeros above its top, so the time
-// that this takes depends on the two tops and not on the zone's size.
-internal fn HoleMap.copy_from(edit self, edit memory: [u8], source: HoleMap, source_memory: [u8]) {
+// Becomes a copy of a map of the same size. A map's memory is all zeros except where a hole starts
+// or ends, so this only visits those places in the two maps, however far apart they are.
+internal simd fn HoleMap.copy_from(
+  edit self,
+  edit memory: [u8],
+  source: HoleMap,
+  source_memory: [u8],
+) {
   require @capacity == source.capacity
   proved require @is_sound(memory) and source.is_sound(source_memory)
   claim never panics
   claim identical(self, source) and memory == source_memory
 
-  chunks = max(@top, source.top).ceil_div(granules_per_chunk)
-  proof is_blank_above_the_top(self, memory, chunks)
-  proof is_blank_above_the_top(source, source_memory, chunks)
-  memory[..chunks * edges.record_size].copy_from(source_memory[..chunks * edges.record_size])
-  @tree.copy_from(edit memory[@tree_at..], source.tree, source_memory[@tree_at..], chunks)
+  proof has_real_leaves(self, memory)
+  proof has_real_leaves(source, source_memory)
+  proof summaries.guides_to_its_leaves(
+    @tree,
+    memory[@tree_at..],
+    source.tree,
+    source_memory[@tree_at..],
+  )
+  var first: Chunk = 0
+  loop {
+    invariant first * fanout < @tree.chunks and @is_nearer(old memory, memory, source_memory)
+    invariant @has_copied(memory, source_memory, first)
+      and source.has_copied(memory, source_memory, first)
+    decreases @tree.chunks - first
+
+    prove memory[@tree_at..] == (old memory)[@tree_at..]
+    last = @tree.last_in_run(memory[@tree_at..], source_memory[@tree_at..], 0, first)
+    next = @tree.next_busy(memory[@tree_at..], source_memory[@tree_at..], 0, last)
+    ours = @reach(memory, first, last)
+    theirs = source.reach(source_memory, first, last)
+
+    // A hole's tag may be in the next group, and each map's last hole may end anywhere above.
+    spec before = memory
+    @copy_groups(edit memory, source_memory, first, last + 1)
+    @copy_groups(edit memory, source_memory, ours, ours + 1)
+    @copy_groups(edit memory, source_memory, theirs, theirs + 1)
+    proof {
+      end = next else @tree.node_count(0)
+      copies_a_run(self, old memory, before, memory, source_memory, first, last, ours, end)
+      copies_a_run(source, source_memory, before, memory, source_memory, first, last, theirs, end)
+    }
+
+    first = next else break
+  }
+
+  proof copies_every_edge(self, old memory, source, source_memory, memory)
+  prove memory[@tree_at..] == (old memory)[@tree_at..]
+  @tree.copy_from(edit memory[@tree_at..], source.tree, source_memory[@tree_at..])
   self = source
+}
+
+// Copies the edges of these groups, as far as the zone goes.
+inline fn HoleMap.copy_groups(
+  self,
+  edit memory: [u8],
+  source_memory: [u8],
+  first: Size,
+  last: Size,
+) {
+  proved require memory.size == source_memory.size and memory.size >= @tree_at
+  proved require first * fanout < @tree.chunks and first <= last <= @tree.chunks
+  claim @is_nearer(old memory, memory, source_memory)
+  claim @has_groups(memory, source_memory, first, last)
+
+  (at, end) = (first * group_size, min((last + 1) * group_size, @tree_at))
+  memory[at..end].copy_from(source_memory[at..end])
+}
+
+// If a hole starts in these groups and ends above the next one, it ends in the group that this
+// returns or the one after. Such a hole is larger than a group, so it's the largest in its own.
+inline fn HoleMap.reach(self, memory: [u8], first: Chunk, last: Chunk) -> Size {
+  proved require @has_sound_tree(memory) and first <= last and last * fanout < @tree.chunks
+  claim result * fanout < @tree.chunks and @reaches(first, last, result)
+
+  for group in reverse first..last + 1 {
+    invariant every at in group * granules_per_group..(last + 1) * granules_per_group {
+      not @edges.holes.starts_at(at)
+    }
+
+    summary = @tree.summary_of(memory[@tree_at..], group)
+    proof describes_its_group(self, memory, group, summary)
+    largest = summary.largest
+    if largest > 0 { return group + Int(largest) / granules_per_group }
+  }
+
+  last
 }
 
 // Returns the number of pages that hold part of a block.

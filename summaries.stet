@@ -7,7 +7,7 @@ part proofs/summaries
 
 import ./units { Chunk, Granules, tally }
 
-const fanout = 16
+pub const fanout = 16
 const classes_at = 4 * fanout
 const node_size = 12 * fanout
 const max_depth = 7  // This is enough for the 2^25 chunks of the largest zone.
@@ -43,6 +43,7 @@ pub fn Summary.merged(self, other: Summary) -> Summary {
 // The kind of hole that a search is for.
 pub type Want = at_least(HoleSize) | in_class(Class)
 pub type HoleSize = Granules where it >= 1
+pub const any_hole = Want.at_least(1)
 
 pub inline fn Want.accepts(self, size: Granules) -> Bool {
   match self {
@@ -90,34 +91,158 @@ pub fn Tree.new(chunks: Chunk) -> Tree {
   }
 }
 
-// Becomes a copy of a tree of the same shape. Neither may have a hole past the first `chunks`.
-internal fn Tree.copy_from(
-  edit self,
-  edit memory: [u8],
-  source: Tree,
-  source_memory: [u8],
-  chunks: Chunk,
-) {
-  proved require @chunks == source.chunks and chunks <= @chunks
-  proved require @is_sound(memory) and @is_blank_from(memory, chunks)
-  proved require source.is_sound(source_memory) and source.is_blank_from(source_memory, chunks)
+// Becomes a copy of a tree of the same shape. A node that's idle in both is zeros in both, so it's
+// skipped. It's the levels above that say which those are, so this works from the bottom up.
+internal inline fn Tree.copy_from(edit self, edit memory: [u8], source: Tree, source_memory: [u8]) {
+  proved require @chunks == source.chunks
+  proved require @is_sound(memory) and @has_real_leaves(memory)
+  proved require source.is_sound(source_memory) and source.has_real_leaves(source_memory)
   claim self == source and memory == source_memory
 
-  var entries: Int = chunks
+  proof same_shape(self, source)
   for level in 0..@depth {
-    invariant entries == entries_at(chunks, level) and memory.size == @size
-    invariant every i in 0..@size {
-      memory[i] == if i < level_start(@chunks, level) { source_memory[i] } else { (old memory)[i] }
-    }
+    invariant is_copied_below(old memory, source_memory, memory, level_start(@chunks, level))
 
-    proof unused_nodes_are_zeros(self, old memory, chunks, level)
-    entries = entries.ceil_div(fanout)
-    at = @node_at(level, 0)
-    end = at + entries * node_size
-    memory[at..end].copy_from(source_memory[at..end])
+    var first: Chunk = 0
+    loop {
+      invariant first < @node_count(level)
+      invariant is_copied_below(
+        old memory,
+        source_memory,
+        memory,
+        level_start(@chunks, level) + first * node_size,
+      )
+      decreases @node_count(level) - first
+
+      proof still_guides(self, old memory, source, source_memory, memory, level)
+      last = @last_in_run(memory, source_memory, level, first)
+      next = @next_busy(memory, source_memory, level, last)
+      proof idle_nodes_are_zeros(self, old memory, level, last + 1, next else @node_count(level))
+      proof idle_nodes_are_zeros(
+        source,
+        source_memory,
+        level,
+        last + 1,
+        next else @node_count(level),
+      )
+      (at, end) = (@node_at(level, first * fanout), @node_at(level, last * fanout) + node_size)
+      memory[at..end].copy_from(source_memory[at..end])
+      first = next else break
+    }
   }
 
   @root = source.root
+}
+
+// A node is busy if a hole starts in one of the chunks under it, and otherwise idle. This returns
+// the level's next node after `node` that's busy in either of two trees of this shape.
+internal inline fn Tree.next_busy(
+  self,
+  memory: [u8],
+  other: [u8],
+  level: Int,
+  node: Chunk,
+) -> Chunk? {
+  proved require 0 <= level < @depth and node < @node_count(level) and @guides(memory, other, level)
+  claim if result is some(next) { node < next < @node_count(level) }
+  claim every skipped in node + 1..(result else @node_count(level)) {
+    not @is_busy(memory, other, level + 1, skipped)
+  }
+
+  var entry = node
+  for high in level + 1..@depth {
+    invariant entry < entries_at(@chunks, high) and entry == ancestor(node, high - level - 1)
+    invariant @is_none_below(memory, other, level, node, high, entry + 1)
+
+    later = @busy_children(memory, other, high, entry / fanout) >> (entry % fanout + 1)
+    proof passes_idle_entries(self, memory, other, level, node, high, entry, later)
+    if later != 0 {
+      entry += 1 + later.trailing_zeros()
+      for low in reverse level + 1..high {
+        invariant ancestor(node, low - level - 1) < entry < entries_at(@chunks, low)
+        invariant @is_busy(memory, other, low, entry)
+        invariant @is_none_below(memory, other, level, node, low, entry)
+
+        busy = @busy_children(memory, other, low, entry)
+        proof takes_the_first_busy_child(self, memory, other, level, node, low, entry, busy)
+        entry = entry * fanout + busy.trailing_zeros()
+      }
+
+      return entry
+    }
+
+    entry /= fanout
+  }
+
+  proof none_is_left(self, memory, other, level, node)
+  none
+}
+
+// Returns the last busy node that can be reached from `first` without passing an idle parent. It's
+// quicker to copy such a run in one piece than to pick out its busy nodes.
+internal inline fn Tree.last_in_run(
+  self,
+  memory: [u8],
+  other: [u8],
+  level: Int,
+  first: Chunk,
+) -> Chunk {
+  proved require 0 <= level < @depth
+    and first < @node_count(level)
+    and @guides(memory, other, level)
+  claim first <= result < @node_count(level)
+
+  if level + 1 == @depth { return first }
+
+  var parent = first / fanout
+  for next in parent + 1..@nodes_on(level + 1) {
+    invariant parent < @node_count(level + 1)
+
+    siblings = @busy_children(memory, other, level + 2, next / fanout)
+    if (siblings >> (next % fanout)) & 1 == 0 { break }
+    parent = next
+  }
+
+  busy = @busy_children(memory, other, level + 1, parent)
+  prove busy == 0 or has_bit32(busy, busy.bit_width() - 1)
+  prove busy == 0 or @is_busy(memory, other, level + 1, parent * fanout + busy.bit_width() - 1)
+  max(first, parent * fanout + busy.bit_width() - 1)
+}
+
+// Returns a bit for each entry of a node that has a hole, in either tree.
+inline fn Tree.busy_children(self, memory: [u8], other: [u8], level: Int, node: Chunk) -> u32 {
+  proved require memory.size == @size and other.size == @size
+  proved require 0 <= level < @depth and node < @node_count(level)
+  claim @has_busy_children(memory, other, level, node, result)
+
+  proof reads_its_node(self, memory, level, node * fanout)
+  proof reads_its_node(self, other, level, node * fanout)
+  at = @node_at(level, node * fanout)
+  matches(memory, at, any_hole) | matches(other, at, any_hole)
+}
+
+inline fn Tree.nodes_on(self, level: Int) -> Size {
+  proved require 0 <= level < @depth
+  claim result == @node_count(level)
+
+  end = if level + 1 == @depth { @size } else { Int(@level_at[level + 1]) }
+  (end - Int(@level_at[level])) / node_size
+}
+
+// Returns the summary of the chunks in one node of level 0.
+internal inline fn Tree.summary_of(self, memory: [u8], node: Chunk) -> Summary {
+  proved require @is_sound(memory) and node * fanout < @chunks
+  claim every want: Want {
+    result.offers(want) == any chunk in node * fanout..min(node * fanout + fanout, @chunks) {
+      @leaf(memory, chunk).offers(want)
+    }
+  }
+
+  prove sums_up(@stored(memory, 1, node), @chunks, memory, 0, node)
+  if @depth == 1 { return @root }
+  proof reads_its_node(self, memory, 1, node)
+  at = @node_at(1, node)
+  child(memory[at..at + node_size], node)
 }
 
 // Returns the position of the node that holds an entry.
@@ -326,8 +451,11 @@ pub spec fn Tree.leaf(self, memory: [u8], chunk: Int) -> Summary {
   entry_of(@chunks, memory, 0, chunk)
 }
 
-pub spec fn Tree.is_blank_from(self, memory: [u8], first: Int) -> Bool {
-  every chunk in first..@chunks { @leaf(memory, chunk) == Summary {} }
+// A chunk whose summary has no largest hole has no classes either.
+pub spec fn Tree.has_real_leaves(self, memory: [u8]) -> Bool {
+  every chunk in 0..@chunks {
+    @leaf(memory, chunk).offers(any_hole) or @leaf(memory, chunk) == Summary {}
+  }
 }
 
 pub spec fn has_new_leaf(

@@ -181,17 +181,37 @@ proof fn takes_two_edges(edges: Edges, memory: [u8], chunk: Int, from: Int, word
   }
 }
 
-// The records above the last hole are zeros.
-pub proof fn unused_records_are_zeros(edges: Edges, memory: [u8], used: Int) {
-  require edges.is_sound(memory) and used >= 0 and edges.holes.ends_below(64 * used)
-  require memory.size % record_size == 0
-  claim every i in used * record_size..memory.size { memory[i] == 0 }
+// Whether the hole that starts at `start` may have an edge or a tag in this chunk's record.
+pub spec fn marks(holes: Spans, start: Int, chunk: Int) -> Bool {
+  opaque
+  holes.starts_at(start)
+    and (chunk == start / 64
+      or chunk == start / 64 + 1
+      or chunk == (start + holes.size_at(start)) / 64)
+}
 
-  prove every i in used * record_size..memory.size { memory[i] == 0 } by {
-    chunk = i / record_size
-    word = edges_in(memory, chunk)
-    prove not is_edge(memory, 64 * chunk + min(word.trailing_zeros(), 63))
-    prove word == 0 and tag_in(memory, chunk) == 0
+pub proof fn unmarked_records_are_zeros(edges: Edges, memory: [u8], i: Int) {
+  spec chunk = i / record_size
+
+  require edges.is_sound(memory) and memory.size % record_size == 0 and 0 <= i < memory.size
+
+  claim memory[i] == 0 or any start in 0..span_of(memory) { marks(edges.holes, start, chunk) }
+
+  word = edges_in(memory, chunk)
+  at = 64 * chunk + word.trailing_zeros()
+  if word != 0 {
+    prove is_edge(memory, at)
+    if edges.holes.covering(at) is some(hole) {
+      prove marks(edges.holes, hole.start, chunk)
+    } else if edges.holes.covering(at - 1) is some(hole) {
+      prove marks(edges.holes, hole.start, chunk)
+    }
+  } else if tag_in(memory, chunk) != 0 {
+    if edges.holes.covering(64 * chunk - 1) is some(hole) {
+      prove marks(edges.holes, hole.start, chunk)
+    }
+  } else {
+    prove memory[i] == 0
   }
 }
 

@@ -19,6 +19,8 @@ spec fn level_start(chunks: Int, level: Int) -> Int {
   }
 }
 
+pub spec fn Tree.node_count(self, level: Int) -> Int { entries_at(@chunks, level + 1) }
+
 spec fn is_depth(chunks: Int, depth: Int) -> Bool {
   entries_at(chunks, depth) == 1 and every level in 1..depth { entries_at(chunks, level) > 1 }
 }
@@ -298,19 +300,14 @@ pub proof fn root_only_offers_leaves(tree: Tree, memory: [u8], want: Want) {
   entries_only_offer_leaves(tree, memory, tree.depth, 0, want)
 }
 
-proof fn unused_entries_are_blank(tree: Tree, memory: [u8], used: Int, level: Int, entry: Int) {
-  require tree.is_sound(memory) and tree.is_blank_from(memory, used) and 0 <= level < tree.depth
-  require entries_at(used, level) <= entry < fanout * entries_at(tree.chunks, level + 1)
+proof fn idle_entries_are_blank(tree: Tree, memory: [u8], level: Int, entry: Int) {
+  require tree.is_sound(memory) and tree.has_real_leaves(memory) and 0 <= level < tree.depth
+  require 0 <= entry < fanout * entries_at(tree.chunks, level + 1)
+  require not entry_of(tree.chunks, memory, level, entry).offers(any_hole)
   decreases level
   claim entry_of(tree.chunks, memory, level, entry) == Summary {}
 
   if level > 0 and entry < entries_at(tree.chunks, level) {
-    prove every below in fanout * entry..fanout * entry + fanout {
-      entry_of(tree.chunks, memory, level - 1, below) == Summary {}
-    } by {
-      unused_entries_are_blank(tree, memory, used, level - 1, below)
-    }
-
     prove sums_up(
       entry_of(tree.chunks, memory, level, entry),
       tree.chunks,
@@ -318,27 +315,277 @@ proof fn unused_entries_are_blank(tree: Tree, memory: [u8], used: Int, level: In
       level - 1,
       entry,
     )
+    prove every below in fanout * entry..fanout * entry + fanout {
+      entry_of(tree.chunks, memory, level - 1, below) == Summary {}
+    } by {
+      idle_entries_are_blank(tree, memory, level - 1, below)
+    }
+
     blank_offers_nothing(entry_of(tree.chunks, memory, level, entry))
   }
 }
 
-proof fn unused_nodes_are_zeros(tree: Tree, memory: [u8], used: Int, level: Int) {
+proof fn idle_nodes_are_zeros(tree: Tree, memory: [u8], level: Int, from: Int, to: Int) {
   spec start = level_start(tree.chunks, level)
-  spec end = level_start(tree.chunks, level + 1)
-  spec unused = start + entries_at(used, level + 1) * node_size
 
-  require tree.is_sound(memory) and tree.is_blank_from(memory, used)
-  require used <= tree.chunks and 0 <= level < tree.depth
+  require tree.is_sound(memory) and tree.has_real_leaves(memory)
+  require 0 <= level < tree.depth and 1 <= from <= to <= tree.node_count(level)
+  require every node in from..to {
+    not entry_of(tree.chunks, memory, level + 1, node).offers(any_hole)
+  }
 
-  claim unused <= end <= memory.size and every i in unused..end { memory[i] == 0 }
+  claim start + to * node_size <= memory.size
+  claim every i in start + from * node_size..start + to * node_size { memory[i] == 0 }
 
   levels_are_in_order(tree.chunks, level + 1, tree.depth)
-  prove every i in unused..end { memory[i] == 0 } by {
+  prove every i in start + from * node_size..start + to * node_size { memory[i] == 0 } by {
     node = (i - start) / node_size
     byte = (i - start) % node_size
     k = if byte < classes_at { byte / 4 } else { (byte - classes_at) / 8 }
-    unused_entries_are_blank(tree, memory, used, level, fanout * node + k)
+    prove sums_up(entry_of(tree.chunks, memory, level + 1, node), tree.chunks, memory, level, node)
+    idle_entries_are_blank(tree, memory, level, fanout * node + k)
     unfold entry_of(tree.chunks, memory, level, fanout * node + k)
+  }
+}
+
+spec fn is_copied_below(before: [u8], source: [u8], memory: [u8], end: Int) -> Bool {
+  memory.size == before.size and source.size == before.size and every i in 0..memory.size {
+    memory[i] == if i < end { source[i] } else { before[i] }
+  }
+}
+
+// Whether an entry has a hole in either tree, so that the node below it is busy.
+pub spec fn Tree.is_busy(self, memory: [u8], other: [u8], level: Int, entry: Int) -> Bool {
+  opaque
+  entry_of(@chunks, memory, level, entry).offers(any_hole)
+    or entry_of(@chunks, other, level, entry).offers(any_hole)
+}
+
+spec fn Tree.has_busy_children(
+  self,
+  memory: [u8],
+  other: [u8],
+  level: Int,
+  node: Int,
+  bits: u32,
+) -> Bool {
+  every k in 0..32 {
+    has_bit32(bits, k) == (k < fanout and @is_busy(memory, other, level, node * fanout + k))
+  }
+}
+
+// The levels above this one lead to its busy nodes, even if it's half copied.
+pub spec fn Tree.guides(self, memory: [u8], other: [u8], guided: Int) -> Bool {
+  opaque
+  memory.size == @size
+    and other.size == @size
+    and (every level in guided + 1..@depth {
+      every entry in entries_at(@chunks, level)..fanout * entries_at(@chunks, level + 1) {
+        not @is_busy(memory, other, level, entry)
+      }
+    })
+    and every level in guided + 1..@depth - 1 {
+      every node in 0..entries_at(@chunks, level + 1) {
+        @follows_its_children(memory, other, level, node)
+      }
+    }
+}
+
+spec fn Tree.follows_its_children(self, memory: [u8], other: [u8], level: Int, node: Int) -> Bool {
+  opaque
+  @is_busy(memory, other, level + 1, node)
+    == any entry in fanout * node..fanout * node + fanout { @is_busy(memory, other, level, entry) }
+}
+
+proof fn still_guides(
+  tree: Tree,
+  before: [u8],
+  source: Tree,
+  other: [u8],
+  memory: [u8],
+  guided: Int,
+) {
+  require tree.is_sound(before) and source.is_sound(other) and source.chunks == tree.chunks
+  require 0 <= guided < tree.depth and memory.size == before.size
+  require every i in level_start(tree.chunks, guided + 1)..memory.size { memory[i] == before[i] }
+  claim tree.guides(memory, other, guided)
+  claim every node in 1..tree.node_count(guided) {
+    entry_of(tree.chunks, memory, guided + 1, node)
+      == entry_of(tree.chunks, before, guided + 1, node)
+  }
+
+  same_shape(tree, source)
+  prove every level in guided + 1..tree.depth {
+    every entry in 0..fanout * entries_at(tree.chunks, level + 1) {
+      entry_of(tree.chunks, memory, level, entry) == entry_of(tree.chunks, before, level, entry)
+    }
+  } by {
+    levels_are_in_order(tree.chunks, guided + 1, level)
+  }
+
+  prove every level in guided + 1..tree.depth - 1 {
+    every node in 0..entries_at(tree.chunks, level + 1) {
+      tree.follows_its_children(memory, other, level, node)
+    }
+  } by {
+    prove sums_up(entry_of(tree.chunks, before, level + 1, node), tree.chunks, before, level, node)
+    prove sums_up(entry_of(tree.chunks, other, level + 1, node), tree.chunks, other, level, node)
+    prove tree.follows_its_children(before, other, level, node)
+    prove tree.is_busy(memory, other, level + 1, node)
+      == tree.is_busy(before, other, level + 1, node)
+    prove every entry in fanout * node..fanout * node + fanout {
+      tree.is_busy(memory, other, level, entry) == tree.is_busy(before, other, level, entry)
+    }
+  }
+}
+
+// Two sound trees lead to every chunk where either has a hole.
+pub proof fn guides_to_its_leaves(tree: Tree, memory: [u8], source: Tree, other: [u8]) {
+  require tree.is_sound(memory) and source.is_sound(other) and source.chunks == tree.chunks
+  claim tree.guides(memory, other, 0) and tree.node_count(0) == (tree.chunks + fanout - 1) / fanout
+  claim every chunk in fanout..tree.chunks {
+    if tree.leaf(memory, chunk).offers(any_hole) or source.leaf(other, chunk).offers(any_hole) {
+      tree.is_busy(memory, other, 1, chunk / fanout)
+    }
+  } by {
+    prove sums_up(tree.stored(memory, 1, chunk / fanout), tree.chunks, memory, 0, chunk / fanout)
+    prove sums_up(source.stored(other, 1, chunk / fanout), tree.chunks, other, 0, chunk / fanout)
+  }
+
+  same_shape(tree, source)
+  still_guides(tree, memory, source, other, memory, 0)
+}
+
+// The entry that's this many levels above another.
+spec fn ancestor(entry: Int, levels: Int) -> Int {
+  claim entry < 0 or result >= 0
+
+  if levels <= 0 { entry } else { ancestor(entry, levels - 1) / fanout }
+}
+
+// No busy node of `level` after `node` is under the first `end` entries of level `high`.
+spec fn Tree.is_none_below(
+  self,
+  memory: [u8],
+  other: [u8],
+  level: Int,
+  node: Int,
+  high: Int,
+  end: Int,
+) -> Bool {
+  every later in node + 1..@node_count(level) {
+    if @is_busy(memory, other, level + 1, later) { ancestor(later, high - level - 1) >= end }
+  }
+}
+
+proof fn ancestors_are_busy(
+  tree: Tree,
+  memory: [u8],
+  other: [u8],
+  level: Int,
+  node: Int,
+  high: Int,
+) {
+  spec above = ancestor(node, high - level - 1)
+
+  require tree.guides(memory, other, level) and 0 <= level < high <= tree.depth
+  require 0 <= node < tree.node_count(level) and tree.is_busy(memory, other, level + 1, node)
+  decreases high
+
+  claim 0 <= above < entries_at(tree.chunks, high)
+  claim high == tree.depth or tree.is_busy(memory, other, high, above)
+
+  if high > level + 1 {
+    ancestors_are_busy(tree, memory, other, level, node, high - 1)
+    prove high == tree.depth or tree.follows_its_children(memory, other, high - 1, above)
+  }
+}
+
+// `later` has a bit for each busy sibling after `entry`.
+proof fn passes_idle_entries(
+  tree: Tree,
+  memory: [u8],
+  other: [u8],
+  level: Int,
+  node: Int,
+  high: Int,
+  entry: Int,
+  later: u32,
+) {
+  spec found = entry + 1 + later.trailing_zeros()
+
+  require tree.guides(memory, other, level) and 0 <= level < high < tree.depth and node >= 0
+  require 0 <= entry < entries_at(tree.chunks, high)
+  require tree.is_none_below(memory, other, level, node, high, entry + 1)
+  require every k in 0..32 {
+    has_bit32(later, k)
+      == (entry % fanout + 1 + k < fanout and tree.is_busy(memory, other, high, entry + 1 + k))
+  }
+
+  claim if later == 0 {
+    tree.is_none_below(memory, other, level, node, high + 1, entry / fanout + 1)
+  } else {
+    tree.is_busy(memory, other, high, found)
+      and found < entries_at(tree.chunks, high)
+      and tree.is_none_below(memory, other, level, node, high, found)
+  }
+
+  prove later == 0 or has_bit32(later, later.trailing_zeros())
+  prove every next in node + 1..tree.node_count(level) {
+    if tree.is_busy(memory, other, level + 1, next) {
+      ancestor(next, high - level - 1) >= min(found, entry / fanout * fanout + fanout)
+    }
+  } by {
+    ancestors_are_busy(tree, memory, other, level, next, high)
+    k = ancestor(next, high - level - 1) - entry - 1
+    if k < later.trailing_zeros() { prove not has_bit32(later, k) }
+  }
+}
+
+proof fn takes_the_first_busy_child(
+  tree: Tree,
+  memory: [u8],
+  other: [u8],
+  level: Int,
+  node: Int,
+  low: Int,
+  entry: Int,
+  busy: u32,
+) {
+  spec found = entry * fanout + busy.trailing_zeros()
+
+  require tree.guides(memory, other, level) and 0 <= level < low < tree.depth - 1 and node >= 0
+  require 0 <= entry < entries_at(tree.chunks, low + 1)
+    and tree.is_busy(memory, other, low + 1, entry)
+  require tree.is_none_below(memory, other, level, node, low + 1, entry)
+  require tree.has_busy_children(memory, other, low, entry, busy)
+
+  claim tree.is_busy(memory, other, low, found) and found < entries_at(tree.chunks, low)
+  claim tree.is_none_below(memory, other, level, node, low, found)
+
+  prove tree.follows_its_children(memory, other, low, entry)
+  prove every below in fanout * entry..fanout * entry + fanout {
+    tree.is_busy(memory, other, low, below) == has_bit32(busy, below - fanout * entry)
+  }
+
+  prove busy != 0 and has_bit32(busy, busy.trailing_zeros())
+  prove every next in node + 1..tree.node_count(level) {
+    if tree.is_busy(memory, other, level + 1, next) { ancestor(next, low - level - 1) >= found }
+  } by {
+    ancestors_are_busy(tree, memory, other, level, next, low)
+    prove ancestor(next, low - level) >= entry
+  }
+}
+
+proof fn none_is_left(tree: Tree, memory: [u8], other: [u8], level: Int, node: Int) {
+  require tree.guides(memory, other, level) and 0 <= level < tree.depth and node >= 0
+  require tree.is_none_below(memory, other, level, node, tree.depth, 1)
+  claim every next in node + 1..tree.node_count(level) {
+    not tree.is_busy(memory, other, level + 1, next)
+  } by {
+    if tree.is_busy(memory, other, level + 1, next) {
+      ancestors_are_busy(tree, memory, other, level, next, tree.depth)
+    }
   }
 }
 
@@ -346,7 +593,8 @@ pub proof fn zeros_are_sound(tree: Tree, memory: [u8]) {
   require tree.root == Summary {}
     and memory.size == tree.size
     and every byte in memory { byte == 0 }
-  claim tree.is_sound(memory) and tree.is_blank_from(memory, 0)
+  claim tree.is_sound(memory)
+    and every chunk in 0..tree.chunks { tree.leaf(memory, chunk) == Summary {} }
 
   prove every level in 0..tree.depth {
     every entry in 0..fanout * entries_at(tree.chunks, level + 1) {

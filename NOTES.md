@@ -7,7 +7,7 @@ None.
 1. No two live blocks overlap, and a request is only refused when its zone has no gap that's large enough.
 2. My blocks never move, and neither the heap nor a ghost ever changes what I wrote in them.
 3. The ghosts stay in their slice of the region, which is never larger than the budget that I gave, however long an audition lasts.
-4. Throughout an audition, every ghost places blocks as it would in one unbroken trial, so the one that runs the zone's current policy gets exactly the zone's real offsets.
+4. Each audition's ghosts start as exact copies of the zone, whatever earlier auditions left in them. Throughout it, every ghost places blocks as it would in one unbroken trial, so the one that runs the zone's current policy gets exactly the zone's real offsets.
 5. A policy only changes after one rival has won by the full margin that I gave, in the number of trials in a row that I asked for, and only on the request that finishes a trial.
 6. Every switch is in the log, with the trials that earned it.
 7. Freeing or shrinking something that isn't a live block is refused, and a request or a shrink that's refused changes nothing.

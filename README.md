@@ -132,7 +132,19 @@ A request takes time that's logarithmic in the zone's size, under every policy. 
 
 A shrink takes about as long as a free, in a rest or in a trial, and the heap needs no more memory for it.
 
-The request that starts an audition pauses to clear that table and copy the zone's map four times. The copies come to a tenth of the span that's in use, in this zone or the last one auditioned, whichever is more. With 5 GiB in use, that took about 50 ms. It also clears every zone's count of requests.
+The request that starts an audition pauses to clear that table and every zone's count of requests, and to copy the zone's map four times. It only copies the parts where a gap starts or ends, so the pause and the ghosts' memory go by the number of gaps, however large they are. A gap that's far from any other costs about 5 microseconds and 50 to 75 KiB. Gaps that are close together cost less, and the copies never come to more than a tenth of the span that they're spread over.
+
+**The first audition takes longer,** since the system has to supply the ghosts' pages. So does any that reaches a part of the zone for the first time. In the benchmark, the pauses were about:
+
+| The zone | First audition | Later ones |
+|-|-|-|
+| One block above a gap of 4 GiB | 0.3 ms | under 0.1 ms |
+| 64 blocks, 64 MiB apart | 2.5 ms | 0.4 ms |
+| 1,000 blocks, 4 MiB apart | 20 ms | 4 ms |
+| 100,000 blocks and gaps of 300 bytes | 2.5 ms | 1 ms |
+| 5 GiB in use, with gaps all through it | 200 to 500 ms | 50 to 80 ms |
+
+An audition also clears the gaps that the last one left in the ghosts, whichever zone that was in. So the first after many blocks have gone pays for them once more. The ghosts' pages aren't handed back.
 
 Callbacks cost memory and time:
 - The table needs 30 more bytes for each of `carried_blocks`, which is 2.4 MB by default. That comes out of the region and the budget, so the zones are a little smaller, and it's cleared as each audition begins. It doesn't grow with `callbacks`, and freed blocks never use it up.
@@ -195,6 +207,7 @@ The proofs don't say how long a call takes. They don't cover running out of memo
 - **Setting up.** `Heap.new` makes the zones as large as the region allows, and only fails for the reason that it gives. The proof of that trusts the code's own sum of the bytes that a heap needs, and stops short of `Heap.new` itself. Tests cover the rest, including that the budget which a refusal names would do, and what callbacks add to it.
 - **The hash table's speed,** with runs of equal blocks of each size up to 128 KiB. Sizes that crowd it under one secret are tried under others.
 - **That the secret only affects timing.** All that's proved above holds under every secret. That two secrets give the same offsets and scores is tested, against the plain list.
+- **What a copy costs.** The bytes that it writes are counted for drawn gaps of every scale, and test/gaps.stet times zones with gigabytes of them.
 - **A shrink's speed,** which bench/main.stet prints beside a free's.
 - **The log's wording,** by examples.
 

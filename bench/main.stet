@@ -1,5 +1,5 @@
 // Times the heap. Each round frees a random live block and allocates another in its place. Then
-// shrinks are timed beside frees.
+// shrinks are timed beside frees, and last the pause that begins an audition.
 import audition { Heap, Options, Policy }
 import random
 
@@ -43,6 +43,30 @@ fn time_giving_back(is_shrink: Bool, options: Options) -> Text {
   "{(Clock.monotonic() - start).micros() * 1000 / chosen.size}".pad_start(12)
 }
 
+// Returns the pauses that begin a zone's first audition and its fifth, in microseconds. It has this
+// many blocks, and below each is a gap.
+fn time_pauses(blocks: Size, block_size: Size, gap_size: Size) -> Text {
+  options = Options { rest_length: 3 * blocks + 180_000 }
+  var heap = Heap.new(7 << 30, ghost_budget: 1 << 30, options: options), gaps = List<Size>()
+  for _ in 0..blocks {
+    gaps.push(heap.allocate(gap_size))
+    _ = heap.allocate(block_size)
+  }
+
+  for gap in gaps { heap.free(gap) }
+
+  var pauses = List<Text>()
+  for auditions in 0..5 {
+    due = (auditions + 1) * options.rest_length + auditions * options.trial_length
+    while heap.requests + 2 < due { heap.free(heap.allocate(32)) }
+    start = Clock.monotonic()
+    heap.free(heap.allocate(32))
+    pauses.push((Clock.monotonic() - start).micros().with_commas().pad_start(12))
+  }
+
+  pauses[0] + pauses[4]
+}
+
 fn main() {
   Console.print("ns for a request, with no trials, with the default options and with 15 callbacks")
   Console.print(
@@ -64,5 +88,19 @@ fn main() {
     Console.print(
       name.pad_start(11) + time_giving_back(true, options) + time_giving_back(false, options)
     )
+  }
+
+  Console.print("\nmicroseconds to begin an audition")
+  Console.print("          gaps    block size      gap size       first       later")
+  for (blocks, block_size, gap_size) in [
+    (1, 16, 4 << 30),
+    (64, 64 << 10, 64 << 20),
+    (1000, 16, 4 << 20),
+    (1000, 300, 300),
+    (100_000, 300, 300),
+    (81_920, 64 << 10, 64),
+  ] {
+    shape = [blocks, block_size, gap_size].map(n => n.with_commas().pad_start(14)).join("")
+    Console.print(shape + time_pauses(blocks, block_size, gap_size))
   }
 }

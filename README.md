@@ -172,6 +172,7 @@ These hold for any options, with callbacks on or off, and any sequence of calls,
 - A request or a shrink changes nothing in the region but that slice and its own zone's bookkeeping.
 
 **Ghosts**
+- Each audition's ghosts all start as exact copies of the zone's layout, whatever earlier auditions left in them.
 - Throughout an audition, the current policy's ghost is an exact copy of the zone's layout, with every block at its real offset.
 - A rival's ghost has room set aside for each real block and nothing else, until it runs out of room.
 - Beginning a callback changes nothing about any ghost but its scores, so each carries on as in one unbroken trial.

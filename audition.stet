@@ -234,6 +234,7 @@ pub fn Heap.allocate(edit self, size: Size, zone: Int = 0) -> Size fails Refusal
   claim if succeeds { holds_auditions(old self, self, zone) }
   claim if succeeds { carries_its_blocks(old self, self, zone, result, true) }
 
+  claim starts_from_copies(old self, self)
   claim logs_its_switches(old self, self)
 
   is_fed = @is_auditioning(zone)
@@ -285,6 +286,7 @@ pub fn Heap.free(edit self, offset: Int) fails Refusal {
   claim if succeeds { holds_auditions(old self, self, zone) }
   claim if succeeds { carries_its_blocks(old self, self, zone, offset, false) }
 
+  claim starts_from_copies(old self, self)
   claim logs_its_switches(old self, self)
 
   block = @block_at(offset)
@@ -493,6 +495,7 @@ inline fn Heap.audition(edit self, zone: Size) {
     @region == old @region
   }
 
+  claim starts_from_copies(old self, self)
   claim logs_its_switches(old self, self)
 
   tally(edit @requests)
@@ -775,6 +778,17 @@ spec fn readies_its_ghosts(before: Heap, fed: Ghosts, after: Heap) -> Bool {
   } else {
     identical(after.ghosts, fed)
   }
+}
+
+// If an audition has just begun, every ghost is an exact copy of its zone, whatever it held before.
+pub spec fn starts_from_copies(before: Heap, after: Heap) -> Bool {
+  if before.is_in_trial or not after.is_in_trial { return true }
+  real = after.zones[after.auditioned].books
+  after.ghosts.are_copies_of(
+    after.region[after.plan.ghosts_at..],
+    real.holes,
+    real.map_in(after.plan.books_in(after.region, after.auditioned)),
+  )
 }
 
 // What allocating or freeing the block at `offset` does to the carried blocks. Those are the ones

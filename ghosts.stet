@@ -84,7 +84,7 @@ internal fn Ghosts.begin(
   proved require every at: Int { real.is_used(at) == blocks.covers(at) }
   claim never panics
   claim @is_fresh() and @is_sound(memory) and @shadows(memory, real, real_memory, blocks, incumbent)
-  claim @carries_nothing(memory)
+  claim @carries_nothing(memory) and @are_copies_of(memory, real, real_memory)
 
   for k, edit ghost in @each {
     invariant every other in 0..policy_count {
@@ -387,6 +387,13 @@ pub spec fn Ghosts.control(self) -> HoleMap { @each[Int(@incumbent)].holes }
 
 pub spec fn Ghosts.control_in(self, memory: [u8]) -> [u8] {
   map_in(memory, @map_size, Int(@incumbent))
+}
+
+// Every ghost is this map, byte for byte.
+pub spec fn Ghosts.are_copies_of(self, memory: [u8], real: HoleMap, real_memory: [u8]) -> Bool {
+  every k, ghost in @each {
+    identical(ghost.holes, real) and map_in(memory, @map_size, k) == real_memory
+  }
 }
 
 // The current policy's ghost is the real zone's map, byte for byte.

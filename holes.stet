@@ -79,7 +79,7 @@ internal simd fn HoleMap.copy_from(
   )
   var first: Chunk = 0
   loop {
-    invariant first * fanout < @tree.chunks and @is_nearer(old memory, memory, source_memory)
+    // Every hole of either map that starts below this group has been dealt with.
     invariant @has_copied(memory, source_memory, first)
       and source.has_copied(memory, source_memory, first)
     decreases @tree.chunks - first
@@ -105,7 +105,6 @@ internal simd fn HoleMap.copy_from(
   }
 
   proof copies_every_edge(self, old memory, source, source_memory, memory)
-  prove memory[@tree_at..] == (old memory)[@tree_at..]
   @tree.copy_from(edit memory[@tree_at..], source.tree, source_memory[@tree_at..])
   self = source
 }
@@ -134,10 +133,6 @@ inline fn HoleMap.reach(self, memory: [u8], first: Chunk, last: Chunk) -> Size {
   claim result * fanout < @tree.chunks and @reaches(first, last, result)
 
   for group in reverse first..last + 1 {
-    invariant every at in group * granules_per_group..(last + 1) * granules_per_group {
-      not @edges.holes.starts_at(at)
-    }
-
     summary = @tree.summary_of(memory[@tree_at..], group)
     proof describes_its_group(self, memory, group, summary)
     largest = summary.largest

@@ -99,13 +99,9 @@ internal inline fn Tree.copy_from(edit self, edit memory: [u8], source: Tree, so
   proved require source.is_sound(source_memory) and source.has_real_leaves(source_memory)
   claim self == source and memory == source_memory
 
-  proof same_shape(self, source)
   for level in 0..@depth {
-    invariant is_copied_below(old memory, source_memory, memory, level_start(@chunks, level))
-
     var first: Chunk = 0
     loop {
-      invariant first < @node_count(level)
       invariant is_copied_below(
         old memory,
         source_memory,
@@ -152,6 +148,8 @@ internal inline fn Tree.next_busy(
   var entry = node
   for high in level + 1..@depth {
     invariant entry < entries_at(@chunks, high) and entry == ancestor(node, high - level - 1)
+
+    // No busy node has been passed, on the way up
     invariant @is_none_below(memory, other, level, node, high, entry + 1)
 
     later = @busy_children(memory, other, high, entry / fanout) >> (entry % fanout + 1)
@@ -160,7 +158,8 @@ internal inline fn Tree.next_busy(
       entry += 1 + later.trailing_zeros()
       for low in reverse level + 1..high {
         invariant ancestor(node, low - level - 1) < entry < entries_at(@chunks, low)
-        invariant @is_busy(memory, other, low, entry)
+
+        // or on the way down.
         invariant @is_none_below(memory, other, level, node, low, entry)
 
         busy = @busy_children(memory, other, low, entry)
@@ -196,8 +195,6 @@ internal inline fn Tree.last_in_run(
 
   var parent = first / fanout
   for next in parent + 1..@nodes_on(level + 1) {
-    invariant parent < @node_count(level + 1)
-
     siblings = @busy_children(memory, other, level + 2, next / fanout)
     if (siblings >> (next % fanout)) & 1 == 0 { break }
     parent = next
@@ -205,7 +202,6 @@ internal inline fn Tree.last_in_run(
 
   busy = @busy_children(memory, other, level + 1, parent)
   prove busy == 0 or has_bit32(busy, busy.bit_width() - 1)
-  prove busy == 0 or @is_busy(memory, other, level + 1, parent * fanout + busy.bit_width() - 1)
   max(first, parent * fanout + busy.bit_width() - 1)
 }
 

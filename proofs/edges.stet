@@ -210,8 +210,6 @@ pub proof fn unmarked_records_are_zeros(edges: Edges, memory: [u8], i: Int) {
     if edges.holes.covering(64 * chunk - 1) is some(hole) {
       prove marks(edges.holes, hole.start, chunk)
     }
-  } else {
-    prove memory[i] == 0
   }
 }
 

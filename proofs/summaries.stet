@@ -419,8 +419,6 @@ proof fn still_guides(
     every entry in 0..fanout * entries_at(tree.chunks, level + 1) {
       entry_of(tree.chunks, memory, level, entry) == entry_of(tree.chunks, before, level, entry)
     }
-  } by {
-    levels_are_in_order(tree.chunks, guided + 1, level)
   }
 
   prove every level in guided + 1..tree.depth - 1 {
@@ -449,10 +447,8 @@ pub proof fn guides_to_its_leaves(tree: Tree, memory: [u8], source: Tree, other:
     }
   } by {
     prove sums_up(tree.stored(memory, 1, chunk / fanout), tree.chunks, memory, 0, chunk / fanout)
-    prove sums_up(source.stored(other, 1, chunk / fanout), tree.chunks, other, 0, chunk / fanout)
   }
 
-  same_shape(tree, source)
   still_guides(tree, memory, source, other, memory, 0)
 }
 
@@ -497,7 +493,6 @@ proof fn ancestors_are_busy(
 
   if high > level + 1 {
     ancestors_are_busy(tree, memory, other, level, node, high - 1)
-    prove high == tree.depth or tree.follows_its_children(memory, other, high - 1, above)
   }
 }
 
@@ -530,15 +525,12 @@ proof fn passes_idle_entries(
       and tree.is_none_below(memory, other, level, node, high, found)
   }
 
-  prove later == 0 or has_bit32(later, later.trailing_zeros())
   prove every next in node + 1..tree.node_count(level) {
     if tree.is_busy(memory, other, level + 1, next) {
       ancestor(next, high - level - 1) >= min(found, entry / fanout * fanout + fanout)
     }
   } by {
     ancestors_are_busy(tree, memory, other, level, next, high)
-    k = ancestor(next, high - level - 1) - entry - 1
-    if k < later.trailing_zeros() { prove not has_bit32(later, k) }
   }
 }
 
@@ -564,16 +556,11 @@ proof fn takes_the_first_busy_child(
   claim tree.is_none_below(memory, other, level, node, low, found)
 
   prove tree.follows_its_children(memory, other, low, entry)
-  prove every below in fanout * entry..fanout * entry + fanout {
-    tree.is_busy(memory, other, low, below) == has_bit32(busy, below - fanout * entry)
-  }
 
-  prove busy != 0 and has_bit32(busy, busy.trailing_zeros())
   prove every next in node + 1..tree.node_count(level) {
     if tree.is_busy(memory, other, level + 1, next) { ancestor(next, low - level - 1) >= found }
   } by {
     ancestors_are_busy(tree, memory, other, level, next, low)
-    prove ancestor(next, low - level) >= entry
   }
 }
 

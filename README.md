@@ -50,7 +50,7 @@ fn main() {
 
 ## If others choose your sizes
 
-During a trial, each request looks its block's offset up in a hash table. Whoever chooses your blocks' sizes, as the sender of a message does, can also choose offsets that crowd it. That made 10,000 blocks take 60 times as long, and it grows with the square of their number.
+During a trial, each request looks its block's offset up in a hash table. Whoever chooses your blocks' sizes, as the sender of a message does, can also choose offsets that crowd it. With 10,000 blocks that takes about 60 times as long, and the time grows with the square of their number.
 
 **The default `hash_secret` is no defense,** and nor is any other that they can read or guess. So if sizes come from people that you don't trust, draw a secret each time that your program starts, and keep it out of logs. The package draws no random numbers itself.
 
@@ -101,7 +101,7 @@ The audition goes to the first such zone in a circle, which starts at zone 0 and
 
 - A zone that's always below the pace is never auditioned.
 - A zone that barely keeps pace, or goes quiet once its trial has begun, can still hold the ghosts for as long as `patience` allows.
-- **Without callbacks, a zone may never switch once its live blocks are more than about a quarter of `trial_length`,** which is 5,000 by default. A rival starts each trial from the zone's own layout, and has to average the whole margin within it, which takes replacing most blocks more than once. Starting on worst fit, with blocks of 1 to 600 bytes that were replaced at random, a zone of 5,000 switched. One of 7,000 never did, and kept a footprint of 3,300 KiB against first fit's 2,264. Other habits will move the limit. The cure is to set `callbacks` to 15, or `trial_length` to at least five times the live blocks. A trial never grows with its zone by itself.
+- **Without callbacks, a zone may never switch once its live blocks are more than about a quarter of `trial_length`.** By default, that's about 5,000 blocks. A rival starts each trial from the zone's own layout, and has to average the whole margin within it, which takes replacing most blocks more than once. Starting on worst fit, with blocks of 1 to 600 bytes that were replaced at random, a zone of 5,000 switched. One of 7,000 never did, and kept a footprint of 3,300 KiB against first fit's 2,264. Other habits will move the limit. The cure is to set `callbacks` to 15, or `trial_length` to at least five times the live blocks. A trial never grows with its zone by itself.
 - Even with callbacks, a lead can be too slow to stay on course.
 - One zone can hold the ghosts for `callbacks` + 1 trials, each with its own `patience`, while the others wait.
 - A switch doesn't promise a smaller footprint afterwards. The rival built its lead in a ghost, and the real blocks stay where they are.

@@ -1,10 +1,7 @@
 import random
-import ./plain { PlainZone }
 import ./forwarding
-
-const quick = Options { trial_length: 8, rest_length: 4 }
-
-fn small_heap(options: Options = quick) -> Heap { Heap.new(1 << 17, 1 << 14, options) }
+import ./helpers { churn, dig_holes, fill, latest, new_heap, quick, small_heap }
+import ./plain { PlainZone }
 
 test "a block keeps what's written in it" {
   var heap = small_heap()
@@ -81,26 +78,13 @@ test "each zone behaves as a plain one, and no block loses its contents" (
   }
 }
 
-// Leaves a hole of four pages, and above it one of 32 bytes. First fit puts a small block on an
-// empty page, and best fit doesn't. This takes six requests.
-fn dig_holes(edit heap: Heap, zone: Int) {
-  blocks = [4 * 4096, 16, 32, 16].map(size => heap.allocate(size, zone))
-  heap.free(blocks[0])
-  heap.free(blocks[2])
-}
-
-// Makes an even number of requests, and leaves the zone as it was.
-fn churn(edit heap: Heap, zone: Int, requests: Int) {
-  for _ in 0..requests / 2 { heap.free(heap.allocate(32, zone)) }
-}
-
 test "a rival takes over after its third win, and the log has the trials" {
   var heap = small_heap(Options { ..quick, rest_length: 6 })
-  dig_holes(edit heap, 0)
-  churn(edit heap, 0, 8 + 6 + 8 + 6 + 6)
+  dig_holes(edit heap)
+  churn(edit heap, 8 + 6 + 8 + 6 + 6)
   expect heap.policy() == :first_fit and heap.log.is_empty() and heap.finished_trials == 2
 
-  churn(edit heap, 0, 2)
+  churn(edit heap, 2)
   expect heap.policy() == :best_fit and heap.allocate(32) == 4 * 4096 + 16
   [switch] = heap.take_log() else panic("there's one switch")
   expect switch is Switch { request: 42, zone: 0, from: :first_fit, to: :best_fit, .. }
@@ -118,8 +102,8 @@ test "a rival takes over after its third win, and the log has the trials" {
 // Returns a zone's policy after `trials` trials in which best fit's footprint is a third smaller.
 fn policy_after(trials: Int, rules: Rules) -> Policy {
   var heap = small_heap(Options { ..quick, zones: 2, rest_length: 6, rules })
-  dig_holes(edit heap, 1)
-  churn(edit heap, 1, trials * (8 + 6))
+  dig_holes(edit heap, zone: 1)
+  churn(edit heap, trials * (8 + 6), zone: 1)
   expect heap.finished_trials == trials and heap.log.all(entry => entry.rules == rules)
   heap.policy(1)
 }
@@ -138,15 +122,15 @@ test "a zone is judged by the caller's allowance for searches" {
     // Best fit looks at two holes that are too small before it finds the one that fits.
     blocks = [4 * 4096, 16, 16, 16, 16, 16, 32, 16].map(size => heap.allocate(size))
     for k in [0, 2, 4, 6] { heap.free(blocks[k]) }
-    churn(edit heap, 0, 5 * (8 + 10))
+    churn(edit heap, 5 * (8 + 10))
     expect heap.policy() == expected
   }
 }
 
 test "an idle zone is passed over, and keeps its policy" {
   var heap = small_heap(Options { ..quick, zones: 3, rest_length: 6 })
-  dig_holes(edit heap, 1)
-  churn(edit heap, 1, 36)
+  dig_holes(edit heap, zone: 1)
+  churn(edit heap, 36, zone: 1)
   expect heap.dropped_trials == 0 and heap.last_trial(0) is none and heap.last_trial(2) is none
   expect [0, 1, 2].map(zone => heap.policy(zone)) == [:first_fit, :best_fit, :first_fit]
 }
@@ -158,7 +142,7 @@ test "busy zones take turns, whichever zones are idle" {
   while turns.size < 3 * busy.size {
     for zone in busy {
       finished = heap.finished_trials
-      churn(edit heap, zone, 2)
+      churn(edit heap, 2, zone)
       if heap.finished_trials > finished { turns.push(zone) }
     }
   }
@@ -168,22 +152,22 @@ test "busy zones take turns, whichever zones are idle" {
 
 test "a zone that goes quiet loses its trial and its streak" {
   var heap = small_heap(Options { ..quick, zones: 2, rest_length: 6, patience: 2 })
-  dig_holes(edit heap, 0)
-  churn(edit heap, 0, 8 + 6 + 8 + 6)  // It has won twice, and its third trial has begun.
-  churn(edit heap, 1, 30)
+  dig_holes(edit heap)
+  churn(edit heap, 8 + 6 + 8 + 6)  // It has won twice, and its third trial has begun.
+  churn(edit heap, 30, zone: 1)
   expect heap.dropped_trials == 0
-  churn(edit heap, 1, 2 + 6 + 8)
+  churn(edit heap, 2 + 6 + 8, zone: 1)
   expect heap.dropped_trials == 1 and heap.last_trial(1) is not none
 
-  churn(edit heap, 0, 2 * (6 + 8))
+  churn(edit heap, 2 * (6 + 8))
   expect heap.policy(0) == :first_fit
-  churn(edit heap, 0, 6 + 8)
+  churn(edit heap, 6 + 8)
   expect heap.policy(0) == :best_fit
 }
 
 test "a refusal during a trial changes nothing" {
   var heap = small_heap()
-  dig_holes(edit heap, 0)
+  dig_holes(edit heap)
   before = copy heap
   expect heap.is_in_trial
   expect heap.allocate(heap.zone_size() - 4096) fails :zone_full
@@ -279,33 +263,28 @@ test "the budget that a refusal names is the least that will do" (kib: u8, extra
 
 const pacing = Options { zones: 2, trial_length: 8, rest_length: 40, patience: 2 }
 
-// A heap, with the zone and the request of each trial that `allocate_in` has seen finish.
-data Watched { heap: Heap, finishes: List<(Int, Int)> = [] }
-
-fn watch(options: Options = pacing) -> Watched {
-  Watched { heap: Heap.new(64 << 20, 8 << 20, options) }
-}
-
-// Each run is a zone, and how many blocks of 16 bytes to allocate in it.
-fn Watched.allocate_in(edit self, runs: [(Int, Int)]) {
-  for (zone, requests) in runs {
-    for _ in 0..requests {
-      finished = @heap.finished_trials
-      _ = @heap.allocate(16, zone)
-      if @heap.finished_trials > finished { @finishes.push((zone, @heap.requests)) }
-    }
+// Each run is a zone, and how many small blocks to allocate in it. This returns the zone and the
+// request of each trial that finishes.
+fn trials_during(edit heap: Heap, runs: [(Int, Int)]) -> List<(Int, Int)> {
+  var finishes = List<(Int, Int)>()
+  for zone in runs.flat_map(((zone, requests)) => List.filled(requests, zone)) {
+    finished = heap.finished_trials
+    fill(edit heap, 1, zone, size: 16)
+    if heap.finished_trials > finished { finishes.push((zone, heap.requests)) }
   }
+
+  finishes
 }
 
 test "zones with one block each don't hold up the zone that does the work" {
   set_time_limit(120s)
-  var heap = Heap.new(64 << 20, 8 << 20, Options { zones: 16 })
+  var heap = new_heap(Options { zones: 16 })
   for zone in 1..16 { _ = heap.allocate(16, zone) }
-  dig_holes(edit heap, 0)
+  dig_holes(edit heap)
 
   // That was 21 requests, so each trial ends with an allocation.
   for trials in 1..=3 {
-    churn(edit heap, 0, trials * 200_000 - 1 - heap.requests)
+    churn(edit heap, trials * 200_000 - 1 - heap.requests)
     expect heap.requests == trials * 200_000 - 1 and heap.finished_trials == trials - 1
     block = heap.allocate(32)
     expect heap.finished_trials == trials
@@ -317,77 +296,77 @@ test "zones with one block each don't hold up the zone that does the work" {
 }
 
 test "a zone below the pace is passed over, and its refused requests don't help it" {
-  var run = watch()
-  run.allocate_in([(0, 9)])
-  for _ in 0..5 { expect run.heap.allocate(64 << 20, 0) fails :zone_full }
-  run.allocate_in([(1, 39)])
-  expect run.finishes == [(1, 48)] and run.heap.dropped_trials == 0
-  expect run.heap.last_trial(0) is none and run.heap.last_trial(1) is not none
+  var heap = new_heap(pacing)
+  expect trials_during(edit heap, [(0, 9)]) == []
+  for _ in 0..5 { expect heap.allocate(64 << 20, 0) fails :zone_full }
+  expect trials_during(edit heap, [(1, 39)]) == [(1, 48)]
+  expect heap.dropped_trials == 0
+  expect heap.last_trial(0) is none and heap.last_trial(1) is not none
 }
 
 test "a zone that just keeps pace gets the trial" {
-  var run = watch()
-  run.allocate_in([(0, 10), (1, 30)])
-  expect run.heap.is_in_trial and run.heap.auditioned == 0
-  run.allocate_in([(1, 31)])
-  expect run.heap.dropped_trials == 0
-  run.allocate_in([(1, 1)])
-  expect run.heap.requests == 72 and run.heap.dropped_trials == 1 and run.finishes.is_empty()
+  var heap = new_heap(pacing)
+  expect trials_during(edit heap, [(0, 10), (1, 30)]) == []
+  expect heap.is_in_trial and heap.auditioned == 0
+  expect trials_during(edit heap, [(1, 31)]) == []
+  expect heap.dropped_trials == 0
+  expect trials_during(edit heap, [(1, 1)]) == []
+  expect heap.requests == 72 and heap.dropped_trials == 1
 }
 
 test "the pace isn't rounded down" {
-  var run = watch(Options { ..pacing, rest_length: 41 })
-  run.allocate_in([(0, 10), (1, 39)])
-  expect run.finishes == [(1, 49)] and run.heap.last_trial(0) is none
+  var heap = new_heap(Options { ..pacing, rest_length: 41 })
+  expect trials_during(edit heap, [(0, 10), (1, 39)]) == [(1, 49)]
+  expect heap.last_trial(0) is none
 }
 
 test "the request that ends a rest counts in that stretch, and not in the next" {
-  var run = watch()
-  run.allocate_in([(0, 9), (1, 30), (0, 1 + 8)])
-  expect run.finishes == [(0, 48)]
+  var heap = new_heap(pacing)
+  expect trials_during(edit heap, [(0, 9), (1, 30), (0, 1 + 8)]) == [(0, 48)]
 
   // Zone 1 makes request 40, and then only 11 of the next 48.
-  run = watch()
-  run.allocate_in([(0, 39), (1, 1), (0, 8), (1, 11), (0, 29 + 8)])
-  expect run.finishes == [(0, 48), (0, 96)]
+  heap = new_heap(pacing)
+  expect trials_during(edit heap, [(0, 39), (1, 1), (0, 8), (1, 11), (0, 29 + 8)])
+    == [(0, 48), (0, 96)]
 }
 
 test "requests during another zone's trial count toward the pace" {
-  var run = watch()
-  run.allocate_in([(0, 9), (1, 31), (0, 16), (1, 56), (0, 8)])
-  expect run.finishes == [(1, 64), (0, 120)]
+  var heap = new_heap(pacing)
+  expect trials_during(edit heap, [(0, 9), (1, 31), (0, 16), (1, 56), (0, 8)])
+    == [(1, 64), (0, 120)]
 }
 
 test "requests from an earlier stretch don't count toward the pace" {
-  var run = watch()
-  run.allocate_in([(0, 9), (1, 31), (0, 15), (1, 56), (0, 8)])
-  expect run.finishes == [(1, 63), (1, 111)] and run.heap.last_trial(0) is none
+  var heap = new_heap(pacing)
+  expect trials_during(edit heap, [(0, 9), (1, 31), (0, 15), (1, 56), (0, 8)])
+    == [(1, 63), (1, 111)]
+  expect heap.last_trial(0) is none
 }
 
 test "equally busy zones take turns from zone 0" {
-  var run = watch(Options { ..pacing, zones: 3 })
-  for request in 0..256 { run.allocate_in([(request % 3, 1)]) }
-  expect run.finishes == [(0, 64), (1, 128), (2, 192), (0, 256)]
+  var heap = new_heap(Options { ..pacing, zones: 3 })
+  runs = List.filled_by(256, request => (request % 3, 1))
+  expect trials_during(edit heap, runs) == [(0, 64), (1, 128), (2, 192), (0, 256)]
 }
 
 test "a zone that's passed over keeps its streak" {
-  var run = watch()
-  dig_holes(edit run.heap, 0)
-  churn(edit run.heap, 0, 90)
-  before = copy run.heap.zones[0]
-  run.allocate_in([(1, 96)])
-  expect run.finishes == [(1, 144), (1, 192)] and run.heap.zones[0] == before
+  var heap = new_heap(pacing)
+  dig_holes(edit heap)
+  churn(edit heap, 90)
+  before = copy heap.zones[0]
+  expect trials_during(edit heap, [(1, 96)]) == [(1, 144), (1, 192)]
+  expect heap.zones[0] == before
 
-  churn(edit run.heap, 0, 48)
-  expect run.heap.log is [Switch { request: 240, zone: 0, from: :first_fit, to: :best_fit, .. }]
-  expect run.heap.finished_trials == 5 and run.heap.dropped_trials == 0
+  churn(edit heap, 48)
+  expect heap.log is [Switch { request: 240, zone: 0, from: :first_fit, to: :best_fit, .. }]
+  expect heap.finished_trials == 5 and heap.dropped_trials == 0
 }
 
 test "dropping a trial doesn't complete a streak" {
-  var heap = Heap.new(64 << 20, 16 << 20, Options { ..pacing, rest_length: 6 })
-  dig_holes(edit heap, 0)
-  churn(edit heap, 0, 28)  // Best fit has won twice, and a third trial has begun.
-  churn(edit heap, 1, 30)
+  var heap = new_heap(Options { ..pacing, rest_length: 6 })
+  dig_holes(edit heap)
+  churn(edit heap, 28)  // Best fit has won twice, and a third trial has begun.
+  churn(edit heap, 30, zone: 1)
   block = heap.allocate(32, zone: 1)
   expect heap.finished_trials == 2 and heap.dropped_trials == 0
 
@@ -398,8 +377,8 @@ test "dropping a trial doesn't complete a streak" {
 
 // Returns a heap whose first trial has just begun.
 fn heap_in_a_trial(options: Options) -> Heap {
-  var heap = Heap.new(64 << 20, 16 << 20, Options { ..options, rest_length: 2 })
-  churn(edit heap, 0, 2)
+  var heap = new_heap(Options { ..options, rest_length: 2 })
+  churn(edit heap, 2)
   heap
 }
 
@@ -465,7 +444,7 @@ fn hashes_low(edit heap: Heap, start: Size) -> Bool {
 
   heap.free(block)
   heap.free(below)
-  if not heap.is_in_trial { churn(edit heap, 0, 2) }
+  if not heap.is_in_trial { churn(edit heap, 2) }
   is_low
 }
 
@@ -487,13 +466,13 @@ test "sizes that crowd the hash table under any secret don't under another" (
 
 test "a secret changes no budget, score or switch" {
   set_time_limit(120s)
-  var heap = Heap.new(64 << 20, 16 << 20, Options { hash_secret: each(u64(0), 1, u64.max_value()) })
+  var heap = new_heap(Options { hash_secret: each(u64(0), 1, u64.max_value()) })
   expect heap.ghost_size() == 6_249_236
-  dig_holes(edit heap, 0)
-  churn(edit heap, 0, 600_000 - 6)
+  dig_holes(edit heap)
+  churn(edit heap, 600_000 - 6)
   expect heap.log is [Switch { request: 600_000, from: :first_fit, to: :best_fit, .. }]
 
-  scores = (heap.last_trial() else panic("a trial has finished")).scores
+  scores = latest(heap).scores
   expect scores.map(score => score?.footprint) == [6144, 5120, 4096, 6144]
   expect scores.map(score => score?.steps) == [50_000, 65_000, 50_000, 50_000]
 }

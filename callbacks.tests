@@ -1,35 +1,20 @@
 // Callbacks, as a caller sees them.
-import ./audition { Heap, Options, Patience, Policy, RestLength, Rules, Switch, Trial }
+import ./audition { Heap, Options, Patience, Policy, RestLength, Rules, Switch }
+import ./helpers { churn, fill, latest, new_heap }
 
 const slow_lead = Options { trial_length: 4, rest_length: 100, callbacks: 15 }
 
 // Makes 100 requests, which leave a large hole and then 32 holes of 2,048 bytes. Best fit fills the
 // small ones, whose pages are in use already, and first fit slowly eats into the large one.
 fn holed_heap(options: Options = slow_lead) -> Heap {
-  var heap = Heap.new(64 << 20, 16 << 20, options)
+  var heap = new_heap(options)
   first = heap.allocate(65_536)
   blocks = List.filled_by(64, _ => heap.allocate(2048))
-  for _ in 0..2 { _ = heap.allocate(315_392) }
+  fill(edit heap, 2, size: 315_392)
   heap.free(first)
   for k in 1..64 by 2 { heap.free(blocks[k]) }
   expect heap.requests == 100 and heap.footprint() == 761_856
   heap
-}
-
-fn fill(edit heap: Heap, requests: Int) {
-  for _ in 0..requests { _ = heap.allocate(2048) }
-}
-
-fn churn(edit heap: Heap, requests: Int) {
-  for _ in 0..requests / 2 { heap.free(heap.allocate(32)) }
-}
-
-fn use_zone_1(edit heap: Heap, requests: Int) {
-  for _ in 0..requests { _ = heap.allocate(16, zone: 1) }
-}
-
-fn latest(heap: Heap, zone: Int = 0) -> Trial {
-  heap.last_trial(zone) else panic("a trial has finished")
 }
 
 fn footprints(heap: Heap, policies: [Policy]) -> List<Size?> {
@@ -145,9 +130,9 @@ const impatient = Options { ..slow_lead, zones: 2, patience: 2 }
 test "a callback that runs out of patience is dropped" {
   var heap = holed_heap(impatient)
   fill(edit heap, 12)
-  use_zone_1(edit heap, 15)
+  fill(edit heap, 15, zone: 1, size: 16)
   expect heap.dropped_trials == 0 and heap.last_ending() is none
-  use_zone_1(edit heap, 1)
+  fill(edit heap, 1, zone: 1, size: 16)
   expect heap.requests == 128 and heap.dropped_trials == 1 and heap.finished_trials == 3
   expect latest(heap).callback == 2
   expect heap.last_ending(0) == :dropped and heap.last_ending(1) is none
@@ -157,7 +142,7 @@ test "each callback has its own patience" {
   var heap = holed_heap(impatient)
   fill(edit heap, 4)
   for _ in 0..4 {
-    use_zone_1(edit heap, 12)
+    fill(edit heap, 12, zone: 1, size: 16)
     fill(edit heap, 4)
   }
 
@@ -166,13 +151,13 @@ test "each callback has its own patience" {
 
 test "a callback doesn't restart the stretch, and the rest begins when the audition ends" {
   var heap = holed_heap(Options { ..slow_lead, zones: 2 })
-  use_zone_1(edit heap, 4)
+  fill(edit heap, 4, zone: 1, size: 16)
   fill(edit heap, 20)
   expect heap.log is [Switch { request: 124, zone: 0, .. }]
   churn(edit heap, 100)
-  use_zone_1(edit heap, 3)
+  fill(edit heap, 3, zone: 1, size: 16)
   expect heap.last_trial(1) is none
-  use_zone_1(edit heap, 1)
+  fill(edit heap, 1, zone: 1, size: 16)
   expect heap.requests == 228 and latest(heap, 1).callback == 0
 }
 

@@ -1,7 +1,6 @@
 // Shrinking, as a caller sees it.
-import ./audition { Heap, Options }
-
-fn new_heap(options: Options = Options {}) -> Heap { Heap.new(64 << 20, 16 << 20, options) }
+import ./audition { Options }
+import ./helpers { latest, new_heap, small_heap }
 
 fn pattern(size: Size) -> List<u8> { List.filled_by(size, at => u8(1 + at % 251)) }
 
@@ -100,12 +99,12 @@ test "a trial's scores show a shrink from the next request on" {
   expect heap.finished_trials == 0
   expect heap.allocate(16) == 16  // Now two are.
 
-  trial = heap.last_trial() else panic("a trial has finished")
+  trial = latest(heap)
   expect trial.allocations == 2 and trial.scores.all(score => score?.footprint == 3 * 4096)
 }
 
 test "a shrink that's refused, or keeps the size, changes nothing even during a trial" {
-  var heap = Heap.new(1 << 17, 1 << 14, Options { rest_length: 1, trial_length: 8 })
+  var heap = small_heap(Options { rest_length: 1, trial_length: 8 })
   blocks = [100, 100].map(size => heap.allocate(size))
   before = copy heap
   for block in blocks {

@@ -1,7 +1,5 @@
 // The basic calls, and their refusals. Each other topic has a test file of its own.
-import random
 import ./helpers { dig_holes, quick, small_heap }
-import ./plain { PlainZone }
 
 test "a block keeps what's written in it" {
   var heap = small_heap()
@@ -45,37 +43,6 @@ test "only the start of a live block can be freed, read or shrunk" {
   expect heap.bytes(wrong) fails :not_a_block
   expect heap.shrink(wrong, each(0, 3000, 1 << 56)) fails :not_a_block
   expect heap == before
-}
-
-test "each zone behaves as a plain one, and no block loses its contents" (
-  seed: u32,
-  policy: Policy,
-) {
-  var rng = random.new(seed)
-  var heap = small_heap(Options { ..quick, zones: 3, policy, rest_length: 1000 })
-  var models = List.filled(3, PlainZone { capacity: heap.zone_size() }), marks = Map<Int, u8>()
-  for step in 0..300 {
-    zone = rng.below(3)
-    base = zone * heap.zone_size()
-    edit model = models[zone]
-    if rng.chance(0.6) {
-      size = plain.mixed_size(edit rng)
-      if model.place(policy, size) is some(start) {
-        expect heap.allocate(size, zone) == base + start
-        marks[base + start] = u8(1 + step % 255)
-        heap.bytes(base + start).fill(u8(1 + step % 255))
-      } else {
-        expect heap.allocate(size, zone) fails :zone_full
-      }
-    } else if rng.choice(model.blocks) is some(block) {
-      mark = marks.get(base + block.start) else panic("every block was marked")
-      expect heap.bytes(base + block.start) == List.filled(block.size, mark)
-      heap.free(base + block.start)
-      model.release(block.start)
-    }
-
-    expect heap.footprint(zone) == model.footprint()
-  }
 }
 
 test "a refusal during a trial changes nothing" {

@@ -155,7 +155,14 @@ fn Model.judge(edit self, heap: Heap, trial: PlainTrial) -> Ending? {
 }
 
 // Each block is filled with a byte of its own, which is checked when it's freed and at the end.
-fn compare_with_model(options: Options, seed: Int, steps: Int, shrinks: Bool = false) -> Model {
+// Only two zones are in use at a time, unless the load `is_even`.
+fn compare_with_model(
+  options: Options,
+  seed: Int,
+  steps: Int,
+  shrinks: Bool = false,
+  is_even: Bool = false,
+) -> Model {
   var heap = Heap.new(options.zones << 16, 1 << 14, options), marks = Map<Int, u8>()
   blank = ModelZone { blocks: PlainZone { capacity: heap.zone_size() }, policy: options.policy }
   zones = List.filled(options.zones, blank)
@@ -165,14 +172,12 @@ fn compare_with_model(options: Options, seed: Int, steps: Int, shrinks: Bool = f
     // The number of blocks keeps rising and falling, since every policy ties in a full zone.
     if step % 400 == 399 {
       (share, target) = (rng.float(), [6, 12, 20, 60][rng.below(4)])
-
-      // Only two zones are in use at a time.
       if options.zones > 2 {
         (low, high) = (rng.below(options.zones), rng.below(options.zones))
       }
     }
 
-    zone = if rng.chance(share) { high } else { low }
+    zone = if is_even { rng.below(options.zones) } else if rng.chance(share) { high } else { low }
     base = zone * heap.zone_size()
     if shrinks and rng.chance(0.3) and rng.choice(model.zones[zone].blocks.blocks) is some(block) {
       size = rng.below(block.size + 32)
@@ -213,6 +218,14 @@ fn compare_with_model(options: Options, seed: Int, steps: Int, shrinks: Bool = f
 }
 
 test "the heap agrees with the model" (seed: u32) { _ = compare_with_model(lenient, seed, 1000) }
+
+test "the heap agrees with the model when three zones are in use at once" (
+  seed: u32,
+  policy: Policy,
+) {
+  options = Options { zones: 3, policy, trial_length: 8, rest_length: 300 }
+  _ = compare_with_model(options, seed, 600, is_even: true)
+}
 
 test "the heap agrees with the model under any options" (
   seed: u32,

@@ -161,6 +161,8 @@ test "a callback doesn't restart the stretch, and the rest begins when the audit
   expect heap.requests == 228 and latest(heap, 1).callback == 0
 }
 
+// This is the "minimal standard" generator, which the owner's case below was worked out with. Which
+// rival wins there depends on the exact numbers, so std's generator can't stand in for it.
 fn draw(edit x: Int) -> Size {
   x = x * 48_271 % 2_147_483_647
   x

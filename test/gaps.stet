@@ -1,5 +1,7 @@
 // Times the pause that begins an audition, in zones that have gigabytes of gaps and few blocks.
-import audition { Heap }
+import audition { Heap, Options }
+
+const defaults = Options {}
 
 fn main() {
   var heap = Heap.new(5 << 30, ghost_budget: 1 << 30)
@@ -21,7 +23,9 @@ fn main() {
 fn typical_pause(edit heap: Heap) -> Duration {
   var pauses = List<Duration>()
   while pauses.size < 5 {
-    is_due = heap.requests % 200_000 is 179_998 | 179_999
+    // An audition begins on the last request of a rest, which may be either of the next two.
+    elapsed = heap.requests % (defaults.rest_length + defaults.trial_length)
+    is_due = elapsed < defaults.rest_length <= elapsed + 2
     start = Clock.monotonic()
     heap.free(heap.allocate(32))
     if is_due { pauses.push(Clock.monotonic() - start) }

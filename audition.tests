@@ -1,5 +1,5 @@
 // The basic calls, and their refusals. Each other topic has a test file of its own.
-import ./helpers { dig_holes, quick, small_heap }
+import ./helpers { dig_holes, new_heap, quick, small_heap }
 
 test "a block keeps what's written in it" {
   var heap = small_heap()
@@ -12,6 +12,24 @@ test "a block keeps what's written in it" {
 test "an empty block has an offset of its own" {
   var heap = small_heap()
   expect heap.allocate(0) == 0 and heap.allocate(0) == 16
+}
+
+// Returns a heap on best fit that has a hole of 40 MiB, and above it one of this size.
+fn with_a_huge_hole_and(size: Size) -> Heap {
+  var heap = new_heap(Options { policy: :best_fit })
+  blocks = [40 << 20, 16, size, 16].map(bytes => heap.allocate(bytes))
+  heap.free(blocks[0])
+  heap.free(blocks[2])
+  heap
+}
+
+test "best fit can't tell holes of 128 KiB or more apart" {
+  var heap = with_a_huge_hole_and(131_072)
+  expect heap.allocate(131_072) == 0
+  expect heap.allocate(40 << 20) fails :zone_full
+
+  heap = with_a_huge_hole_and(131_056)
+  expect heap.allocate(131_056) == 41_943_056 and heap.allocate(40 << 20) == 0
 }
 
 test "a zone that's full or missing refuses a request" {
@@ -117,6 +135,12 @@ test "no options or calls make the heap panic" (
 test "each failure says what's wrong" {
   expect "{Refusal.zone_full}" == "the zone has no gap that's large enough"
   expect "{Refusal.larger_than_block}" == "the new size is larger than the block"
+
+  var heap = new_heap()
+  expect heap.last_trial(1) fails :no_such_zone
+  expect "{Refusal.no_such_zone}" == "the heap has no such zone"
+  expect heap.free(8) fails :not_a_block
+  expect "{Refusal.not_a_block}" == "no live block starts at that offset"
 }
 
 // These let the other test files look inside a heap.

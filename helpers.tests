@@ -10,8 +10,8 @@ pub fn small_heap(options: Options = quick) -> Heap { Heap.new(1 << 17, 1 << 14,
 
 // Leaves a large hole, and above it one of 32 bytes. First fit puts a small block on an empty page,
 // and best fit doesn't. This takes six requests.
-pub fn dig_holes(edit heap: Heap, zone: Int = 0) {
-  blocks = [4 * 4096, 16, 32, 16].map(size => heap.allocate(size, zone))
+pub fn dig_holes(edit heap: Heap, zone: Int = 0, large: Size = 4 * 4096) {
+  blocks = [large, 16, 32, 16].map(size => heap.allocate(size, zone))
   heap.free(blocks[0])
   heap.free(blocks[2])
 }

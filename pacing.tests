@@ -1,5 +1,5 @@
 // Which zone is auditioned, and when its trial is dropped.
-import ./audition { Heap, Options, Switch, is_same_zone, zone_on_trial }
+import ./audition { Heap, Options, Patience, Switch, is_same_zone, zone_on_trial }
 import ./helpers { churn, dig_holes, fill, new_heap, quick, small_heap }
 
 const pacing = Options { zones: 2, trial_length: 8, rest_length: 40, patience: 2 }
@@ -152,4 +152,40 @@ test "dropping a trial doesn't complete a streak" {
   heap.free(block)
   expect heap.requests == 66 and heap.dropped_trials == 1
   expect heap.policy(0) == :first_fit and heap.log.is_empty()
+}
+
+// Zone 1 has a tenth of the work, and each of its bursts would fill five trials.
+fn after_bursts(patience: Patience) -> Heap {
+  var heap = new_heap(Options { zones: 2, rest_length: 180, trial_length: 20, patience })
+  dig_holes(edit heap, zone: 1)
+  for _ in 0..20 {
+    churn(edit heap, 100, zone: 1)
+    churn(edit heap, 900)
+  }
+
+  heap
+}
+
+test "a zone that works in bursts can have every trial dropped, until it has more patience" {
+  hasty = after_bursts(Options {}.patience)
+  expect hasty.last_trial(1) is none and hasty.policy(1) == :first_fit
+  expect hasty.last_ending(1) == :dropped and hasty.dropped_trials == 16
+
+  patient = after_bursts(32)
+  expect patient.dropped_trials == 0
+  expect patient.log is [Switch { request: 6026, zone: 1, to: :best_fit, .. }]
+}
+
+test "equally busy zones switch in turn, and the log gives each switch once" {
+  var heap = new_heap(Options { zones: 4, rest_length: 180, trial_length: 20 })
+  for zone in 0..4 { dig_holes(edit heap, zone) }
+  for _ in 0..400 {
+    for zone in 0..4 { churn(edit heap, 2, zone) }
+  }
+
+  log = heap.take_log()
+  expect log.map(switch => (switch.zone, switch.request))
+    == [(0, 2322), (1, 2580), (2, 2838), (3, 3096)]
+  expect log.all(switch => switch.to == :best_fit)
+  expect heap.take_log().is_empty()
 }

@@ -8,9 +8,31 @@ fn budget_for(region_size: Size, options: Options) -> Size {
   panic("ghosts can't fit in no bytes")
 }
 
+// Returns what a heap says of a region or a budget that it refuses.
+fn refusal_of(budget: Size, options: Options, region_size: Size = 64 << 20) -> Text {
+  _ = Heap.new(region_size, budget, options) catch e { return "{e}" }
+  panic("the heap is refused")
+}
+
 test "a region of over 32 GiB is accepted while its zone is under that" {
   expect Heap.new(each(33, 36) << 30, 0) fails :ghosts_need(_)
   expect Heap.new(37 << 30, 0) fails :zone_too_large
+}
+
+test "a zone that's too large is refused, with the cure" {
+  expect refusal_of(16 << 20, Options {}, region_size: 37 << 30)
+    == "a zone has to be under 32 GiB, so the region needs more zones"
+}
+
+test "with auditions off the ghosts still get room, which is least with the shortest trials" {
+  off = Options { rest_length: 1 << 56 }
+  expect refusal_of(16 << 20, off, region_size: 512 << 10)
+    == "the region is too small for the ghosts and a page in each zone"
+
+  usual = Heap.new(1 << 20, 16 << 20, off)
+  expect usual.zone_size() == 389_120 and usual.ghost_size() == 638_996
+  least = Heap.new(1 << 20, 16 << 20, Options { ..off, trial_length: 1 })
+  expect least.zone_size() == 917_504 and least.ghost_size() == 89_896
 }
 
 test "a refused budget names the one that would do" {
@@ -50,12 +72,6 @@ test "a budget that's too small for the carried blocks is refused, with the one 
 
 test "the README's budget is enough for its callbacks" {
   expect budget_for(64 << 20, Options { callbacks: 15 }) <= 9 << 20
-}
-
-// Returns what a heap of 64 MiB says of a budget that's too small.
-fn refusal_of(budget: Size, options: Options) -> Text {
-  _ = Heap.new(64 << 20, budget, options) catch e { return "{e}" }
-  panic("the budget is too small")
 }
 
 test "a refused budget's advice includes carrying fewer blocks" {

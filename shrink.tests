@@ -39,6 +39,19 @@ test "what's given back joins the hole that follows it" {
   expect heap.allocate(2032) == 16
 }
 
+test "a buffer for the largest message can't reuse the hole that a shrunk one leaves" {
+  var heap = new_heap()
+  for offset in [0, 1008, 2016] {
+    expect heap.allocate(65_536) == offset
+    heap.shrink(offset, 1000)
+  }
+
+  heap.free(0)
+  expect heap.allocate(65_536) == 3024
+  heap.shrink(3024, 1000)
+  expect heap.allocate(1000) == 0
+}
+
 test "a block never grows, and only a live one can be shrunk" {
   var heap = new_heap()
   block = heap.allocate(100)

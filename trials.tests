@@ -1,6 +1,6 @@
 // How trials lead to a switch, as a caller sees it.
-import ./audition { Options, Policy, Rules, Switch }
-import ./helpers { churn, dig_holes, quick, small_heap }
+import ./audition { Options, Policy, Rules, Switch, zone_on_trial }
+import ./helpers { churn, dig_holes, new_heap, quick, small_heap }
 
 test "a rival takes over after its third win, and the log has the trials" {
   var heap = small_heap(Options { ..quick, rest_length: 6 })
@@ -49,4 +49,19 @@ test "a zone is judged by the caller's allowance for searches" {
     churn(edit heap, 5 * (8 + 10))
     expect heap.policy() == expected
   }
+}
+
+test "a heap that's copied during a trial carries on by itself" {
+  var heap = new_heap(Options { rest_length: 6, trial_length: 8 })
+  dig_holes(edit heap)
+  churn(edit heap, 32)
+  var twin = copy heap
+  expect twin.finished_trials == 2 and zone_on_trial(twin) == 0
+
+  churn(edit heap, 4)
+  expect heap.log is [Switch { request: 42, to: :best_fit, .. }]
+  expect twin.policy() == :first_fit and twin.requests == 38 and twin.log.is_empty()
+
+  churn(edit twin, 4)
+  expect twin.policy() == :best_fit and twin.log == heap.log
 }

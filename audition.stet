@@ -13,7 +13,7 @@ pub module
 part proofs/audition
 
 import ./books { Books }
-import ./ghosts { Ghosts }
+import ./ghosts { Ghosts, TableRoom }
 import ./judge { Judge }
 import ./plan { Plan }
 import ./policies
@@ -69,6 +69,11 @@ pub data Options {
   hash_secret: u64 = 0,
 }
 
+// Only a callback begins with blocks in the ghosts' table.
+fn Options.table_room(self) -> TableRoom {
+  if @callbacks == 0 { @trial_length } else { @trial_length + @carried_blocks }
+}
+
 // Why an audition ended. After a finished trial, it's the first of these that applies.
 pub type Ending = switched | no_rival_on_course | out_of_callbacks | too_many_carried | dropped
 
@@ -115,7 +120,8 @@ pub type Heap {
       and zone.books.is_sound(@plan.books_in(@region, k))
   }
   claim @ghosts.trial_length == @options.trial_length
-  claim @options.callbacks == 0 or @ghosts.max_carried == @options.carried_blocks
+  claim @options.callbacks == 0
+    or @ghosts.table_room == @options.trial_length + @options.carried_blocks
   // No audition has more callbacks than the caller allows.
   claim @ghosts.callback <= @options.callbacks
   claim @ghosts.capacity * granule_size == @plan.zone_size
@@ -184,8 +190,7 @@ pub fn Heap.new(region_size: Size, ghost_budget: Size, options: Options = Option
     }
   }
 
-  max_carried = if options.callbacks > 0 { options.carried_blocks } else { 0 }
-  layout = Plan.new(region_size, ghost_budget, options.zones, options.trial_length, max_carried)
+  layout = Plan.new(region_size, ghost_budget, options.zones, options.table_room())
   zone = Zone { books: Books.new(layout.pages), judge: Judge.new(options.rules, options.policy) }
 
   region = List.filled(layout.size, u8(0))
@@ -193,7 +198,7 @@ pub fn Heap.new(region_size: Size, ghost_budget: Size, options: Options = Option
     books.zeros_are_sound(zone.books, layout.books_in(region, k), layout.pages)
   }
 
-  idle = Ghosts.new(layout.pages, options.trial_length, max_carried, options.hash_secret)
+  idle = Ghosts.new(layout.pages, options.trial_length, options.table_room(), options.hash_secret)
   proof ghosts.zeros_are_sound(idle, region[layout.ghosts_at..])
   Heap {
     region,

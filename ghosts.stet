@@ -14,6 +14,10 @@ import ./units { Granules, Pages, page_size, tally }
 // The upper limit keeps a trial's totals from overflowing.
 pub type TrialLength = Int where 1 <= it < 1 << 32
 
+// The most blocks that the forwarding table ever holds. Those are the ones that a trial allocates,
+// and any that it may begin with.
+pub type TableRoom = Int where 1 <= it < 1 << 33
+
 // `total_pages` adds up the footprint after each request. A ghost that has run out of room takes no
 // further part in the audition.
 type Ghost { holes: HoleMap, total_pages: Size = 0, steps: Size = 0, ran_out: Bool = false }
@@ -23,7 +27,7 @@ pub type Ghosts {
   pub readonly map_size: Size,
   pub readonly capacity: Granules,
   pub readonly trial_length: TrialLength,
-  pub readonly max_carried: u32,  // The most blocks that a callback may begin with.
+  pub readonly table_room: TableRoom,
   salt: Salt,
   pub readonly incumbent: Policy = :first_fit,
   pub readonly blocks: Spans,  // The real zone's, as far as the ghosts have been told.
@@ -34,29 +38,30 @@ pub type Ghosts {
 }
   claim every ghost in @each { ghost.holes.capacity == @capacity }
   claim @allocations <= @requests <= @trial_length
-  claim @carried <= @max_carried + @allocations
+  // The table has room for all that the rest of the trial could allocate.
+  claim @carried + @trial_length - @allocations <= @table_room
   claim every ghost in @each { ghost.total_pages <= @requests * units.max_pages }
   claim every method {
     @trial_length == old @trial_length and @capacity == old @capacity and @map_size == old @map_size
   }
-  claim every method { @max_carried == old @max_carried }
+  claim every method { @table_room == old @table_room }
 
 // The ghosts' memory is this many bytes, which are zeros at first. It's enough for any audition,
 // however long it lasts and however fragmented the zone is.
-pub fn memory_size(pages: Pages, trial_length: TrialLength, max_carried: u32 = 0) -> Size {
-  policy_count * HoleMap.new(pages).memory_size()
-    + forwarding.memory_size(trial_length + max_carried)
+pub fn memory_size(pages: Pages, table_room: TableRoom) -> Size {
+  policy_count * HoleMap.new(pages).memory_size() + forwarding.memory_size(table_room)
 }
 
 pub fn Ghosts.new(
   pages: Pages,
   trial_length: TrialLength,
-  max_carried: u32 = 0,
-  hash_secret: u64 = 0,
+  table_room: TableRoom,
+  hash_secret: u64,
 ) -> Ghosts {
+  require trial_length <= table_room
   claim result.capacity == pages * units.granules_per_page and result.trial_length == trial_length
-  claim result.max_carried == max_carried and result.callback == 0
-  claim result.is_new(memory_size(pages, trial_length, max_carried))
+  claim result.table_room == table_room and result.callback == 0
+  claim result.is_new(memory_size(pages, table_room))
 
   map = HoleMap.new(pages)
   Ghosts {
@@ -64,7 +69,7 @@ pub fn Ghosts.new(
     map_size: map.memory_size(),
     capacity: map.capacity,
     trial_length,
-    max_carried,
+    table_room,
     salt: Salt.new(hash_secret),
     blocks: Spans.new(),
   }
@@ -120,7 +125,7 @@ internal fn Ghosts.begin(
 
 // Starts a further trial of the same audition. Only the measurements start afresh.
 internal fn Ghosts.call_back(edit self) {
-  require @carried <= @max_carried and @callback < u16.max_value()
+  require @carried + @trial_length <= @table_room and @callback < u16.max_value()
   claim never panics
   claim @carries_on_from(old self)
 
@@ -427,7 +432,7 @@ pub spec fn Ghosts.is_sound(self, memory: [u8]) -> Bool {
   table = table_in(memory, @map_size)
   policy_count * @map_size <= memory.size
     and forwarding.is_sound(table, @salt)
-    and table.size / forwarding.slot_size > @trial_length + @max_carried
+    and table.size / forwarding.slot_size > @table_room
     and forwarding.vacancies(table) == table.size / forwarding.slot_size - @carried
     and (every start: Granules { not forwarding.has(table, start) or @blocks.starts_at(start) })
     and (every k, ghost in @each {

@@ -4,13 +4,13 @@ import ./plain { PlainTrial, PlainZone }
 // A real zone and its ghosts.
 type Stage { real: HoleMap, real_memory: List<u8>, ghosts: Ghosts, memory: List<u8> }
 
-fn Stage.new(pages: Pages, trial_length: TrialLength, max_carried: u32 = 0) -> Stage {
+fn Stage.new(pages: Pages, trial_length: TrialLength, table_room: TableRoom) -> Stage {
   real = HoleMap.new(pages)
   Stage {
     real,
     real_memory: List.filled(real.memory_size(), 0),
-    ghosts: Ghosts.new(pages, trial_length, max_carried),
-    memory: List.filled(memory_size(pages, trial_length, max_carried), 0),
+    ghosts: Ghosts.new(pages, trial_length, table_room, hash_secret: 0),
+    memory: List.filled(memory_size(pages, table_room), 0),
   }
 }
 
@@ -30,7 +30,7 @@ fn Stage.expect_an_exact_copy(self, policy: Policy, model: PlainZone) {
 
 // Makes two requests of a trial. Only best fit has room for the second, a block of 100 at 0.
 fn outlast_the_rivals(trial_length: TrialLength) -> Stage {
-  var stage = Stage.new(1, trial_length, max_carried: 2)
+  var stage = Stage.new(1, trial_length, table_room: trial_length + 2)
   for size in [100, 1, 50, 105] {
     _ = stage.real.place(edit stage.real_memory, :best_fit, size)
   }
@@ -75,7 +75,7 @@ test "a shrink leaves alone a ghost that ran out of room before it had the block
 
 // Each round has a different zone, so the ghosts' memory is full of the last one's holes.
 test "every ghost scores what a plain copy of the zone would" (seed: u32, callbacks: u8) {
-  var rng = random.new(seed), stage = Stage.new(12, 40, max_carried: 120)
+  var rng = random.new(seed), stage = Stage.new(12, 40, table_room: 40 + 120)
   for policy in Policy.all {
     stage.real = HoleMap.new(12)
     stage.real_memory.fill(0)

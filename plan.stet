@@ -1,7 +1,7 @@
 // Divides a region. Every zone's contents come first, so that a block's offset gives its zone. Then
 // come each zone's books, which are its map of holes and its ledger, and last the ghosts' slice.
 import ./books
-import ./ghosts { TrialLength }
+import ./ghosts { TableRoom }
 import ./units { Pages, page_size }
 
 pub type ZoneCount = Size where it >= 1
@@ -38,8 +38,7 @@ pub fn Plan.new(
   region_size: Size,
   ghost_budget: Size,
   zones: ZoneCount,
-  trial_length: TrialLength,
-  max_carried: u32 = 0,
+  table_room: TableRoom,
 ) -> Plan fails SetupError {
   claim if succeeds {
     result.size <= region_size and result.size - result.ghosts_at <= ghost_budget
@@ -48,50 +47,44 @@ pub fn Plan.new(
   claim if succeeds {
     result.zones == zones
       and result.books_size == books.memory_size(result.pages)
-      and result.size - result.ghosts_at
-        == ghosts.memory_size(result.pages, trial_length, max_carried)
+      and result.size - result.ghosts_at == ghosts.memory_size(result.pages, table_room)
   }
 
   // Another page in each zone wouldn't fit.
   claim if succeeds {
     result.pages < units.max_pages
-      and bytes_needed(result.pages + 1, zones, trial_length, max_carried) > region_size
+      and bytes_needed(result.pages + 1, zones, table_room) > region_size
   }
 
   // Each refusal is true.
-  claim if fails :region_too_small {
-    bytes_needed(1, zones, trial_length, max_carried) > region_size
-  }
-
+  claim if fails :region_too_small { bytes_needed(1, zones, table_room) > region_size }
   claim if fails :zone_too_large {
-    bytes_needed(units.max_pages, zones, trial_length, max_carried) <= region_size
+    bytes_needed(units.max_pages, zones, table_room) <= region_size
   }
 
   claim if fails :ghosts_need(needed) { needed > ghost_budget }
 
-  if bytes_needed(1, zones, trial_length, max_carried) > region_size { fail :region_too_small }
-  if bytes_needed(units.max_pages, zones, trial_length, max_carried) <= region_size {
-    fail :zone_too_large
-  }
+  if bytes_needed(1, zones, table_room) > region_size { fail :region_too_small }
+  if bytes_needed(units.max_pages, zones, table_room) <= region_size { fail :zone_too_large }
 
   var pages = 1, too_many = units.max_pages
   while too_many - pages > 1 {
     // The answer stays between a count that fits,
-    invariant bytes_needed(pages, zones, trial_length, max_carried) <= region_size
+    invariant bytes_needed(pages, zones, table_room) <= region_size
 
     // and one that doesn't.
-    invariant bytes_needed(too_many, zones, trial_length, max_carried) > region_size
+    invariant bytes_needed(too_many, zones, table_room) > region_size
     decreases too_many - pages
 
     middle = (pages + too_many) / 2
-    if bytes_needed(middle, zones, trial_length, max_carried) <= region_size {
+    if bytes_needed(middle, zones, table_room) <= region_size {
       pages = middle
     } else {
       too_many = middle
     }
   }
 
-  ghost_size = ghosts.memory_size(pages, trial_length, max_carried)
+  ghost_size = ghosts.memory_size(pages, table_room)
   if ghost_size > ghost_budget { fail :ghosts_need(ghost_size) }
 
   books_size = books.memory_size(pages)
@@ -108,14 +101,9 @@ pub fn Plan.new(
   }
 }
 
-fn bytes_needed(
-  pages: Pages,
-  zones: ZoneCount,
-  trial_length: TrialLength,
-  max_carried: u32 = 0,
-) -> i128 {
+fn bytes_needed(pages: Pages, zones: ZoneCount, table_room: TableRoom) -> i128 {
   per_zone = pages * page_size + books.memory_size(pages)
-  i128(zones) * i128(per_zone) + ghosts.memory_size(pages, trial_length, max_carried)
+  i128(zones) * i128(per_zone) + ghosts.memory_size(pages, table_room)
 }
 
 pub fn Plan.books_start(self, zone: Size) -> Size { @books_at + zone * @books_size }

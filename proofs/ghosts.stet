@@ -12,7 +12,7 @@ spec fn table_in(memory: [u8], map_size: Size) -> [u8] {
 }
 
 pub spec fn Ghosts.is_new(self, size: Int) -> Bool {
-  policy_count * @map_size + (@trial_length + @max_carried + 1) * forwarding.slot_size <= size
+  policy_count * @map_size + (@table_room + 1) * forwarding.slot_size <= size
     and @carried == 0
     and (every at: Int { not @blocks.covers(at) })
     and every ghost in @each {

@@ -151,6 +151,4 @@ pub fn zone_on_trial(heap: Heap) -> Size? {
 
 pub fn is_same_zone(a: Heap, b: Heap, zone: Int) -> Bool { a.zones[zone] == b.zones[zone] }
 
-pub fn hash_table(heap: Heap) -> [u8] {
-  heap.region[heap.plan.ghosts_at + Policy.all.size * heap.ghosts.map_size..]
-}
+pub fn hash_table(heap: Heap) -> [u8] { heap.region[heap.plan.ghosts_at + heap.ghosts.table_at..] }

@@ -25,17 +25,19 @@ type Ghost { holes: HoleMap, total_pages: Size = 0, steps: Size = 0, ran_out: Bo
 pub type Ghosts {
   each: [Ghost; policy_count],
   pub readonly map_size: Size,
+  pub readonly table_at: Size,
   pub readonly capacity: Granules,
   pub readonly trial_length: TrialLength,
   pub readonly table_room: TableRoom,
   salt: Salt,
-  pub readonly incumbent: Policy = :first_fit,
+  pub readonly incumbent: Policy = :first_fit,  // The real zone's policy.
   pub readonly blocks: Spans,  // The real zone's, as far as the ghosts have been told.
   pub readonly callback: u16 = 0,
   pub readonly requests: Size = 0,
   allocations: Size = 0,
   pub readonly carried: Size = 0,  // The live blocks that were allocated since the copy.
 }
+  claim @table_at == maps_end(@map_size)
   claim every ghost in @each { ghost.holes.capacity == @capacity }
   claim @allocations <= @requests <= @trial_length
   // The table has room for all that the rest of the trial could allocate.
@@ -67,6 +69,7 @@ pub fn Ghosts.new(
   Ghosts {
     each: [Ghost { holes: map }; policy_count],
     map_size: map.memory_size(),
+    table_at: policy_count * map.memory_size(),
     capacity: map.capacity,
     trial_length,
     table_room,
@@ -112,8 +115,8 @@ internal fn Ghosts.begin(
   }
 
   spec before = memory
-  memory[policy_count * @map_size..].fill(0)
-  proof maps_are_apart(before, memory, @map_size, policy_count)
+  memory[@table_at..].fill(0)
+  proof table_is_apart(before, memory, @map_size)
   proof starts_as_a_copy(real, table_in(memory, @map_size), @salt, blocks)
   @blocks = blocks
   @incumbent = incumbent
@@ -140,7 +143,7 @@ internal fn Ghosts.call_back(edit self) {
 }
 
 // Feeds the ghosts an allocation, which the real zone put at `real_start`. Rivals are measured
-// against the current policy's ghost, so the ghosts only stay sound if that one puts it there too.
+// against the incumbent's ghost, so the ghosts only stay sound if that one puts it there too.
 internal fn Ghosts.allocate(edit self, edit memory: [u8], real_start: Granules, size: Granules) {
   require not @is_done()
   proved require @is_sound(memory) and size >= 1 and real_start + size <= @capacity
@@ -149,9 +152,10 @@ internal fn Ghosts.allocate(edit self, edit memory: [u8], real_start: Granules, 
   claim has_measured(old self, self) and @allocations == old @allocations + 1
   claim carries_one(old self, old memory, self, memory, real_start, true)
   claim @blocks.is_with(old @blocks, real_start, size) and @incumbent == old @incumbent
-  claim (old self).control().after_place((old self).control_in(old memory), @incumbent, size)
+  claim (old self).incumbent_map()
+        .after_place((old self).incumbent_memory(old memory), @incumbent, size)
       is some(outcome)
-    and outcome.is_left_in(@control(), @control_in(memory))
+    and outcome.is_left_in(@incumbent_map(), @incumbent_memory(memory))
     and (outcome.start != real_start or @is_sound(memory))
 
   var starts = [u32(0); policy_count]
@@ -176,9 +180,9 @@ internal fn Ghosts.allocate(edit self, edit memory: [u8], real_start: Granules, 
 
   spec before = memory
   prove not forwarding.has(table_in(memory, @map_size), real_start)
-  forwarding.put(edit memory[policy_count * @map_size..], @salt, real_start, starts)
+  forwarding.put(edit memory[@table_at..], @salt, real_start, starts)
   @blocks.add(real_start, size)
-  proof maps_are_apart(before, memory, @map_size, policy_count)
+  proof table_is_apart(before, memory, @map_size)
   prove every k in 0..policy_count {
     @each[k].ran_out or has_the_blocks(@each[k].holes, table_in(memory, @map_size), k, @blocks)
   } by {
@@ -204,18 +208,19 @@ internal fn Ghosts.allocate(edit self, edit memory: [u8], real_start: Granules, 
 internal fn Ghosts.release(edit self, edit memory: [u8], real_start: Granules, size: Granules) {
   require not @is_done()
   proved require @is_sound(memory) and @blocks.has(real_start, size)
-  proved require every at in real_start..real_start + size { @control().is_used(at) }
+  proved require every at in real_start..real_start + size { @incumbent_map().is_used(at) }
   claim never panics
   claim has_measured(old self, self) and @allocations == old @allocations
   claim carries_one(old self, old memory, self, memory, real_start, false)
   claim @is_sound(memory)
     and @blocks.is_without(old @blocks, real_start, size)
     and @incumbent == old @incumbent
-  claim (old self).control().after_release((old self).control_in(old memory), real_start, size)
+  claim (old self).incumbent_map()
+        .after_release((old self).incumbent_memory(old memory), real_start, size)
       is some(outcome)
-    and outcome.is_left_in(@control(), @control_in(memory))
+    and outcome.is_left_in(@incumbent_map(), @incumbent_memory(memory))
 
-  starts = forwarding.get(memory[policy_count * @map_size..], @salt, real_start)
+  starts = forwarding.get(memory[@table_at..], @salt, real_start)
   prove every k in 0..policy_count {
     @each[k].ran_out or every at in starts[k]..starts[k] + size { @each[k].holes.is_used(at) }
   } by {
@@ -242,9 +247,9 @@ internal fn Ghosts.release(edit self, edit memory: [u8], real_start: Granules, s
   }
 
   spec before = memory
-  if forwarding.remove(edit memory[policy_count * @map_size..], @salt, real_start) { @carried -= 1 }
+  if forwarding.remove(edit memory[@table_at..], @salt, real_start) { @carried -= 1 }
   @blocks.remove(real_start, size)
-  proof maps_are_apart(before, memory, @map_size, policy_count)
+  proof table_is_apart(before, memory, @map_size)
 
   // The search is slow to find these for itself.
   prove table_in(before, @map_size) == table_in(old memory, @map_size)
@@ -283,16 +288,16 @@ internal fn Ghosts.shrink(
 ) {
   require 1 <= kept < size
   proved require @is_sound(memory) and @blocks.has(real_start, size)
-  proved require every at in real_start..real_start + size { @control().is_used(at) }
+  proved require every at in real_start..real_start + size { @incumbent_map().is_used(at) }
   claim never panics
   claim only_changes_maps(old self, old memory, self, memory)
   claim @is_sound(memory) and @blocks.is_cut_from(old @blocks, real_start, size, kept)
-  claim (old self).control()
-        .after_release((old self).control_in(old memory), real_start + kept, size - kept)
+  claim (old self).incumbent_map()
+        .after_release((old self).incumbent_memory(old memory), real_start + kept, size - kept)
       is some(outcome)
-    and outcome.is_left_in(@control(), @control_in(memory))
+    and outcome.is_left_in(@incumbent_map(), @incumbent_memory(memory))
 
-  starts = forwarding.get(memory[policy_count * @map_size..], @salt, real_start)
+  starts = forwarding.get(memory[@table_at..], @salt, real_start)
   prove every k in 0..policy_count {
     @each[k].ran_out or every at in starts[k]..starts[k] + size { @each[k].holes.is_used(at) }
   } by {
@@ -395,10 +400,10 @@ pub fn Ghosts.trial(self) -> Trial {
   trial
 }
 
-// The map of the current policy's ghost, and its memory.
-pub spec fn Ghosts.control(self) -> HoleMap { @each[Int(@incumbent)].holes }
+// The incumbent's map, and its memory.
+pub spec fn Ghosts.incumbent_map(self) -> HoleMap { @each[Int(@incumbent)].holes }
 
-pub spec fn Ghosts.control_in(self, memory: [u8]) -> [u8] {
+pub spec fn Ghosts.incumbent_memory(self, memory: [u8]) -> [u8] {
   map_in(memory, @map_size, Int(@incumbent))
 }
 
@@ -409,7 +414,7 @@ pub spec fn Ghosts.are_copies_of(self, memory: [u8], real: HoleMap, real_memory:
   }
 }
 
-// The current policy's ghost is the real zone's map, byte for byte.
+// The incumbent's ghost is the real zone's map, byte for byte.
 pub spec fn Ghosts.shadows(
   self,
   memory: [u8],
@@ -419,18 +424,18 @@ pub spec fn Ghosts.shadows(
   policy: Policy,
 ) -> Bool {
   @incumbent == policy
-    and identical(@control(), real)
-    and @control_in(memory) == real_memory
+    and identical(@incumbent_map(), real)
+    and @incumbent_memory(memory) == real_memory
     and every at: Int { @blocks.covering(at) == blocks.covering(at) }
 }
 
 // Each ghost that's still running has room set aside for each real block, and for nothing else. The
-// current policy's ghost never runs out of room, and has each block at its real start. Only
+// incumbent's ghost never runs out of room, and has each block at its real start. Only
 // live blocks take up room in the table.
 pub spec fn Ghosts.is_sound(self, memory: [u8]) -> Bool {
   opaque
   table = table_in(memory, @map_size)
-  policy_count * @map_size <= memory.size
+  @table_at <= memory.size
     and forwarding.is_sound(table, @salt)
     and table.size / forwarding.slot_size > @table_room
     and forwarding.vacancies(table) == table.size / forwarding.slot_size - @carried

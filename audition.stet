@@ -295,22 +295,7 @@ pub fn Heap.free(edit self, offset: Int) fails Refusal {
   claim logs_its_switches(old self, self)
 
   block = @block_at(offset)
-  is_fed = @is_auditioning(block.zone)
-  at = @plan.books_start(block.zone)
-  proof plan.books_are_inside(@plan, @region, block.zone)
-  @zones[block.zone].books.release(edit @region[at..at + @plan.books_size], block.start, block.size)
-  proof plan.books_are_inside(@plan, @region, block.zone)
-  proof plan.books_are_apart(@plan, old @region, @region, block.zone)
-  if is_fed {
-    spec before = @region
-    proof books.map_is_sound(
-      (old @zones)[block.zone].books,
-      @plan.books_in(old @region, block.zone),
-    )
-    @ghosts.release(edit @region[@plan.ghosts_at..], block.start, block.size)
-    proof plan.books_are_apart(@plan, before, @region, -1)
-  }
-
+  @cut(block, 0)
   @audition(block.zone)
   proof changes_one_offset(old self, self, block.zone, block.start, 0)
 }
@@ -348,27 +333,7 @@ pub fn Heap.shrink(edit self, offset: Int, size: Size) fails Refusal {
   if kept > block.size { fail :larger_than_block }
   if kept == block.size { return }
 
-  is_fed = @is_auditioning(block.zone)
-  at = @plan.books_start(block.zone)
-  proof plan.books_are_inside(@plan, @region, block.zone)
-  @zones[block.zone].books.shrink(
-    edit @region[at..at + @plan.books_size],
-    block.start,
-    block.size,
-    kept,
-  )
-  proof plan.books_are_inside(@plan, @region, block.zone)
-  proof plan.books_are_apart(@plan, old @region, @region, block.zone)
-  if is_fed {
-    spec before = @region
-    proof books.map_is_sound(
-      (old @zones)[block.zone].books,
-      @plan.books_in(old @region, block.zone),
-    )
-    @ghosts.shrink(edit @region[@plan.ghosts_at..], block.start, block.size, kept)
-    proof plan.books_are_apart(@plan, before, @region, -1)
-  }
-
+  @cut(block, kept)
   proof changes_one_offset(old self, self, block.zone, block.start, kept)
   proof fills_a_gap(self, block.zone, block.start + kept, block.size - kept)
 }
@@ -466,6 +431,34 @@ inline fn Heap.block_at(self, offset: Int) -> Block fails Refusal {
   size =
     @zones[zone].books.size_of(@region[at..at + @plan.books_size], start) else fail :not_a_block
   Block { zone, start, size }
+}
+
+// Cuts a block down to its first `kept` granules, in its zone's books and in any ghosts of that
+// zone. Keeping none frees it.
+inline fn Heap.cut(edit self, block: Block, kept: Granules) {
+  proved require block.zone < @zones.size and kept < block.size
+  proved require @zones[block.zone].books.blocks().has(block.start, block.size)
+
+  is_fed = @is_auditioning(block.zone)
+  at = @plan.books_start(block.zone)
+  proof plan.books_are_inside(@plan, @region, block.zone)
+  @zones[block.zone].books.cut(
+    edit @region[at..at + @plan.books_size],
+    block.start,
+    block.size,
+    kept,
+  )
+  proof plan.books_are_inside(@plan, @region, block.zone)
+  proof plan.books_are_apart(@plan, old @region, @region, block.zone)
+  if is_fed {
+    spec before = @region
+    proof books.map_is_sound(
+      (old @zones)[block.zone].books,
+      @plan.books_in(old @region, block.zone),
+    )
+    @ghosts.cut(edit @region[@plan.ghosts_at..], block.start, block.size, kept)
+    proof plan.books_are_apart(@plan, before, @region, -1)
+  }
 }
 
 // Whether the ghosts are following this zone. The claim about `is_on_time` rules out the panic. It

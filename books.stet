@@ -54,30 +54,15 @@ internal inline fn Books.allocate(
   placed.start
 }
 
-internal inline fn Books.release(edit self, edit memory: [u8], start: Granules, size: Granules) {
-  require size >= 1
-  proved require @is_sound(memory) and @blocks().has(start, size)
-  claim never panics
-  claim @is_sound(memory) and @holes.capacity == old @holes.capacity
-  claim @blocks().is_without((old self).blocks(), start, size)
-  claim (old @holes).after_release((old self).map_in(old memory), start, size) is some(outcome)
-    and outcome.is_left_in(@holes, @map_in(memory))
-
-  map_size = @holes.memory_size()
-  prove @holes.is_used(start + size - 1)
-  @ledger.strike_out(edit memory[map_size..], start, size)
-  @holes.release(edit memory[..map_size], start, size)
-}
-
-// Cuts a block down to its first `kept` granules, and gives the rest back.
-internal inline fn Books.shrink(
+// Cuts a block down to its first `kept` granules, and gives the rest back. Keeping none frees it.
+internal inline fn Books.cut(
   edit self,
   edit memory: [u8],
   start: Granules,
   size: Granules,
   kept: Granules,
 ) {
-  require 1 <= kept < size
+  require kept < size
   proved require @is_sound(memory) and @blocks().has(start, size)
   claim never panics
   claim @is_sound(memory) and @holes.capacity == old @holes.capacity
@@ -89,7 +74,7 @@ internal inline fn Books.shrink(
   map_size = @holes.memory_size()
   prove @holes.is_used(start + size - 1)
   @ledger.strike_out(edit memory[map_size..], start, size)
-  @ledger.enter(edit memory[map_size..], start, kept)
+  if kept > 0 { @ledger.enter(edit memory[map_size..], start, kept) }
   @holes.release(edit memory[..map_size], start + kept, size - kept)
 }
 

@@ -204,94 +204,28 @@ internal fn Ghosts.allocate(edit self, edit memory: [u8], real_start: Granules, 
   @carried += 1
 }
 
-// Feeds the ghosts the release of the block that's really at `real_start`.
-internal fn Ghosts.release(edit self, edit memory: [u8], real_start: Granules, size: Granules) {
-  require not @is_done()
-  proved require @is_sound(memory) and @blocks.has(real_start, size)
-  proved require every at in real_start..real_start + size { @incumbent_map().is_used(at) }
-  claim never panics
-  claim has_measured(old self, self) and @allocations == old @allocations
-  claim carries_one(old self, old memory, self, memory, real_start, false)
-  claim @is_sound(memory)
-    and @blocks.is_without(old @blocks, real_start, size)
-    and @incumbent == old @incumbent
-  claim (old self).incumbent_map()
-        .after_release((old self).incumbent_memory(old memory), real_start, size)
-      is some(outcome)
-    and outcome.is_left_in(@incumbent_map(), @incumbent_memory(memory))
-
-  starts = forwarding.get(memory[@table_at..], @salt, real_start)
-  prove every k in 0..policy_count {
-    @each[k].ran_out or every at in starts[k]..starts[k] + size { @each[k].holes.is_used(at) }
-  } by {
-    has_room_for_a_block(@each[k].holes, table_in(memory, @map_size), k, @blocks, real_start)
-  }
-
-  for k, edit ghost in @each {
-    invariant table_in(memory, @map_size) == table_in(old memory, @map_size)
-    invariant every other in 0..policy_count {
-      was = (old @each)[other]
-      was_in = map_in(old memory, @map_size, other)
-      now_in = map_in(memory, @map_size, other)
-      if other < k {
-        has_released(was, was_in, starts[other], size, @each[other], now_in)
-      } else {
-        identical(@each[other], was) and now_in == was_in
-      }
-    }
-
-    spec before = memory
-    proof maps_are_inside(memory, @map_size, k)
-    ghost.release(edit memory.chunk(k, @map_size), starts[k], size)
-    proof maps_are_apart(before, memory, @map_size, k)
-  }
-
-  spec before = memory
-  if forwarding.remove(edit memory[@table_at..], @salt, real_start) { @carried -= 1 }
-  @blocks.remove(real_start, size)
-  proof table_is_apart(before, memory, @map_size)
-
-  // The search is slow to find these for itself.
-  prove table_in(before, @map_size) == table_in(old memory, @map_size)
-  prove forwarding.keeps_the_others(
-    table_in(before, @map_size),
-    table_in(memory, @map_size),
-    real_start,
-  )
-  prove every k in 0..policy_count {
-    @each[k].ran_out or has_the_blocks(@each[k].holes, table_in(memory, @map_size), k, @blocks)
-  } by {
-    loses_a_block(
-      (old @each)[k].holes,
-      table_in(before, @map_size),
-      old @blocks,
-      @each[k].holes,
-      table_in(memory, @map_size),
-      @blocks,
-      k,
-      real_start,
-      size,
-    )
-  }
-
-  @requests += 1
-}
-
 // Cuts the block that's really at `real_start` down to its first `kept` granules, wherever each
-// ghost put it. That isn't a request, so nothing is measured.
-internal fn Ghosts.shrink(
+// ghost put it. Keeping none is a free, and only that is a request that the trial measures.
+internal fn Ghosts.cut(
   edit self,
   edit memory: [u8],
   real_start: Granules,
   size: Granules,
   kept: Granules,
 ) {
-  require 1 <= kept < size
+  require kept < size, kept > 0 or not @is_done()
   proved require @is_sound(memory) and @blocks.has(real_start, size)
   proved require every at in real_start..real_start + size { @incumbent_map().is_used(at) }
   claim never panics
-  claim only_changes_maps(old self, old memory, self, memory)
+  claim if kept == 0 {
+    has_measured(old self, self)
+      and carries_one(old self, old memory, self, memory, real_start, false)
+  } else {
+    only_changes_maps(old self, old memory, self, memory)
+  }
+
   claim @is_sound(memory) and @blocks.is_cut_from(old @blocks, real_start, size, kept)
+  claim @allocations == old @allocations and @incumbent == old @incumbent
   claim (old self).incumbent_map()
         .after_release((old self).incumbent_memory(old memory), real_start + kept, size - kept)
       is some(outcome)
@@ -311,7 +245,7 @@ internal fn Ghosts.shrink(
       was_in = map_in(old memory, @map_size, other)
       now_in = map_in(memory, @map_size, other)
       if other < k {
-        has_shrunk(was, was_in, starts[other], size, kept, @each[other], now_in)
+        has_cut(was, was_in, starts[other], size, kept, @each[other], now_in)
       } else {
         identical(@each[other], was) and now_in == was_in
       }
@@ -319,21 +253,36 @@ internal fn Ghosts.shrink(
 
     spec before = memory
     proof maps_are_inside(memory, @map_size, k)
-    ghost.shrink(edit memory.chunk(k, @map_size), starts[k], size, kept)
+    ghost.cut(edit memory.chunk(k, @map_size), starts[k], size, kept)
     proof maps_are_apart(before, memory, @map_size, k)
   }
 
-  @blocks.remove(real_start, size)
-  @blocks.add(real_start, kept)
+  spec before = memory
+  if kept == 0 {
+    if forwarding.remove(edit memory[@table_at..], @salt, real_start) { @carried -= 1 }
+    @requests += 1
+  }
+
+  @blocks.cut(real_start, size, kept)
+  proof table_is_apart(before, memory, @map_size)
+
+  // The search is slow to find these for itself.
+  prove table_in(before, @map_size) == table_in(old memory, @map_size)
+  prove forwarding.keeps_the_others(
+    table_in(before, @map_size),
+    table_in(memory, @map_size),
+    real_start,
+  )
   prove every k in 0..policy_count {
     @each[k].ran_out or has_the_blocks(@each[k].holes, table_in(memory, @map_size), k, @blocks)
   } by {
     cuts_a_block(
       (old @each)[k].holes,
+      table_in(before, @map_size),
       old @blocks,
       @each[k].holes,
-      @blocks,
       table_in(memory, @map_size),
+      @blocks,
       k,
       real_start,
       size,
@@ -359,27 +308,16 @@ inline fn Ghost.place(edit self, edit memory: [u8], policy: Policy, size: Granul
   u32(placed.start)
 }
 
-inline fn Ghost.release(edit self, edit memory: [u8], start: u32, size: Granules) {
-  proved require @holes.is_sound(memory) and size >= 1 and @total_pages <= 1 << 55
+inline fn Ghost.cut(edit self, edit memory: [u8], start: u32, size: Granules, kept: Granules) {
+  proved require @holes.is_sound(memory) and kept < size and @total_pages <= 1 << 55
   proved require @ran_out or every at in start..start + size { @holes.is_used(at) }
   claim never panics
-  claim has_released(old self, old memory, start, size, self, memory)
-
-  if @ran_out { return }
-  prove @holes.is_used(start + size - 1)
-  @holes.release(edit memory, Int(start), size)
-  @total_pages += @holes.footprint()
-}
-
-inline fn Ghost.shrink(edit self, edit memory: [u8], start: u32, size: Granules, kept: Granules) {
-  proved require @holes.is_sound(memory) and kept < size
-  proved require @ran_out or every at in start..start + size { @holes.is_used(at) }
-  claim never panics
-  claim has_shrunk(old self, old memory, start, size, kept, self, memory)
+  claim has_cut(old self, old memory, start, size, kept, self, memory)
 
   if @ran_out { return }
   prove @holes.is_used(start + size - 1)
   @holes.release(edit memory, Int(start) + kept, size - kept)
+  if kept == 0 { @total_pages += @holes.footprint() }
 }
 
 pub fn Ghosts.is_done(self) -> Bool { @requests >= @trial_length }

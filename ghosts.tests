@@ -49,20 +49,20 @@ test "a ghost that runs out of room has no score, until the next audition" {
   expect Policy.all.filter(policy => stage.ghosts.trial().score(policy) is not none) == [:best_fit]
 
   stage.ghosts.call_back()
-  stage.ghosts.release(edit stage.memory, 101, 50)
-  stage.ghosts.release(edit stage.memory, 0, 100)
+  stage.ghosts.cut(edit stage.memory, 101, 50, kept: 0)
+  stage.ghosts.cut(edit stage.memory, 0, 100, kept: 0)
   expect Policy.all.filter(policy => stage.ghosts.trial().score(policy) is not none) == [:best_fit]
 
   stage.begin(:best_fit)
   stage.ghosts.allocate(edit stage.memory, 0, 10)
-  stage.ghosts.release(edit stage.memory, 0, 10)
+  stage.ghosts.cut(edit stage.memory, 0, 10, kept: 0)
   expect Policy.all.all(policy => stage.ghosts.trial().score(policy) is not none)
 }
 
 test "a shrink leaves alone a ghost that ran out of room before it had the block" {
   var stage = outlast_the_rivals(3)
   before = copy stage
-  stage.ghosts.shrink(edit stage.memory, 0, 100, 1)
+  stage.ghosts.cut(edit stage.memory, 0, 100, kept: 1)
   for k, policy in Policy.all {
     map_size = stage.ghosts.map_size
     is_unchanged = stage.memory.chunk(k, map_size) == before.memory.chunk(k, map_size)
@@ -101,7 +101,7 @@ test "every ghost scores what a plain copy of the zone would" (seed: u32, callba
         stage.real.release(edit stage.real_memory, block.start / 16, block.size / 16)
         if edit expected is some(trial) {
           trial.release(block.start)
-          stage.ghosts.release(edit stage.memory, block.start / 16, block.size / 16)
+          stage.ghosts.cut(edit stage.memory, block.start / 16, block.size / 16, kept: 0)
         }
       }
 
@@ -112,7 +112,7 @@ test "every ghost scores what a plain copy of the zone would" (seed: u32, callba
         stage.real.release(edit stage.real_memory, start + kept, size - kept)
         if edit expected is some(trial) {
           trial.shrink(start * 16, kept * 16)
-          stage.ghosts.shrink(edit stage.memory, start, size, kept)
+          stage.ghosts.cut(edit stage.memory, start, size, kept)
         }
       }
 

@@ -70,7 +70,7 @@ pub spec fn Spans.is_without(self, before: Spans, start: Int, size: Int) -> Bool
   }
 }
 
-// The span at `start` has been cut down to its first `kept` positions.
+// The span at `start` has been cut down to its first `kept` positions, or is gone if that's 0.
 pub spec fn Spans.is_cut_from(self, before: Spans, start: Int, size: Int, kept: Int) -> Bool {
   every at: Int {
     @covering(at)
@@ -126,4 +126,12 @@ internal inline fn Spans.remove(edit self, start: Size, size: Size) {
   claim @is_without(old self, start, size)
 
   @all = proof_only(@all.filter(span => span != Span { start, size }))
+}
+
+internal inline fn Spans.cut(edit self, start: Size, size: Size, kept: Size) {
+  proved require @has(start, size) and kept <= size
+  claim @is_cut_from(old self, start, size, kept)
+
+  @remove(start, size)
+  if kept > 0 { @add(start, kept) }
 }

@@ -15,7 +15,7 @@ part proofs/audition
 import ./books { Books }
 import ./ghosts { Ghosts, TableRoom }
 import ./judge { Judge }
-import ./plan { Plan }
+import ./plan { Plan, books_of }
 import ./policies
 import ./stretch { Stretch }
 import ./switches
@@ -242,31 +242,15 @@ pub fn Heap.allocate(edit self, size: Size, zone: Int = 0) -> Size fails Refusal
   claim starts_from_copies(old self, self)
   claim logs_its_switches(old self, self)
 
-  is_fed = @is_auditioning(zone)
-  edit home = @zones.get(zone) else fail :no_such_zone
+  if not 0 <= zone < @zones.size { fail :no_such_zone }
   if size > @plan.zone_size { fail :zone_full }
   granules = granules_for(size)
-
-  at = @plan.books_start(zone)
-  proof plan.books_are_inside(@plan, @region, zone)
-  start = home.books.allocate(
-    edit @region[at..at + @plan.books_size],
-    home.judge.policy,
-    granules,
-  ) else {
+  start = @place(zone, granules) else {
     proof is_full(old self, zone, granules)
     fail :zone_full
   }
 
-  proof plan.books_are_inside(@plan, @region, zone)
-  proof plan.books_are_apart(@plan, old @region, @region, zone)
-  if is_fed {
-    spec before = @region
-    @ghosts.allocate(edit @region[@plan.ghosts_at..], start, granules)
-    proof plan.books_are_apart(@plan, before, @region, -1)
-  }
-
-  @audition(zone)
+  @count_request(zone)
   proof fills_a_gap(old self, zone, start, granules)
   proof changes_one_offset(old self, self, zone, start, granules)
   zone * @plan.zone_size + start * granule_size
@@ -296,7 +280,7 @@ pub fn Heap.free(edit self, offset: Int) fails Refusal {
 
   block = @block_at(offset)
   @cut(block, 0)
-  @audition(block.zone)
+  @count_request(block.zone)
   proof changes_one_offset(old self, self, block.zone, block.start, 0)
 }
 
@@ -425,12 +409,29 @@ inline fn Heap.block_at(self, offset: Int) -> Block fails Refusal {
   if not 0 <= offset < @plan.books_at or offset % granule_size != 0 { fail :not_a_block }
   zone = offset / @plan.zone_size
   start = offset % @plan.zone_size / granule_size
-  at = @plan.books_start(zone)
   proof plan.books_are_inside(@plan, @region, zone)
   proof blocks_stay_in_their_zones(self, offset)
-  size =
-    @zones[zone].books.size_of(@region[at..at + @plan.books_size], start) else fail :not_a_block
+  size = @zones[zone].books.size_of(books_of(@region, @plan, zone), start) else fail :not_a_block
   Block { zone, start, size }
+}
+
+// Finds room for a block in a zone's books, and has any ghosts of that zone do the same.
+inline fn Heap.place(edit self, zone: Size, size: Granules) -> Granules? {
+  proved require zone < @zones.size and size >= 1
+
+  is_fed = @is_auditioning(zone)
+  edit home = @zones[zone]
+  proof plan.books_are_inside(@plan, @region, zone)
+  start = try home.books.allocate(edit books_of(edit @region, @plan, zone), home.judge.policy, size)
+  proof plan.books_are_inside(@plan, @region, zone)
+  proof plan.books_are_apart(@plan, old @region, @region, zone)
+  if is_fed {
+    spec before = @region
+    @ghosts.allocate(edit @region[@plan.ghosts_at..], start, size)
+    proof plan.ghosts_are_apart(@plan, before, @region)
+  }
+
+  start
 }
 
 // Cuts a block down to its first `kept` granules, in its zone's books and in any ghosts of that
@@ -440,10 +441,9 @@ inline fn Heap.cut(edit self, block: Block, kept: Granules) {
   proved require @zones[block.zone].books.blocks().has(block.start, block.size)
 
   is_fed = @is_auditioning(block.zone)
-  at = @plan.books_start(block.zone)
   proof plan.books_are_inside(@plan, @region, block.zone)
   @zones[block.zone].books.cut(
-    edit @region[at..at + @plan.books_size],
+    edit books_of(edit @region, @plan, block.zone),
     block.start,
     block.size,
     kept,
@@ -457,21 +457,22 @@ inline fn Heap.cut(edit self, block: Block, kept: Granules) {
       @plan.books_in(old @region, block.zone),
     )
     @ghosts.cut(edit @region[@plan.ghosts_at..], block.start, block.size, kept)
-    proof plan.books_are_apart(@plan, before, @region, -1)
+    proof plan.ghosts_are_apart(@plan, before, @region)
   }
 }
 
 // Whether the ghosts are following this zone. The claim about `is_on_time` rules out the panic. It
-// can't be a claim on every Heap, since `audition` is given one whose trial has just had its last
-// request.
+// can't be a claim on every Heap, since `count_request` is given one whose trial has just had its
+// last request.
 inline fn Heap.is_auditioning(self, zone: Int) -> Bool {
   if not @is_in_trial or zone != @auditioned { return false }
   if @ghosts.is_done() { panic("a trial ends with its last request") }
   true
 }
 
-// Moves the auditions on by a request that has just been served, and fed to any ghosts of its zone.
-inline fn Heap.audition(edit self, zone: Size) {
+// Counts a request that has just been served, and fed to any ghosts of its zone. That may end a
+// rest or a trial.
+inline fn Heap.count_request(edit self, zone: Size) {
   require zone < @zones.size
   claim never panics except [units.tally]
 
@@ -517,7 +518,6 @@ fn Heap.begin_audition(edit self) {
   @phase_began = @requests
 
   real = @zones[@auditioned]
-  at = @plan.books_start(@auditioned)
   proof plan.books_are_inside(@plan, @region, @auditioned)
   proof books.map_is_sound(real.books, @plan.books_in(@region, @auditioned))
   proof ghosts.fit_the_zone(@ghosts, @region[@plan.ghosts_at..], real.books.holes)
@@ -526,13 +526,13 @@ fn Heap.begin_audition(edit self) {
     @ghosts.begin(
       edit memory,
       holes,
-      rest[at..at + holes.memory_size()],
+      books_of(rest, @plan, @auditioned)[..holes.memory_size()],
       real.books.ledger.blocks,
       real.judge.policy,
     )
   })
 
-  proof plan.books_are_apart(@plan, old @region, @region, -1)
+  proof plan.ghosts_are_apart(@plan, old @region, @region)
 }
 
 fn Heap.finish_trial(edit self) {

@@ -106,7 +106,11 @@ fn bytes_needed(pages: Pages, zones: ZoneCount, table_room: TableRoom) -> i128 {
   i128(zones) * i128(per_zone) + ghosts.memory_size(pages, table_room)
 }
 
-pub fn Plan.books_start(self, zone: Size) -> Size { @books_at + zone * @books_size }
+// Returns the part of the region that has a zone's books.
+internal inline fn books_of(region: [u8], plan: Plan, zone: Size) -> edit [u8] {
+  at = plan.books_at + zone * plan.books_size
+  region[at..at + plan.books_size]
+}
 
 // A zone's books, within the region.
 pub spec fn Plan.books_in(self, region: [u8], zone: Int) -> [u8] {
@@ -128,8 +132,7 @@ pub proof fn books_are_inside(plan: Plan, region: [u8], zone: Int) {
   claim plan.books_in(region, zone) == region[start..start + plan.books_size]
 }
 
-// An edit of the contents, of one zone's books or of the ghosts' slice leaves the other books
-// alone.
+// An edit of one zone's books leaves the other books alone.
 pub proof fn books_are_apart(plan: Plan, before: [u8], after: [u8], zone: Int) {
   spec start = plan.books_at + zone * plan.books_size
 
@@ -141,4 +144,11 @@ pub proof fn books_are_apart(plan: Plan, before: [u8], after: [u8], zone: Int) {
   claim every other in 0..plan.zones {
     other == zone or plan.books_in(after, other) == plan.books_in(before, other)
   }
+}
+
+// An edit of the ghosts' slice leaves all the books alone.
+pub proof fn ghosts_are_apart(plan: Plan, before: [u8], after: [u8]) {
+  require before.size == plan.size and after.size == plan.size
+  require every i in plan.books_at..plan.ghosts_at { after[i] == before[i] }
+  claim every zone in 0..plan.zones { plan.books_in(after, zone) == plan.books_in(before, zone) }
 }

@@ -7,10 +7,13 @@
 //
 // An audition is the trial that starts from a copy, and then any callbacks. Those are further
 // trials in which the ghosts carry on as they stand, so that a slow lead can build up.
+//
+// This file has the calls and their claims, and schedule.stet runs the rests and trials. The
+// theorems, and the definitions that the claims name, are in promises/.
 
 pub module
 
-part proofs/audition
+part schedule, promises/blocks, promises/turns, promises/trials, proofs/audition
 
 import ./books { Books }
 import ./ghosts { Ghosts, TableRoom }
@@ -459,452 +462,4 @@ inline fn Heap.cut(edit self, block: Block, kept: Granules) {
     @ghosts.cut(edit @region[@plan.ghosts_at..], block.start, block.size, kept)
     proof plan.ghosts_are_apart(@plan, before, @region)
   }
-}
-
-// Whether the ghosts are following this zone. The claim about `is_on_time` rules out the panic. It
-// can't be a claim on every Heap, since `count_request` is given one whose trial has just had its
-// last request.
-inline fn Heap.is_auditioning(self, zone: Int) -> Bool {
-  if not @is_in_trial or zone != @auditioned { return false }
-  if @ghosts.is_done() { panic("a trial ends with its last request") }
-  true
-}
-
-// Counts a request that has just been served, and fed to any ghosts of its zone. That may end a
-// rest or a trial.
-inline fn Heap.count_request(edit self, zone: Size) {
-  require zone < @zones.size
-  claim never panics except [units.tally]
-
-  // Nothing in the region changes but the ghosts' slice.
-  claim @region.first_items(@plan.ghosts_at) == (old @region).first_items(@plan.ghosts_at)
-  claim @options == old @options and @plan == old @plan and @region.size == old @region.size
-  claim @zones.size == old @zones.size
-    and every k in 0..@zones.size { identical(@zones[k].books, (old @zones)[k].books) }
-  claim every k, was in old @zones {
-    identical(@zones[k], was) or (old @is_in_trial and k == old @auditioned)
-  }
-
-  claim takes_turns(old self, self, zone) and acts_on_its_trials(old self, old @ghosts, self, zone)
-
-  // The ghosts' maps are only copied as an audition begins, and never between its trials.
-  claim if @is_in_trial and not old @is_in_trial {
-    @ghosts.carries_nothing(@region[@plan.ghosts_at..])
-  } else {
-    @region == old @region
-  }
-
-  claim starts_from_copies(old self, self)
-  claim logs_its_switches(old self, self)
-
-  tally(edit @requests)
-  @stretch.count_request(zone)
-  elapsed = @requests - @phase_began
-
-  if not @is_in_trial {
-    if elapsed >= @options.rest_length { @begin_audition() }
-  } else if zone == @auditioned {
-    if @ghosts.is_done() { @finish_trial() }
-  } else if elapsed / @options.zones >= @options.trial_length * @options.patience {
-    @drop_trial()
-  }
-}
-
-// The zones that keep pace take turns.
-fn Heap.begin_audition(edit self) {
-  @auditioned = @stretch.next_in_line(@auditioned, @options.patience)
-  @stretch.restart()
-  @is_in_trial = true
-  @phase_began = @requests
-
-  real = @zones[@auditioned]
-  proof plan.books_are_inside(@plan, @region, @auditioned)
-  proof books.map_is_sound(real.books, @plan.books_in(@region, @auditioned))
-  proof ghosts.fit_the_zone(@ghosts, @region[@plan.ghosts_at..], real.books.holes)
-  @region.edit_split(@plan.ghosts_at, (edit rest, edit memory) => {
-    holes = real.books.holes
-    @ghosts.begin(
-      edit memory,
-      holes,
-      books_of(rest, @plan, @auditioned)[..holes.memory_size()],
-      real.books.ledger.blocks,
-      real.judge.policy,
-    )
-  })
-
-  proof plan.ghosts_are_apart(@plan, old @region, @region)
-}
-
-fn Heap.finish_trial(edit self) {
-  trial = @ghosts.trial()
-  edit zone = @zones[@auditioned]
-  zone.last_trial = trial
-  ending: Ending? = if zone.judge.hear(trial) is some(verdict) {
-    @log.push(Switch {
-      request: @requests,
-      zone: @auditioned,
-      from: verdict.from,
-      to: verdict.to,
-      rules: zone.judge.rules,
-      trials: verdict.trials,
-    })
-
-    :switched
-  } else if not zone.judge.has_rival_on_course(trial, @options.callbacks) {
-    :no_rival_on_course
-  } else if trial.callback == @options.callbacks {
-    :out_of_callbacks
-  } else if @ghosts.carried > @options.carried_blocks {
-    :too_many_carried
-  } else {
-    none
-  }
-
-  if ending is none {
-    @ghosts.call_back()
-    proof ghosts.stay_sound_in_a_callback(old @ghosts, @ghosts, @region[@plan.ghosts_at..])
-  } else {
-    zone.last_ending = ending
-    @is_in_trial = false
-  }
-
-  @phase_began = @requests
-  tally(edit @finished_trials)
-}
-
-fn Heap.drop_trial(edit self) {
-  edit zone = @zones[@auditioned]
-  zone.judge.end_streaks()
-  zone.last_ending = :dropped
-  @is_in_trial = false
-  @phase_began = @requests
-  tally(edit @dropped_trials)
-}
-
-// The claims above are written in terms of these definitions, which are never compiled.
-
-// The part of the region that blocks are handed out from.
-pub spec fn Heap.contents(self) -> [u8] { @region[..min(@plan.books_at, @region.size)] }
-
-// A trial that has had all of its requests is over.
-pub spec fn Heap.is_on_time(self) -> Bool { not @is_in_trial or not @ghosts.is_done() }
-
-// A request leaves the other zones' books alone. Unless one of them was in a trial, it changes
-// nothing else about them either, so a zone that's passed over stays just as it was.
-pub spec fn keeps_to_its_zone(before: Heap, after: Heap, served: Int) -> Bool {
-  after.zones.size == before.zones.size and every k, zone in before.zones {
-    if k != served {
-      after.plan.books_in(after.region, k) == before.plan.books_in(before.region, k)
-        and (identical(after.zones[k], zone) or (before.is_in_trial and k == before.auditioned))
-    }
-  }
-}
-
-// Only the zones' books and the ghosts' maps may have changed. So no count, turn, score, streak or
-// policy has, and nor has the log.
-pub spec fn is_not_a_request(before: Heap, after: Heap) -> Bool {
-  was_in = before.region[before.plan.ghosts_at..]
-  now_in = after.region[after.plan.ghosts_at..]
-  identical(after, Heap {
-    ..before,
-    region: after.region,
-    zones: after.zones,
-    ghosts: after.ghosts,
-  })
-    and (every k, was in before.zones {
-      identical(after.zones[k], Zone { ..was, books: after.zones[k].books })
-    })
-    and ghosts.only_changes_maps(before.ghosts, was_in, after.ghosts, now_in)
-}
-
-// What a request that's served in zone `served` does to the auditions. `fed` is the ghosts once
-// they've had the request, and before any trial begins.
-pub spec fn holds_auditions(before: Heap, after: Heap, served: Int) -> Bool {
-  takes_turns(before, after, served) and any fed: Ghosts {
-    measures_its_trials(before, fed, served) and acts_on_its_trials(before, fed, after, served)
-  }
-}
-
-spec fn acts_on_its_trials(before: Heap, fed: Ghosts, after: Heap, served: Int) -> Bool {
-  judges_its_trials(before, fed, after, served)
-    and ends_its_auditions(before, fed, after)
-    and readies_its_ghosts(before, fed, after)
-}
-
-// The size in bytes of the live block that starts at an offset, or 0 if there's none.
-pub spec fn Heap.block_size(self, offset: Int) -> Int {
-  opaque
-
-  claim result >= 0
-
-  if offset < 0 or offset % granule_size != 0 { return 0 }
-  zone = @zones.get(offset / @plan.zone_size) else return 0
-  zone.books.blocks().size_at(offset % @plan.zone_size / granule_size) * granule_size
-}
-
-pub spec fn Heap.is_live(self, offset: Int) -> Bool { @block_size(offset) > 0 }
-
-// No two live blocks overlap, in any heap that the calls above can make.
-pub proof fn blocks_never_overlap(heap: Heap, low: Int, high: Int) {
-  require heap.is_live(low) and heap.is_live(high) and low < high
-  claim low + heap.block_size(low) <= high
-
-  // Each is inside its own zone, and the blocks of one zone are a Spans, which keeps them apart.
-  blocks_stay_in_their_zones(heap, low)
-  blocks_stay_in_their_zones(heap, high)
-}
-
-// `bytes` lends just a live block's own part of the contents.
-pub proof fn lends_only_live_blocks(heap: Heap, offset: Int) {
-  claim if heap.is_live(offset) {
-    heap.bytes(offset) == heap.contents()[offset..offset + heap.block_size(offset)]
-  } else {
-    heap.bytes(offset) fails :not_a_block
-  }
-}
-
-// After a shrink, every block that was live lends what it did before, up to its new size.
-pub proof fn shrinking_loses_nothing(
-  before: Heap,
-  after: Heap,
-  offset: Int,
-  size: Int,
-  block: Int,
-) {
-  require 0 < size <= before.block_size(offset) and changes_one_block(before, after, offset, size)
-  require after.contents() == before.contents() and before.is_live(block)
-  claim after.bytes(block)
-    == if block == offset { before.bytes(block)[..size] } else { before.bytes(block) }
-}
-
-// These bytes are aligned and inside the zone, and no live block has any of them.
-pub spec fn Heap.is_gap(self, zone: Int, offset: Int, size: Int) -> Bool {
-  opaque
-  offset % granule_size == 0
-    and zone * @plan.zone_size <= offset
-    and offset + size <= (zone + 1) * @plan.zone_size
-    and every other: Int {
-      not @is_live(other) or other + @block_size(other) <= offset or offset + size <= other
-    }
-}
-
-pub spec fn Heap.has_gap(self, zone: Int, size: Int) -> Bool {
-  any offset: Size { @is_gap(zone, offset, size) }
-}
-
-// The block at `offset` now has this size, or is gone if that's 0. No other has come, gone or
-// moved.
-pub spec fn changes_one_block(before: Heap, after: Heap, offset: Int, size: Int) -> Bool {
-  every other: Int {
-    after.block_size(other) == if other == offset { size } else { before.block_size(other) }
-  }
-}
-
-// What a request that's served in zone `served` does to the turns. It counts toward that zone's
-// pace. Once a rest is over, the first zone in the circle that keeps pace is auditioned, and every
-// count starts afresh. That zone keeps the ghosts until its audition ends, and
-// each of its trials is timed from when it begins.
-pub spec fn takes_turns(before: Heap, after: Heap, served: Int) -> Bool {
-  has_begun = not before.is_in_trial and after.is_in_trial
-  has_ended = before.is_in_trial and not after.is_in_trial
-  after.zones.size == before.zones.size
-    and after.requests == before.requests + 1
-    and after.phase_began
-      == (if has_begun or has_ended or calls_back(before, after) {
-        after.requests
-      } else {
-        before.phase_began
-      })
-    and has_begun
-      == (not before.is_in_trial
-        and after.requests - before.phase_began >= before.options.rest_length)
-    and (every k, count in before.stretch.counts {
-      after.stretch.counts[k] == if has_begun { 0 } else { count + Int(k == served) }
-    })
-    and if has_begun {
-      before.keeps_pace(after.auditioned, served) and every k in 0..before.zones.size {
-        if before.keeps_pace(k, served) {
-          before.place_in_line(after.auditioned) <= before.place_in_line(k)
-        }
-      }
-    } else {
-      after.auditioned == before.auditioned
-    }
-}
-
-// Whether a zone keeps pace in a stretch that ends with one more request, in zone `served`.
-pub spec fn Heap.keeps_pace(self, zone: Int, served: Int) -> Bool {
-  0 <= zone < @zones.size
-    and (@stretch.counts[zone] + Int(zone == served)) * @options.zones * @options.patience
-      >= @stretch.counts.sum() + 1
-}
-
-// Whatever the options are, an audition never goes to a zone that made no request in the stretch,
-// and a zone that made an equal share of them is never skipped.
-pub proof fn turns_follow_the_work(before: Heap, after: Heap, served: Int) {
-  require 0 <= served < before.zones.size and takes_turns(before, after, served)
-  require not before.is_in_trial and after.is_in_trial
-
-  claim after.auditioned == served or before.stretch.counts[after.auditioned] > 0
-  claim every k, count in before.stretch.counts {
-    if (count + Int(k == served)) * before.zones.size > before.stretch.counts.sum() {
-      before.place_in_line(after.auditioned) <= before.place_in_line(k)
-    }
-  }
-}
-
-// This is 1 for the zone after the one that was last auditioned, and highest for that one itself.
-pub spec fn Heap.place_in_line(self, zone: Int) -> Int {
-  if zone > @auditioned { zone - @auditioned } else { zone + @zones.size - @auditioned }
-}
-
-// A trial measures each request of its own zone and no other.
-spec fn measures_its_trials(before: Heap, fed: Ghosts, served: Int) -> Bool {
-  if before.is_in_trial and served == before.auditioned {
-    ghosts.has_measured(before.ghosts, fed)
-  } else {
-    identical(fed, before.ghosts)
-  }
-}
-
-// An audition starts from nothing, and a callback from where the last trial left off.
-spec fn readies_its_ghosts(before: Heap, fed: Ghosts, after: Heap) -> Bool {
-  if not before.is_in_trial and after.is_in_trial {
-    after.ghosts.is_fresh()
-  } else if calls_back(before, after) {
-    after.ghosts.carries_on_from(fed)
-  } else {
-    identical(after.ghosts, fed)
-  }
-}
-
-// If an audition has just begun, every ghost is an exact copy of its zone, whatever it held before.
-pub spec fn starts_from_copies(before: Heap, after: Heap) -> Bool {
-  if before.is_in_trial or not after.is_in_trial { return true }
-  real = after.zones[after.auditioned].books
-  after.ghosts.are_copies_of(
-    after.region[after.plan.ghosts_at..],
-    real.holes,
-    real.map_in(after.plan.books_in(after.region, after.auditioned)),
-  )
-}
-
-// What allocating or freeing the block at `offset` does to the carried blocks. Those are the ones
-// that were allocated in the auditioned zone since its copy, and are still live.
-pub spec fn carries_its_blocks(
-  before: Heap,
-  after: Heap,
-  served: Int,
-  offset: Int,
-  is_new: Bool,
-) -> Bool {
-  was_in = before.region[before.plan.ghosts_at..]
-  now_in = after.region[after.plan.ghosts_at..]
-  if not before.is_in_trial {
-    not after.is_in_trial or after.ghosts.carries_nothing(now_in)
-  } else if served == before.auditioned {
-    start = (offset - served * before.plan.zone_size) / granule_size
-    ghosts.carries_one(before.ghosts, was_in, after.ghosts, now_in, start, is_new)
-  } else {
-    after.ghosts.carried == before.ghosts.carried and now_in == was_in
-  }
-}
-
-// This zone's trial had one request to go, and has now had it.
-pub spec fn finishes_a_trial(before: Heap, after: Heap, zone: Int) -> Bool {
-  before.is_in_trial
-    and before.auditioned == zone
-    and before.ghosts.requests + 1 == before.options.trial_length
-    and after.requests == before.requests + 1
-    and after.finished_trials == before.finished_trials + 1
-}
-
-// One trial has finished, and another has begun at once.
-pub spec fn calls_back(before: Heap, after: Heap) -> Bool {
-  after.finished_trials > before.finished_trials and after.is_in_trial
-}
-
-// A trial is finished after `trial_length` requests, and then its zone's judge hears what the
-// ghosts measured. If it runs out of patience first, it's dropped, and that zone's streaks end
-// but its policy stays. Nothing else reaches a judge.
-spec fn judges_its_trials(before: Heap, fed: Ghosts, after: Heap, served: Int) -> Bool {
-  options = before.options
-  is_fed = before.is_in_trial and served == before.auditioned
-  is_finished = is_fed and fed.requests >= options.trial_length
-  is_dropped = before.is_in_trial
-    and not is_fed
-    and (after.requests - before.phase_began) / options.zones
-      >= options.trial_length * options.patience
-
-  after.zones.size == before.zones.size
-    and after.finished_trials == before.finished_trials + Int(is_finished)
-    and after.dropped_trials == before.dropped_trials + Int(is_dropped)
-    and every k, was in before.zones {
-      now = after.zones[k]
-      if k == before.auditioned and is_finished {
-        now.last_trial is some(trial)
-          and fed.reports(trial)
-          and judge.has_heard(was.judge, trial, now.judge)
-      } else if k == before.auditioned and is_dropped {
-        now.last_trial == was.last_trial
-          and now.judge.recent.is_empty()
-          and now.judge.policy == was.judge.policy
-      } else {
-        now.last_trial == was.last_trial and now.judge == was.judge
-      }
-    }
-}
-
-// An audition goes on exactly until there's a reason for it to end, and its zone keeps that reason.
-spec fn ends_its_auditions(before: Heap, fed: Ghosts, after: Heap) -> Bool {
-  ending = reason_to_end(before, fed, after)
-  after.zones.size == before.zones.size
-    and (not before.is_in_trial or after.is_in_trial == (ending is none))
-    and every k, was in before.zones {
-      after.zones[k].last_ending
-        == if k == before.auditioned and ending is not none { ending } else { was.last_ending }
-    }
-}
-
-spec fn reason_to_end(before: Heap, fed: Ghosts, after: Heap) -> Ending? {
-  if after.dropped_trials > before.dropped_trials { return :dropped }
-  if after.finished_trials == before.finished_trials { return none }
-
-  options = before.options
-  policy = before.zones[before.auditioned].judge.policy
-  now = try after.zones.get(before.auditioned)
-  trial = try now.last_trial
-  if now.judge.policy != policy { return :switched }
-  if not any rival in Policy.all {
-    judge.is_on_course(options.rules, trial, policy, rival, options.callbacks)
-  } {
-    return :no_rival_on_course
-  }
-
-  if trial.callback >= options.callbacks { return :out_of_callbacks }
-  if fed.carried > options.carried_blocks { return :too_many_carried }
-  none
-}
-
-// Either every policy and the log are as they were, or the log has one more entry. That tells of
-// the only change of policy, and has trials that earned it under the caller's rules.
-pub spec fn logs_its_switches(before: Heap, after: Heap) -> Bool {
-  after.zones.size == before.zones.size
-    and if after.log == before.log {
-      every k, zone in before.zones { after.zones[k].judge.policy == zone.judge.policy }
-    } else {
-      after.log.last() is some(entry)
-        and after.log[..after.log.size - 1] == before.log
-        and entry.zone < before.zones.size
-        and entry.from == before.zones[entry.zone].judge.policy
-        and entry.rules == before.options.rules
-        and entry.request == after.requests
-        and entry.zone == before.auditioned
-        and after.zones[entry.zone].last_trial is some(latest)
-        and entry.trials == before.zones[entry.zone].judge.recent + [latest]
-        and judge.has_earned(entry.rules, entry.trials, entry.from, entry.to)
-        and every k, zone in before.zones {
-          after.zones[k].judge.policy == if k == entry.zone { entry.to } else { zone.judge.policy }
-        }
-    }
 }

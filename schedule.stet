@@ -16,7 +16,10 @@ inline fn Heap.count_request(edit self, zone: Size) {
     identical(@zones[k], was) or (old @is_in_trial and k == old @auditioned)
   }
 
-  claim takes_turns(old self, self, zone) and acts_on_its_trials(old self, old @ghosts, self, zone)
+  claim takes_turns(old self, self, zone)
+  claim finishes_or_drops_on_time(old self, old @ghosts, self, zone)
+  claim calls_back_or_says_why_not(old self, old @ghosts, self)
+  claim starts_afresh_or_carries_on(old self, old @ghosts, self)
 
   // The ghosts' maps are only copied as an audition begins, and never between its trials.
   claim if @is_in_trial and not old @is_in_trial {

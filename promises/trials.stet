@@ -1,22 +1,31 @@
 // What a heap promises about its trials, and the switches that they lead to.
+//
+// To find the definition behind a rule, go by its question:
+// - When does an audition begin, and in which zone?  `takes_turns`, in turns.stet
+// - Which requests does a trial measure?             `measures_only_its_zone`
+// - When is a trial finished and judged, or dropped? `finishes_or_drops_on_time`
+// - Does a callback follow, and if not, why not?     `calls_back_or_says_why_not`
+// - What scores does the next trial start from?      `starts_afresh_or_carries_on`
+// - What layout does an audition start from?         `starts_from_copies`
+// - Which blocks are carried?                        `carries_its_blocks`
+// - What does the log say?                           `logs_its_switches`
+// - What does a shrink leave alone?                  `is_not_a_request`
 part of audition
 
-// What a request that's served in zone `served` does to the auditions. `fed` is the ghosts once
-// they've had the request, and before any trial begins.
+// The whole of what a request that's served in zone `served` does to the auditions. It only joins
+// up the five rules that it names. `fed` is the ghosts once they've had the request, and before any
+// trial begins.
 pub spec fn holds_auditions(before: Heap, after: Heap, served: Int) -> Bool {
   takes_turns(before, after, served) and any fed: Ghosts {
-    measures_its_trials(before, fed, served) and acts_on_its_trials(before, fed, after, served)
+    measures_only_its_zone(before, fed, served)
+      and finishes_or_drops_on_time(before, fed, after, served)
+      and calls_back_or_says_why_not(before, fed, after)
+      and starts_afresh_or_carries_on(before, fed, after)
   }
 }
 
-spec fn acts_on_its_trials(before: Heap, fed: Ghosts, after: Heap, served: Int) -> Bool {
-  judges_its_trials(before, fed, after, served)
-    and ends_its_auditions(before, fed, after)
-    and readies_its_ghosts(before, fed, after)
-}
-
 // A trial measures each request of its own zone and no other.
-spec fn measures_its_trials(before: Heap, fed: Ghosts, served: Int) -> Bool {
+spec fn measures_only_its_zone(before: Heap, fed: Ghosts, served: Int) -> Bool {
   if before.is_in_trial and served == before.auditioned {
     ghosts.has_measured(before.ghosts, fed)
   } else {
@@ -27,7 +36,7 @@ spec fn measures_its_trials(before: Heap, fed: Ghosts, served: Int) -> Bool {
 // A trial is finished after `trial_length` requests, and then its zone's judge hears what the
 // ghosts measured. If it runs out of patience first, it's dropped, and that zone's streaks end
 // but its policy stays. Nothing else reaches a judge.
-spec fn judges_its_trials(before: Heap, fed: Ghosts, after: Heap, served: Int) -> Bool {
+spec fn finishes_or_drops_on_time(before: Heap, fed: Ghosts, after: Heap, served: Int) -> Bool {
   options = before.options
   is_fed = before.is_in_trial and served == before.auditioned
   is_finished = is_fed and fed.requests >= options.trial_length
@@ -56,7 +65,7 @@ spec fn judges_its_trials(before: Heap, fed: Ghosts, after: Heap, served: Int) -
 }
 
 // An audition goes on exactly until there's a reason for it to end, and its zone keeps that reason.
-spec fn ends_its_auditions(before: Heap, fed: Ghosts, after: Heap) -> Bool {
+spec fn calls_back_or_says_why_not(before: Heap, fed: Ghosts, after: Heap) -> Bool {
   ending = reason_to_end(before, fed, after)
   after.zones.size == before.zones.size
     and (not before.is_in_trial or after.is_in_trial == (ending is none))
@@ -87,7 +96,7 @@ spec fn reason_to_end(before: Heap, fed: Ghosts, after: Heap) -> Ending? {
 }
 
 // An audition starts from nothing, and a callback from where the last trial left off.
-spec fn readies_its_ghosts(before: Heap, fed: Ghosts, after: Heap) -> Bool {
+spec fn starts_afresh_or_carries_on(before: Heap, fed: Ghosts, after: Heap) -> Bool {
   if not before.is_in_trial and after.is_in_trial {
     after.ghosts.is_fresh()
   } else if calls_back(before, after) {

@@ -17,8 +17,8 @@ pub proof fn turns_follow_the_work(before: Heap, after: Heap, served: Int) {
 
 // What a request that's served in zone `served` does to the turns. It counts toward that zone's
 // pace. Once a rest is over, the first zone in the circle that keeps pace is auditioned, and every
-// count starts afresh. That zone keeps the ghosts until its audition ends, and
-// each of its trials is timed from when it begins.
+// count starts afresh. That zone keeps the ghosts until its audition ends, and each of its trials
+// is timed from when it begins.
 pub spec fn takes_turns(before: Heap, after: Heap, served: Int) -> Bool {
   has_begun = not before.is_in_trial and after.is_in_trial
   has_ended = before.is_in_trial and not after.is_in_trial

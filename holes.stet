@@ -9,7 +9,7 @@ part proofs/holes
 import ./edges { Edges, Hole }
 import ./policies { Policy }
 import ./spans { Spans }
-import ./summaries { HoleSize, Summary, Tree, Want, class_of, fanout }
+import ./summaries { HoleSize, Node, Run, Summary, Tree, Want, class_of, fanout }
 import ./units { Chunk, Granules, Pages, chunk_of, granules_per_chunk, granules_per_page, tally }
 
 // A request's own size class may have any number of holes that are just too small. Best fit moves
@@ -17,6 +17,7 @@ import ./units { Chunk, Granules, Pages, chunk_of, granules_per_chunk, granules_
 const max_misfits = 8
 
 // A group is the chunks that one node of the tree's lowest level covers.
+type Group = Node
 const granules_per_group = fanout * granules_per_chunk
 const group_size = fanout * edges.record_size
 
@@ -69,39 +70,34 @@ internal simd fn HoleMap.copy_from(
   claim never panics
   claim identical(self, source) and memory == source_memory
 
-  proof has_real_leaves(self, memory)
-  proof has_real_leaves(source, source_memory)
+  proof is_ready_to_copy(self, memory)
+  proof is_ready_to_copy(source, source_memory)
   proof summaries.guides_to_its_leaves(
     @tree,
     memory[@tree_at..],
     source.tree,
     source_memory[@tree_at..],
   )
-  var first: Chunk = 0
-  loop {
+  var first: Group = 0
+  while first < @tree.nodes_on(0) {
     // Every hole of either map that starts below this group has been dealt with.
     invariant @has_copied(memory, source_memory, first)
       and source.has_copied(memory, source_memory, first)
     decreases @tree.chunks - first
 
     prove memory[@tree_at..] == (old memory)[@tree_at..]
-    last = @tree.last_in_run(memory[@tree_at..], source_memory[@tree_at..], 0, first)
-    next = @tree.next_busy(memory[@tree_at..], source_memory[@tree_at..], 0, last)
-    ours = @reach(memory, first, last)
-    theirs = source.reach(source_memory, first, last)
+    run = @tree.run_from(memory[@tree_at..], source_memory[@tree_at..], 0, first)
+    stale_reach = @reach(memory, run.first, run.end)
+    source_reach = source.reach(source_memory, run.first, run.end)
 
-    // A hole's tag may be in the next group, and each map's last hole may end anywhere above.
+    // A hole's tag may be in the group after the run, and each map's last hole may end far above.
     spec before = memory
-    @copy_groups(edit memory, source_memory, first, last + 1)
-    @copy_groups(edit memory, source_memory, ours, ours + 1)
-    @copy_groups(edit memory, source_memory, theirs, theirs + 1)
-    proof {
-      end = next else @tree.node_count(0)
-      copies_a_run(self, old memory, before, memory, source_memory, first, last, ours, end)
-      copies_a_run(source, source_memory, before, memory, source_memory, first, last, theirs, end)
-    }
-
-    first = next else break
+    @copy_groups(edit memory, source_memory, run.first, run.end + 1)
+    @copy_groups(edit memory, source_memory, stale_reach, stale_reach + 2)
+    @copy_groups(edit memory, source_memory, source_reach, source_reach + 2)
+    proof copies_a_run(self, old memory, before, memory, source_memory, run, stale_reach)
+    proof copies_a_run(source, source_memory, before, memory, source_memory, run, source_reach)
+    first = run.next
   }
 
   proof copies_every_edge(self, old memory, source, source_memory, memory)
@@ -109,37 +105,38 @@ internal simd fn HoleMap.copy_from(
   self = source
 }
 
-// Copies the edges of these groups, as far as the zone goes.
+// Copies the edges of the groups `first..end`, as far as the zone goes.
 inline fn HoleMap.copy_groups(
   self,
   edit memory: [u8],
   source_memory: [u8],
-  first: Size,
-  last: Size,
+  first: Group,
+  end: Size,
 ) {
   proved require memory.size == source_memory.size and memory.size >= @tree_at
-  proved require first * fanout < @tree.chunks and first <= last <= @tree.chunks
+  proved require first * fanout < @tree.chunks and first <= end <= @tree.chunks + 1
   claim @is_nearer(old memory, memory, source_memory)
-  claim @has_groups(memory, source_memory, first, last)
+  claim @has_groups(memory, source_memory, first, end)
 
-  (at, end) = (first * group_size, min((last + 1) * group_size, @tree_at))
-  memory[at..end].copy_from(source_memory[at..end])
+  (from, to) = (first * group_size, min(end * group_size, @tree_at))
+  memory[from..to].copy_from(source_memory[from..to])
 }
 
-// If a hole starts in these groups and ends above the next one, it ends in the group that this
-// returns or the one after. Such a hole is larger than a group, so it's the largest in its own.
-inline fn HoleMap.reach(self, memory: [u8], first: Chunk, last: Chunk) -> Size {
-  proved require @has_sound_tree(memory) and first <= last and last * fanout < @tree.chunks
-  claim result * fanout < @tree.chunks and @reaches(first, last, result)
+// If a hole starts in the groups `first..end` and ends above group `end`, it ends in the group that
+// this returns or the one after. Such a hole is larger than a group, so it's the largest in its
+// own.
+inline fn HoleMap.reach(self, memory: [u8], first: Group, end: Group) -> Group {
+  proved require @has_sound_tree(memory) and first < end and (end - 1) * fanout < @tree.chunks
+  claim result * fanout < @tree.chunks and @reaches(first, end, result)
 
-  for group in reverse first..last + 1 {
+  for group in reverse first..end {
     summary = @tree.summary_of(memory[@tree_at..], group)
     proof describes_its_group(self, memory, group, summary)
     largest = summary.largest
     if largest > 0 { return group + Int(largest) / granules_per_group }
   }
 
-  last
+  end - 1
 }
 
 // Returns the number of pages that hold part of a block.

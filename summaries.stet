@@ -12,6 +12,11 @@ const classes_at = 4 * fanout
 const node_size = 12 * fanout
 const max_depth = 7  // This is enough for the 2^25 chunks of the largest zone.
 
+// An entry's position on its level. Level 0's entries are the chunks, and each node has an entry on
+// the level above, at the node's own position.
+type Entry = Int where 0 <= it <= units.max_chunks
+pub type Node = Entry
+
 pub type Class = Int where 0 <= it < 64
 
 // Each size below 32 granules has its own class. After that there are four for each doubling, and
@@ -100,45 +105,51 @@ internal inline fn Tree.copy_from(edit self, edit memory: [u8], source: Tree, so
   claim self == source and memory == source_memory
 
   for level in 0..@depth {
-    var first: Chunk = 0
-    loop {
-      invariant is_copied_below(
-        old memory,
-        source_memory,
-        memory,
-        level_start(@chunks, level) + first * node_size,
-      )
+    var first: Node = 0
+    while first < @nodes_on(level) {
+      invariant first <= @node_count(level)
+        and is_copied_below(
+          old memory,
+          source_memory,
+          memory,
+          level_start(@chunks, level) + first * node_size,
+        )
       decreases @node_count(level) - first
 
       proof still_guides(self, old memory, source, source_memory, memory, level)
-      last = @last_in_run(memory, source_memory, level, first)
-      next = @next_busy(memory, source_memory, level, last)
-      proof idle_nodes_are_zeros(self, old memory, level, last + 1, next else @node_count(level))
-      proof idle_nodes_are_zeros(
-        source,
-        source_memory,
-        level,
-        last + 1,
-        next else @node_count(level),
-      )
-      (at, end) = (@node_at(level, first * fanout), @node_at(level, last * fanout) + node_size)
+      run = @run_from(memory, source_memory, level, first)
+      proof idle_nodes_are_zeros(self, old memory, level, run.end, run.next)
+      proof idle_nodes_are_zeros(source, source_memory, level, run.end, run.next)
+      level_at = Int(@level_at[level])
+      (at, end) = (level_at + run.first * node_size, level_at + run.end * node_size)
       memory[at..end].copy_from(source_memory[at..end])
-      first = next else break
+      first = run.next
     }
   }
 
   @root = source.root
 }
 
-// A node is busy if a hole starts in one of the chunks under it, and otherwise idle. This returns
-// the level's next node after `node` that's busy in either of two trees of this shape.
-internal inline fn Tree.next_busy(
-  self,
-  memory: [u8],
-  other: [u8],
-  level: Int,
-  node: Chunk,
-) -> Chunk? {
+// The nodes `first..end` of a level, which are copied in one piece. Those from `end` up to `next`
+// are idle. The next run starts at `next`, unless that's the end of the level.
+pub data Run { first: Node, end: Node, next: Node }
+
+// Takes one step of a walk along a level of two trees of this shape. A node is busy if a hole
+// starts in one of the chunks under it, in either tree, and otherwise idle. A walk that starts at
+// node 0 has every busy node in one of its runs.
+internal inline fn Tree.run_from(self, memory: [u8], other: [u8], level: Int, first: Node) -> Run {
+  proved require 0 <= level < @depth
+    and first < @node_count(level)
+    and @guides(memory, other, level)
+  claim first == result.first < result.end <= result.next <= @node_count(level)
+  claim every skipped in result.end..result.next { not @is_busy(memory, other, level + 1, skipped) }
+
+  last = @last_in_run(memory, other, level, first)
+  Run { first, end: last + 1, next: @next_busy(memory, other, level, last) else @nodes_on(level) }
+}
+
+// Returns the level's next busy node after `node`.
+inline fn Tree.next_busy(self, memory: [u8], other: [u8], level: Int, node: Node) -> Node? {
   proved require 0 <= level < @depth and node < @node_count(level) and @guides(memory, other, level)
   claim if result is some(next) { node < next < @node_count(level) }
   claim every skipped in node + 1..(result else @node_count(level)) {
@@ -179,13 +190,7 @@ internal inline fn Tree.next_busy(
 
 // Returns the last busy node that can be reached from `first` without passing an idle parent. It's
 // quicker to copy such a run in one piece than to pick out its busy nodes.
-internal inline fn Tree.last_in_run(
-  self,
-  memory: [u8],
-  other: [u8],
-  level: Int,
-  first: Chunk,
-) -> Chunk {
+inline fn Tree.last_in_run(self, memory: [u8], other: [u8], level: Int, first: Node) -> Node {
   proved require 0 <= level < @depth
     and first < @node_count(level)
     and @guides(memory, other, level)
@@ -206,7 +211,7 @@ internal inline fn Tree.last_in_run(
 }
 
 // Returns a bit for each entry of a node that has a hole, in either tree.
-inline fn Tree.busy_children(self, memory: [u8], other: [u8], level: Int, node: Chunk) -> u32 {
+inline fn Tree.busy_children(self, memory: [u8], other: [u8], level: Int, node: Node) -> u32 {
   proved require memory.size == @size and other.size == @size
   proved require 0 <= level < @depth and node < @node_count(level)
   claim @has_busy_children(memory, other, level, node, result)
@@ -217,7 +222,7 @@ inline fn Tree.busy_children(self, memory: [u8], other: [u8], level: Int, node: 
   matches(memory, at, any_hole) | matches(other, at, any_hole)
 }
 
-inline fn Tree.nodes_on(self, level: Int) -> Size {
+internal inline fn Tree.nodes_on(self, level: Int) -> Size {
   proved require 0 <= level < @depth
   claim result == @node_count(level)
 
@@ -226,7 +231,7 @@ inline fn Tree.nodes_on(self, level: Int) -> Size {
 }
 
 // Returns the summary of the chunks in one node of level 0.
-internal inline fn Tree.summary_of(self, memory: [u8], node: Chunk) -> Summary {
+internal inline fn Tree.summary_of(self, memory: [u8], node: Node) -> Summary {
   proved require @is_sound(memory) and node * fanout < @chunks
   claim every want: Want {
     result.offers(want) == any chunk in node * fanout..min(node * fanout + fanout, @chunks) {
@@ -242,7 +247,7 @@ internal inline fn Tree.summary_of(self, memory: [u8], node: Chunk) -> Summary {
 }
 
 // Returns the position of the node that holds an entry.
-inline fn Tree.node_at(self, level: Int, entry: Chunk) -> Size {
+inline fn Tree.node_at(self, level: Int, entry: Entry) -> Size {
   Int(@level_at[level]) + entry / fanout * node_size
 }
 
@@ -252,7 +257,7 @@ internal inline fn Tree.set(edit self, edit memory: [u8], chunk: Chunk, summary:
   claim @is_sound(memory) and @chunks == old @chunks
   claim has_new_leaf(@chunks, old memory, memory, chunk, summary)
 
-  var entry = chunk, latest = summary
+  var entry: Entry = chunk, latest = summary
   for level in 0..@depth {
     invariant if level == 0 {
       memory == old memory and entry == chunk and latest == summary
@@ -285,7 +290,7 @@ internal inline fn Tree.add(edit self, edit memory: [u8], chunk: Chunk, summary:
   claim @is_sound(memory) and @chunks == old @chunks
   claim has_new_leaf(@chunks, old memory, memory, chunk, merged)
 
-  var entry = chunk
+  var entry: Entry = chunk
   for level in 0..@depth {
     invariant if level == 0 {
       memory == old memory and entry == chunk
@@ -328,7 +333,7 @@ internal inline fn Tree.next(
   proved require @is_sound(memory) and chunk < @chunks
   claim if result is some(found) { found < @chunks and @leaf(memory, found).offers(want) }
 
-  var entry = chunk
+  var entry: Entry = chunk
   for level in 0..@depth {
     invariant entry < entries_at(@chunks, level)
 
@@ -354,7 +359,7 @@ inline fn Tree.descend(
   memory: [u8],
   want: Want,
   from: Int,
-  start: Chunk,
+  start: Entry,
   edit steps: Size,
 ) -> Chunk {
   proved require @is_sound(memory) and 0 <= from <= @depth
@@ -417,7 +422,7 @@ inline fn all_children(node: [u8]) -> Summary {
   Summary { largest, classes }
 }
 
-inline fn child(node: [u8], entry: Chunk) -> Summary {
+inline fn child(node: [u8], entry: Entry) -> Summary {
   require node.size == node_size
   claim result == child_of(node, entry % fanout)
 
@@ -425,7 +430,7 @@ inline fn child(node: [u8], entry: Chunk) -> Summary {
   Summary { largest: node.load_le32(4 * k), classes: node.load_le64(classes_at + 8 * k) }
 }
 
-inline fn set_child(edit node: [u8], entry: Chunk, summary: Summary) {
+inline fn set_child(edit node: [u8], entry: Entry, summary: Summary) {
   require node.size == node_size
   claim every k in 0..fanout {
     child_of(node, k) == if k == entry % fanout { summary } else { child_of(old node, k) }

@@ -14,11 +14,12 @@ pub const chunks_per_page = granules_per_page / granules_per_chunk
 
 // Positions and sizes are stored in 32 bits, which limits a zone to 32 GiB.
 pub const max_granules = 1 << 31
+pub const max_chunks = max_granules / granules_per_chunk
 pub const max_pages = max_granules / granules_per_page
 
 pub type Granules = Int where 0 <= it <= max_granules
 pub type Pages = Int where 1 <= it <= max_pages
-pub type Chunk = Int where 0 <= it <= max_granules / granules_per_chunk
+pub type Chunk = Int where 0 <= it <= max_chunks
 
 pub fn chunk_of(position: Granules) -> Chunk { position >> 6 }
 

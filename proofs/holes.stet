@@ -100,7 +100,7 @@ spec fn HoleMap.has_sound_tree(self, memory: [u8]) -> Bool {
     and every chunk in 0..@tree.chunks { describes(@leaf(memory, chunk), @edges.holes, chunk) }
 }
 
-proof fn has_real_leaves(map: HoleMap, memory: [u8]) {
+proof fn is_ready_to_copy(map: HoleMap, memory: [u8]) {
   require map.is_sound(memory)
   claim memory.size == map.tree_at + map.tree.size and map.has_sound_tree(memory)
   claim map.tree.is_sound(memory[map.tree_at..]) and map.tree.has_real_leaves(memory[map.tree_at..])
@@ -120,9 +120,9 @@ spec fn HoleMap.is_nearer(self, before: [u8], after: [u8], source: [u8]) -> Bool
   }
 }
 
-spec fn HoleMap.has_groups(self, memory: [u8], source: [u8], first: Int, last: Int) -> Bool {
+spec fn HoleMap.has_groups(self, memory: [u8], source: [u8], first: Int, end: Int) -> Bool {
   memory.size == source.size and every i in 0..min(@tree_at, memory.size) {
-    if first * group_size <= i < (last + 1) * group_size { memory[i] == source[i] }
+    if first * group_size <= i < end * group_size { memory[i] == source[i] }
   }
 }
 
@@ -136,11 +136,12 @@ spec fn HoleMap.has_copied(self, memory: [u8], source: [u8], groups: Int) -> Boo
   }
 }
 
-// Each hole that starts in these groups ends by the next one, or else in `reach` or the one after.
-spec fn HoleMap.reaches(self, first: Int, last: Int, reach: Int) -> Bool {
-  every start in first * granules_per_group..(last + 1) * granules_per_group {
-    end = (start + @edges.holes.size_at(start)) / granules_per_group
-    end <= last + 1 or reach <= end <= reach + 1
+// Each hole that starts in the groups `first..end` ends by group `end`, or else in `reach` or the
+// one after.
+spec fn HoleMap.reaches(self, first: Int, end: Int, reach: Int) -> Bool {
+  every start in first * granules_per_group..end * granules_per_group {
+    ends_in = (start + @edges.holes.size_at(start)) / granules_per_group
+    ends_in <= end or reach <= ends_in <= reach + 1
   }
 }
 
@@ -159,7 +160,7 @@ proof fn describes_its_group(map: HoleMap, memory: [u8], group: Int, summary: Su
 
   claim every at in base..base + granules_per_group { holes.size_at(at) <= summary.largest }
   claim reach * fanout < map.tree.chunks
-  claim if summary.largest > 0 { map.reaches(0, group, reach) }
+  claim if summary.largest > 0 { map.reaches(0, group + 1, reach) }
   claim if summary.largest > 0 {
     every start in 0..base { start + holes.size_at(start) < base + granules_per_group }
   }
@@ -183,31 +184,31 @@ proof fn describes_its_group(map: HoleMap, memory: [u8], group: Int, summary: Su
   }
 }
 
-// Once a run of groups and its reach are copied, so are the idle groups up to `end`.
+// Once a run of groups and its reach are copied, so are the idle groups up to the next run.
 proof fn copies_a_run(
   map: HoleMap,
   map_memory: [u8],
   before: [u8],
   after: [u8],
   source: [u8],
-  first: Int,
-  last: Int,
+  run: Run,
   reach: Int,
-  end: Int,
 ) {
   spec holes = map.edges.holes
 
-  require map.is_sound(map_memory) and 0 <= first <= last and map.reaches(first, last, reach)
-  require map.has_copied(before, source, first) and map.is_nearer(before, after, source)
-  require map.has_groups(after, source, first, last + 1)
-    and map.has_groups(after, source, reach, reach + 1)
-  require every chunk in (last + 1) * fanout..min(end * fanout, map.tree.chunks) {
+  require map.is_sound(map_memory)
+    and 0 <= run.first < run.end
+    and map.reaches(run.first, run.end, reach)
+  require map.has_copied(before, source, run.first) and map.is_nearer(before, after, source)
+  require map.has_groups(after, source, run.first, run.end + 1)
+    and map.has_groups(after, source, reach, reach + 2)
+  require every chunk in run.end * fanout..min(run.next * fanout, map.tree.chunks) {
     not map.leaf(map_memory, chunk).offers(summaries.any_hole)
   }
 
-  claim map.has_copied(after, source, end)
+  claim map.has_copied(after, source, run.next)
 
-  prove every start in (last + 1) * granules_per_group..end * granules_per_group {
+  prove every start in run.end * granules_per_group..run.next * granules_per_group {
     not holes.starts_at(start)
   } by {
     if holes.starts_at(start) {

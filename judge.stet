@@ -20,8 +20,8 @@ pub data Rules {
 // holes and index nodes that all of its searches looked at.
 pub data Score { footprint: Size, steps: Size }
 
-// The result of feeding one stretch of a zone's requests to a ghost of each policy. `callback` is
-// 0 for an audition's first trial, and then counts up.
+// The result of feeding `trial_length` of a zone's requests to a ghost of each policy. `callback`
+// is 0 for an audition's first trial, and then counts up.
 pub data Trial { allocations: Size, scores: [Score?; policy_count], callback: u16 = 0 }
 
 // This is none if the ghost ran out of room for a block that the real zone had room for.

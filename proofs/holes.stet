@@ -247,27 +247,32 @@ pub proof fn zeros_are_sound(map: HoleMap, memory: [u8]) {
   summaries.zeros_are_sound(map.tree, memory[map.tree_at..])
 }
 
-// An edit may summarize two chunks again, and add one hole. If that's in another chunk, it has to
-// be announced.
+spec fn starts_in_chunk(hole: Hole?, chunk: Int) -> Bool {
+  hole is some(found) and found.start / 64 == chunk
+}
+
+// An edit may erase up to two holes, whose chunks it has to summarize again. It may also add one,
+// which has to be announced if it's in another chunk.
 proof fn is_sound_again(
   before: HoleMap,
   before_memory: [u8],
   map: HoleMap,
   memory: [u8],
-  first: Int,
-  second: Int,
-  added: Hole,
+  erased: Hole?,
+  also_erased: Hole?,
+  added: Hole?,
 ) {
   spec holes = map.edges.holes
 
   require before.is_sound(before_memory)
     and map.has_sound_parts(memory)
     and map.capacity == before.capacity
+  require added?.size != 0
   require every at in 0..map.capacity {
-    at / 64 == first
-      or at / 64 == second
-      or if at == added.start and added.size > 0 {
-        before.edges.holes.size_at(at) == 0 and holes.size_at(at) == added.size
+    starts_in_chunk(erased, at / 64)
+      or starts_in_chunk(also_erased, at / 64)
+      or if added is some(hole) and hole.start == at {
+        before.edges.holes.size_at(at) == 0 and holes.size_at(at) == hole.size
       } else {
         holes.size_at(at) == before.edges.holes.size_at(at)
       }
@@ -275,10 +280,10 @@ proof fn is_sound_again(
 
   require every chunk in 0..map.tree.chunks {
     was = before.leaf(before_memory, chunk)
-    if chunk == first or chunk == second {
+    if starts_in_chunk(erased, chunk) or starts_in_chunk(also_erased, chunk) {
       describes(map.leaf(memory, chunk), holes, chunk)
-    } else if chunk == added.start / 64 and added.size > 0 {
-      map.leaf(memory, chunk) == was.merged(Summary.of_hole(added.size))
+    } else if added is some(hole) and starts_in_chunk(hole, chunk) {
+      map.leaf(memory, chunk) == was.merged(Summary.of_hole(hole.size))
     } else {
       map.leaf(memory, chunk) == was
     }
@@ -288,9 +293,9 @@ proof fn is_sound_again(
 
   prove every chunk in 0..map.tree.chunks { describes(map.leaf(memory, chunk), holes, chunk) } by {
     was = before.leaf(before_memory, chunk)
-    if chunk != first and chunk != second {
-      if chunk == added.start / 64 and added.size > 0 {
-        gains_a_hole(before.edges.holes, holes, was, added)
+    if not starts_in_chunk(erased, chunk) and not starts_in_chunk(also_erased, chunk) {
+      if added is some(hole) and starts_in_chunk(hole, chunk) {
+        gains_a_hole(before.edges.holes, holes, was, hole)
       } else {
         keeps_summaries(before.edges.holes, holes, was, chunk)
       }

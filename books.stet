@@ -4,7 +4,7 @@ import ./holes { HoleMap }
 import ./ledger { Ledger }
 import ./policies { Policy }
 import ./spans { Spans }
-import ./units { Granules, Pages, granules_per_page }
+import ./units { Granules, Pages, granules_per_chunk, granules_per_page }
 
 // Each method takes the books' memory, which has the map and then the ledger.
 pub type Books { pub readonly holes: HoleMap, pub readonly ledger: Ledger }
@@ -103,7 +103,7 @@ pub spec fn Books.is_new(self) -> Bool {
 pub spec fn Books.is_sound(self, memory: [u8]) -> Bool {
   opaque
   map_size = @holes.memory_size()
-  memory.size == map_size + @holes.capacity / 64 * ledger.record_size
+  memory.size == map_size + @holes.capacity / granules_per_chunk * ledger.record_size
     and @holes.is_sound(memory[..map_size])
     and @ledger.is_sound(memory[map_size..])
     and every at: Int { @holes.is_used(at) == @blocks().covers(at) }

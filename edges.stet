@@ -7,7 +7,9 @@
 part proofs/edges
 
 import ./spans { Span, Spans }
-import ./units { Chunk, Granules, bit_of, chunk_of, granules_per_chunk }
+import ./units {
+  Chunk, Granules, bit_of, chunk_end, chunk_of, chunk_start, granules_per_chunk, place_in_chunk,
+}
 
 const tag_at = 8
 pub const record_size = 12
@@ -57,7 +59,12 @@ internal inline fn Edges.hole_ending_at(self, memory: [u8], end: Granules) -> Ho
   if (edges & bit_of(end)) == 0 { return none }
   lower = edges & (bit_of(end) - 1)
   proof last_edge_starts_the_hole(self, memory, end, lower)
-  size = if lower == 0 { tag_of(memory, chunk_of(end)) } else { (end & 63) + 1 - lower.bit_width() }
+  size = if lower == 0 {
+    tag_of(memory, chunk_of(end))
+  } else {
+    place_in_chunk(end) + 1 - lower.bit_width()
+  }
+
   Hole { start: end - size, size }
 }
 
@@ -70,7 +77,7 @@ internal inline fn Edges.hole_starting_at(self, memory: [u8], start: Granules) -
     not @holes.covers(start)
   }
 
-  edges = edges_of(memory, chunk_of(start)) >> (start & 63)
+  edges = edges_of(memory, chunk_of(start)) >> place_in_chunk(start)
   prove is_edge(memory, start) == @holes.covers(start)
   if (edges & 1) == 0 { return none }
   proof next_edge_ends_the_hole(self, memory, start, edges)
@@ -88,13 +95,14 @@ pub type ChunkHoles {
   pub readonly from: ProofOnly<Int>,
 }
   claim @source.is_sound(@memory) and @chunk < chunks_in(@memory)
-  claim 64 * @chunk <= @from <= 64 * @chunk + 64 and has_edges_from(@edges, @memory, @chunk, @from)
-  claim @from == 64 * @chunk + 64 or not @source.holes.covers(@from - 1)
+  claim chunk_start(@chunk) <= @from <= chunk_end(@chunk)
+    and has_edges_from(@edges, @memory, @chunk, @from)
+  claim @from == chunk_end(@chunk) or not @source.holes.covers(@from - 1)
 
 internal inline fn Edges.holes_in(self, memory: [u8], chunk: Chunk) -> ChunkHoles {
-  proved require @is_sound(memory) and 64 * chunk < span_of(memory)
+  proved require @is_sound(memory) and chunk_start(chunk) < span_of(memory)
   claim identical(result.source, self) and result.chunk == chunk
-  claim every at in 64 * chunk..result.from { not @holes.starts_at(at) }
+  claim every at in chunk_start(chunk)..result.from { not @holes.starts_at(at) }
 
   var edges = edges_of(memory, chunk)
 
@@ -106,7 +114,7 @@ internal inline fn Edges.holes_in(self, memory: [u8], chunk: Chunk) -> ChunkHole
     chunk,
     edges,
     source: self,
-    from: proof_only(past_hole(@holes, chunk, 64 * chunk - 1)),
+    from: proof_only(past_hole(@holes, chunk, chunk_start(chunk) - 1)),
   }
 }
 
@@ -118,7 +126,8 @@ pub ChunkHoles is Iterator {
         and old @from <= hole.start < @from
         and every at in old @from..@from { at == hole.start or not @source.holes.starts_at(at) }
     } else {
-      @from == old @from and every at in @from..64 * @chunk + 64 { not @source.holes.starts_at(at) }
+      @from == old @from
+        and every at in @from..chunk_end(@chunk) { not @source.holes.starts_at(at) }
     }
 
     proof takes_two_edges(@source, @memory, @chunk, @from, @edges)
@@ -127,7 +136,7 @@ pub ChunkHoles is Iterator {
     @edges = without_lowest_bit(@edges)
     size = if @edges == 0 { tag_of(@memory, @chunk + 1) } else { @edges.trailing_zeros() - low }
     @edges = without_lowest_bit(@edges)
-    @from = proof_only(past_hole(@source.holes, @chunk, 64 * @chunk + low))
+    @from = proof_only(past_hole(@source.holes, @chunk, chunk_start(@chunk) + low))
     Hole { start: @chunk * granules_per_chunk + low, size }
   }
 }
@@ -210,7 +219,7 @@ pub spec fn Edges.is_sound(self, memory: [u8]) -> Bool {
     })
     and every chunk in 0..chunks_in(memory) {
       tag_in(memory, chunk)
-        == if @holes.covering(64 * chunk - 1) is some(hole) and is_tagged_by(hole, chunk) {
+        == if @holes.covering(chunk_start(chunk) - 1) is some(hole) and is_tagged_by(hole, chunk) {
           hole.size
         } else {
           0
@@ -219,4 +228,4 @@ pub spec fn Edges.is_sound(self, memory: [u8]) -> Bool {
 }
 
 // The number of granules that the records cover.
-pub spec fn span_of(memory: [u8]) -> Int { 64 * chunks_in(memory) }
+pub spec fn span_of(memory: [u8]) -> Int { granules_per_chunk * chunks_in(memory) }

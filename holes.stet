@@ -10,7 +10,10 @@ import ./edges { Edges, Hole }
 import ./policies { Policy }
 import ./spans { Spans }
 import ./summaries { HoleSize, Node, Run, Summary, Tree, Want, class_of, fanout }
-import ./units { Chunk, Granules, Pages, chunk_of, granules_per_chunk, granules_per_page, tally }
+import ./units {
+  Chunk, Granules, Pages, chunk_end, chunk_of, chunk_start, granules_per_chunk, granules_per_page,
+  tally,
+}
 
 // A request's own size class may have any number of holes that are just too small. Best fit moves
 // on after this many, so that every search stays logarithmic.
@@ -33,7 +36,8 @@ pub type HoleMap {
   rover: Granules = 0,    // The end of the last block that was placed, under any policy.
   empty_pages: Size = 0,  // The pages that are wholly inside a hole.
 }
-  claim @capacity == 64 * @tree.chunks and @tree_at == @tree.chunks * edges.record_size
+  claim @capacity == granules_per_chunk * @tree.chunks
+    and @tree_at == @tree.chunks * edges.record_size
   claim @capacity % granules_per_page == 0 and @top <= @capacity
   claim @edges.holes.ends_below(@top) and @edges.holes.never_touch()
   claim @empty_pages == pages_inside(@edges.holes, @capacity / granules_per_page)
@@ -244,7 +248,9 @@ inline fn HoleMap.lowest_in(
   claim @has_hole(result) and want.accepts(result.size)
 
   for hole in @edges.holes_in(memory[..@tree_at], chunk) {
-    invariant every at in 64 * chunk.._rest.from { not starts_such_a_hole(@edges.holes, at, want) }
+    invariant every at in chunk_start(chunk).._rest.from {
+      not starts_such_a_hole(@edges.holes, at, want)
+    }
 
     tally(edit steps)
     if want.accepts(hole.size) { return hole }
@@ -280,7 +286,7 @@ inline fn HoleMap.erase(edit self, edit memory: [u8], hole: Hole) {
 
 // Tells the tree of a new hole.
 inline fn HoleMap.announce(edit self, edit memory: [u8], hole: Hole) {
-  spec chunk = hole.start / 64
+  spec chunk = hole.start / granules_per_chunk
 
   proved require @has_sound_parts(memory) and hole.size >= 1 and hole.start < @capacity
   claim @has_sound_parts(memory) and @only_changed_leaf(old self, old memory, memory, chunk)
@@ -300,7 +306,7 @@ inline fn HoleMap.summarize(edit self, edit memory: [u8], chunk: Chunk) {
   for hole in @edges.holes_in(memory[..@tree_at], chunk) {
     invariant every want: Want {
       summary.offers(want)
-        == any at in 64 * chunk.._rest.from { starts_such_a_hole(@edges.holes, at, want) }
+        == any at in chunk_start(chunk).._rest.from { starts_such_a_hole(@edges.holes, at, want) }
     }
 
     prove every want: Want {

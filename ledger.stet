@@ -6,7 +6,9 @@
 part proofs/ledger
 
 import ./spans { Spans }
-import ./units { Granules, Pages, bit_of, chunk_of }
+import ./units {
+  Granules, Pages, bit_of, chunk_end, chunk_of, chunk_start, granules_per_chunk, place_in_chunk,
+}
 
 const lasts_at = 8
 const overhang_at = 16
@@ -33,7 +35,7 @@ internal inline fn Ledger.size_of(self, memory: [u8], start: Granules) -> Granul
   record = memory[at..at + record_size]
   prove is_start(memory, start) == @blocks.starts_at(start)
   if (record.load_le64(0) & bit_of(start)) == 0 { return none }
-  lasts = record.load_le64(lasts_at) >> (start & 63)
+  lasts = record.load_le64(lasts_at) >> place_in_chunk(start)
   proof first_last_ends_the_block(self, memory, start, lasts)
   if lasts == 0 { Int(record.load_le32(overhang_at)) } else { lasts.trailing_zeros() + 1 }
 }
@@ -68,18 +70,18 @@ internal inline fn Ledger.strike_out(
 // Enters a block that isn't in the ledger, or strikes out one that is.
 inline fn toggle(edit memory: [u8], start: Granules, size: Granules) {
   require size >= 1
-  spec runs_on = start % 64 + size > 64
-  claim every at in 0..64 * chunks_in(memory) {
+  spec runs_on = start % granules_per_chunk + size > granules_per_chunk
+  claim every at in 0..granules_per_chunk * chunks_in(memory) {
     is_start(memory, at) == (is_start(old memory, at) != (at == start))
   }
 
-  claim every at in 0..64 * chunks_in(memory) {
+  claim every at in 0..granules_per_chunk * chunks_in(memory) {
     is_last(memory, at) == (is_last(old memory, at) != (at == start + size - 1 and not runs_on))
   }
 
   claim every chunk in 0..chunks_in(memory) {
     was = overhang(old memory, chunk)
-    if chunk != start / 64 or not runs_on {
+    if chunk != start / granules_per_chunk or not runs_on {
       overhang(memory, chunk) == was
     } else {
       (was != 0 or overhang(memory, chunk) == size)
@@ -100,40 +102,48 @@ inline fn toggle(edit memory: [u8], start: Granules, size: Granules) {
   proof {
     prove every chunk in 0..chunks_in(memory) {
       was = starts_in(old memory, chunk)
-      starts_in(memory, chunk) == if chunk == start / 64 { was ^ bit_of(start) } else { was }
+      starts_in(memory, chunk)
+        == if chunk == start / granules_per_chunk { was ^ bit_of(start) } else { was }
     }
 
     prove every chunk in 0..chunks_in(memory) {
       was = lasts_in(old memory, chunk)
       lasts_in(memory, chunk)
-        == if chunk == start / 64 and not runs_on { was ^ bit_of(last) } else { was }
+        == if chunk == start / granules_per_chunk and not runs_on {
+          was ^ bit_of(last)
+        } else {
+          was
+        }
     }
 
     prove every chunk in 0..chunks_in(memory) {
       was = overhang(old memory, chunk)
-      overhang(memory, chunk) == if chunk == start / 64 and runs_on { was ^ u32(size) } else { was }
+      overhang(memory, chunk)
+        == if chunk == start / granules_per_chunk and runs_on { was ^ u32(size) } else { was }
     }
 
-    units.flips_one_bit(starts_in(old memory, start / 64), start)
-    units.flips_one_bit(lasts_in(old memory, start / 64), last)
+    units.flips_one_bit(starts_in(old memory, start / granules_per_chunk), start)
+    units.flips_one_bit(lasts_in(old memory, start / granules_per_chunk), last)
   }
 }
 
 // The memory records exactly the ledger's blocks.
 pub spec fn Ledger.is_sound(self, memory: [u8]) -> Bool {
   opaque
-  (every at in 0..64 * chunks_in(memory) { is_start(memory, at) == @blocks.starts_at(at) })
-    and (every at in 0..64 * chunks_in(memory) {
+  (every at in 0..granules_per_chunk * chunks_in(memory) {
+    is_start(memory, at) == @blocks.starts_at(at)
+  })
+    and (every at in 0..granules_per_chunk * chunks_in(memory) {
       is_last(memory, at)
         == (@blocks.covering(at) is some(block)
           and block.end() == at + 1
-          and block.start / 64 == at / 64)
+          and block.start / granules_per_chunk == at / granules_per_chunk)
     })
     and every chunk in 0..chunks_in(memory) {
       overhang(memory, chunk)
-        == if @blocks.covering(64 * chunk + 63) is some(block)
-            and block.start >= 64 * chunk
-            and block.end() > 64 * chunk + 64 {
+        == if @blocks.covering(chunk_end(chunk) - 1) is some(block)
+            and block.start >= chunk_start(chunk)
+            and block.end() > chunk_end(chunk) {
               block.size
             } else {
               0

@@ -48,24 +48,27 @@ spec fn describes(summary: Summary, holes: Spans, chunk: Int) -> Bool {
   opaque
   every want: Want {
     summary.offers(want)
-      == any at in 64 * chunk..64 * chunk + 64 { starts_such_a_hole(holes, at, want) }
+      == any at in chunk_start(chunk)..chunk_end(chunk) { starts_such_a_hole(holes, at, want) }
   }
 }
 
 // A chunk's summary is still right if the same holes start in it.
 proof fn keeps_summaries(before: Spans, after: Spans, summary: Summary, chunk: Int) {
   require describes(summary, before, chunk)
-  require every at in 64 * chunk..64 * chunk + 64 { after.size_at(at) == before.size_at(at) }
+  require every at in chunk_start(chunk)..chunk_end(chunk) {
+    after.size_at(at) == before.size_at(at)
+  }
+
   claim describes(summary, after, chunk)
 }
 
 // If the chunk has just gained a hole, that only has to be merged in.
 proof fn gains_a_hole(before: Spans, after: Spans, summary: Summary, hole: Hole) {
-  spec chunk = hole.start / 64
+  spec chunk = hole.start / granules_per_chunk
 
   require describes(summary, before, chunk) and hole.size >= 1
   require before.size_at(hole.start) == 0 and after.size_at(hole.start) == hole.size
-  require every at in 64 * chunk..64 * chunk + 64 {
+  require every at in chunk_start(chunk)..chunk_end(chunk) {
     at == hole.start or after.size_at(at) == before.size_at(at)
   }
 
@@ -80,12 +83,16 @@ proof fn only_the_top_has_room(map: HoleMap, memory: [u8], size: Granules) {
     if map.edges.holes.covering(start) is some(hole) {
       edges.holes_never_touch(map.edges, memory[..map.tree_at], start)
       prove map.is_used(hole.end())
-      prove describes(map.leaf(memory, hole.start / 64), map.edges.holes, hole.start / 64)
+      prove describes(
+        map.leaf(memory, hole.start / granules_per_chunk),
+        map.edges.holes,
+        hole.start / granules_per_chunk,
+      )
       prove starts_such_a_hole(map.edges.holes, hole.start, :at_least(hole.size))
       summaries.root_offers_each_leaf(
         map.tree,
         memory[map.tree_at..],
-        hole.start / 64,
+        hole.start / granules_per_chunk,
         :at_least(hole.size),
       )
     }
@@ -168,7 +175,7 @@ proof fn describes_its_group(map: HoleMap, memory: [u8], group: Int, summary: Su
   prove every at in base..base + granules_per_group {
     if holes.starts_at(at) { holes.size_at(at) <= summary.largest }
   } by {
-    prove describes(map.leaf(memory, at / 64), holes, at / 64)
+    prove describes(map.leaf(memory, at / granules_per_chunk), holes, at / granules_per_chunk)
     prove starts_such_a_hole(holes, at, :at_least(holes.size_at(at)))
     prove summary.offers(:at_least(holes.size_at(at)))
   }
@@ -212,7 +219,11 @@ proof fn copies_a_run(
     not holes.starts_at(start)
   } by {
     if holes.starts_at(start) {
-      prove describes(map.leaf(map_memory, start / 64), holes, start / 64)
+      prove describes(
+        map.leaf(map_memory, start / granules_per_chunk),
+        holes,
+        start / granules_per_chunk,
+      )
     }
   }
 }
@@ -248,7 +259,7 @@ pub proof fn zeros_are_sound(map: HoleMap, memory: [u8]) {
 }
 
 spec fn starts_in_chunk(hole: Hole?, chunk: Int) -> Bool {
-  hole is some(found) and found.start / 64 == chunk
+  hole is some(found) and found.start / granules_per_chunk == chunk
 }
 
 // An edit may erase up to two holes, whose chunks it has to summarize again. It may also add one,
@@ -269,8 +280,8 @@ proof fn is_sound_again(
     and map.capacity == before.capacity
   require added?.size != 0
   require every at in 0..map.capacity {
-    starts_in_chunk(erased, at / 64)
-      or starts_in_chunk(also_erased, at / 64)
+    starts_in_chunk(erased, at / granules_per_chunk)
+      or starts_in_chunk(also_erased, at / granules_per_chunk)
       or if added is some(hole) and hole.start == at {
         before.edges.holes.size_at(at) == 0 and holes.size_at(at) == hole.size
       } else {

@@ -15,12 +15,12 @@ spec fn lasts_in(memory: [u8], chunk: Int) -> u64 {
 
 spec fn is_start(memory: [u8], at: Int) -> Bool {
   opaque
-  has_bit(starts_in(memory, at / 64), at % 64)
+  has_bit(starts_in(memory, at / granules_per_chunk), at % granules_per_chunk)
 }
 
 spec fn is_last(memory: [u8], at: Int) -> Bool {
   opaque
-  has_bit(lasts_in(memory, at / 64), at % 64)
+  has_bit(lasts_in(memory, at / granules_per_chunk), at % granules_per_chunk)
 }
 
 spec fn overhang(memory: [u8], chunk: Int) -> u32 {
@@ -40,26 +40,36 @@ pub proof fn zeros_are_sound(ledger: Ledger, memory: [u8]) {
 
 // `lasts` has the bits from `start` up. The first of them ends the block, or else it runs on.
 proof fn first_last_ends_the_block(ledger: Ledger, memory: [u8], start: Granules, lasts: u64) {
-  require ledger.is_sound(memory) and start / 64 < chunks_in(memory)
-  require lasts == lasts_in(memory, start / 64) >> (start % 64)
+  require ledger.is_sound(memory) and start / granules_per_chunk < chunks_in(memory)
+  require lasts == lasts_in(memory, start / granules_per_chunk) >> (start % granules_per_chunk)
   claim if ledger.blocks.covering(start) is some(block) and block.start == start {
     block.size
-      == if lasts == 0 { Int(overhang(memory, start / 64)) } else { lasts.trailing_zeros() + 1 }
+      == if lasts == 0 {
+        Int(overhang(memory, start / granules_per_chunk))
+      } else {
+        lasts.trailing_zeros() + 1
+      }
   }
 
-  prove every k in 0..64 - start % 64 { has_bit(lasts, k) == is_last(memory, start + k) }
+  prove every k in 0..granules_per_chunk - start % granules_per_chunk {
+    has_bit(lasts, k) == is_last(memory, start + k)
+  }
 
   if ledger.blocks.covering(start) is some(block) and block.start == start {
-    prove every k in 0..min(block.size - 1, 64) { not has_bit(lasts, k) }
-    if start % 64 + block.size <= 64 { prove has_bit(lasts, block.size - 1) }
+    prove every k in 0..min(block.size - 1, granules_per_chunk) { not has_bit(lasts, k) }
+    if start % granules_per_chunk + block.size <= granules_per_chunk {
+      prove has_bit(lasts, block.size - 1)
+    }
   }
 }
 
 // No other block that starts in the same chunk can run on too.
 proof fn overhang_is_its_own(ledger: Ledger, memory: [u8], start: Granules, size: Granules) {
   require ledger.is_sound(memory)
-  claim if start / 64 < chunks_in(memory) and start % 64 + size > 64 {
-    (not ledger.blocks.has(start, size) or overhang(memory, start / 64) == size)
-      and (not ledger.blocks.is_clear(start, start + size) or overhang(memory, start / 64) == 0)
+  claim if start / granules_per_chunk < chunks_in(memory)
+      and start % granules_per_chunk + size > granules_per_chunk {
+    (not ledger.blocks.has(start, size) or overhang(memory, start / granules_per_chunk) == size)
+      and (not ledger.blocks.is_clear(start, start + size)
+        or overhang(memory, start / granules_per_chunk) == 0)
   }
 }

@@ -151,4 +151,6 @@ pub fn zone_on_trial(heap: Heap) -> Size? {
 
 pub fn is_same_zone(a: Heap, b: Heap, zone: Int) -> Bool { a.zones[zone] == b.zones[zone] }
 
-pub fn hash_table(heap: Heap) -> [u8] { heap.region[heap.plan.ghosts_at + heap.ghosts.table_at..] }
+pub fn hash_table(heap: Heap) -> [u8] {
+  heap.region[heap.plan.ghosts_at + ghosts.table_at(heap.ghosts.map_size)..]
+}

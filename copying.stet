@@ -37,7 +37,7 @@ internal simd fn HoleMap.copy_from(
     source_memory[@tree_at..],
   )
   var first: Group = 0
-  while first < @tree.nodes_on(0) {
+  loop {
     // Every hole of either map that starts below this group has been dealt with.
     invariant @has_copied(memory, source_memory, first)
       and source.has_copied(memory, source_memory, first)
@@ -54,7 +54,7 @@ internal simd fn HoleMap.copy_from(
     @copy_groups(edit memory, source_memory, source_reach, source_reach + 2)
     proof copies_a_run(self, old memory, before, memory, source_memory, run, stale_reach)
     proof copies_a_run(source, source_memory, before, memory, source_memory, run, source_reach)
-    first = run.next
+    first = run.next else break
   }
 
   proof copies_every_edge(self, old memory, source, source_memory, memory)

@@ -25,7 +25,6 @@ type Ghost { holes: HoleMap, total_pages: Size = 0, steps: Size = 0, ran_out: Bo
 pub type Ghosts {
   each: [Ghost; policy_count],
   pub readonly map_size: Size,
-  pub readonly table_at: Size,
   pub readonly capacity: Granules,
   pub readonly trial_length: TrialLength,
   pub readonly table_room: TableRoom,
@@ -37,9 +36,8 @@ pub type Ghosts {
   allocations: Size = 0,
   pub readonly carried: Size = 0,  // The live blocks that were allocated since the copy.
 }
-  claim @table_at == maps_end(@map_size)
   claim every ghost in @each { ghost.holes.capacity == @capacity }
-  claim @allocations <= @requests <= @trial_length
+  claim @allocations <= @requests <= @trial_length <= @table_room
   // The table has room for all that the rest of the trial could allocate.
   claim @carried + @trial_length - @allocations <= @table_room
   claim every ghost in @each { ghost.total_pages <= @requests * units.max_pages }
@@ -51,8 +49,11 @@ pub type Ghosts {
 // The ghosts' memory is this many bytes, which are zeros at first. It's enough for any audition,
 // however long it lasts and however fragmented the zone is.
 pub fn memory_size(pages: Pages, table_room: TableRoom) -> Size {
-  policy_count * HoleMap.new(pages).memory_size() + forwarding.memory_size(table_room)
+  table_at(HoleMap.new(pages).memory_size()) + forwarding.memory_size(table_room)
 }
+
+// Returns where the forwarding table starts in the ghosts' memory.
+internal inline fn table_at(map_size: Size) -> Size { policy_count * map_size }
 
 pub fn Ghosts.new(
   pages: Pages,
@@ -69,7 +70,6 @@ pub fn Ghosts.new(
   Ghosts {
     each: [Ghost { holes: map }; policy_count],
     map_size: map.memory_size(),
-    table_at: policy_count * map.memory_size(),
     capacity: map.capacity,
     trial_length,
     table_room,
@@ -115,7 +115,7 @@ internal fn Ghosts.begin(
   }
 
   spec before = memory
-  memory[@table_at..].fill(0)
+  memory[table_at(@map_size)..].fill(0)
   proof table_is_apart(before, memory, @map_size)
   proof starts_as_a_copy(real, table_in(memory, @map_size), @salt, blocks)
   @blocks = blocks
@@ -180,7 +180,7 @@ internal fn Ghosts.allocate(edit self, edit memory: [u8], real_start: Granules, 
 
   spec before = memory
   prove not forwarding.has(table_in(memory, @map_size), real_start)
-  forwarding.put(edit memory[@table_at..], @salt, real_start, starts)
+  forwarding.put(edit memory[table_at(@map_size)..], @salt, real_start, starts)
   @blocks.add(real_start, size)
   proof table_is_apart(before, memory, @map_size)
   prove every k in 0..policy_count {
@@ -206,7 +206,7 @@ internal fn Ghosts.allocate(edit self, edit memory: [u8], real_start: Granules, 
 
 // Cuts the block that's really at `real_start` down to its first `kept` granules, wherever each
 // ghost put it. Keeping none is a free, and only that is a request that the trial measures.
-internal fn Ghosts.cut(
+internal inline fn Ghosts.cut(
   edit self,
   edit memory: [u8],
   real_start: Granules,
@@ -231,7 +231,7 @@ internal fn Ghosts.cut(
       is some(outcome)
     and outcome.is_left_in(@incumbent_map(), @incumbent_memory(memory))
 
-  starts = forwarding.get(memory[@table_at..], @salt, real_start)
+  starts = forwarding.get(memory[table_at(@map_size)..], @salt, real_start)
   prove every k in 0..policy_count {
     @each[k].ran_out or every at in starts[k]..starts[k] + size { @each[k].holes.is_used(at) }
   } by {
@@ -259,7 +259,7 @@ internal fn Ghosts.cut(
 
   spec before = memory
   if kept == 0 {
-    if forwarding.remove(edit memory[@table_at..], @salt, real_start) { @carried -= 1 }
+    if forwarding.remove(edit memory[table_at(@map_size)..], @salt, real_start) { @carried -= 1 }
     @requests += 1
   }
 
@@ -373,7 +373,7 @@ pub spec fn Ghosts.shadows(
 pub spec fn Ghosts.is_sound(self, memory: [u8]) -> Bool {
   opaque
   table = table_in(memory, @map_size)
-  @table_at <= memory.size
+  maps_end(@map_size) <= memory.size
     and forwarding.is_sound(table, @salt)
     and table.size / forwarding.slot_size > @table_room
     and forwarding.vacancies(table) == table.size / forwarding.slot_size - @carried

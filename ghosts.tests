@@ -22,7 +22,7 @@ fn Stage.begin(edit self, policy: Policy) {
 fn Stage.expect_an_exact_copy(self, policy: Policy, model: PlainZone) {
   k = Int(policy)
   expect @ghosts.each[k].holes == @real and @memory.chunk(k, @ghosts.map_size) == @real_memory
-  table = @memory[@ghosts.table_at..]
+  table = @memory[table_at(@ghosts.map_size)..]
   expect model.blocks.all(
     block => forwarding.get(table, @ghosts.salt, block.start / 16)[k] == block.start / 16
   )

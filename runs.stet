@@ -5,9 +5,12 @@
 // idle, and is all zeros in both.
 part of summaries
 
-// The nodes `first..end` of a level, which are copied in one piece. Those from `end` up to `next`
-// are idle. The next run starts at `next`, unless that's the end of the level.
-pub data Run { first: Node, end: Node, next: Node }
+// The nodes `first..end` of a level, which are copied in one piece. The next run starts at `next`,
+// if there's one.
+pub data Run { first: Node, end: Node, next: Node? }
+
+// The nodes from a run's end up to this one are idle.
+pub spec fn Tree.idle_until(self, level: Int, run: Run) -> Int { run.next else @node_count(level) }
 
 // Becomes a copy of a tree of the same shape. It's the levels above that say which nodes are busy,
 // so this works from the bottom up.
@@ -18,25 +21,24 @@ internal inline fn Tree.copy_from(edit self, edit memory: [u8], source: Tree, so
   claim self == source and memory == source_memory
 
   for level in 0..@depth {
+    level_at = Int(@level_at[level])
     var first: Node = 0
-    while first < @nodes_on(level) {
-      invariant first <= @node_count(level)
-        and is_copied_below(
-          old memory,
-          source_memory,
-          memory,
-          level_start(@chunks, level) + first * node_size,
-        )
+    loop {
+      invariant is_copied_below(
+        old memory,
+        source_memory,
+        memory,
+        level_start(@chunks, level) + first * node_size,
+      )
       decreases @node_count(level) - first
 
       proof still_guides(self, old memory, source, source_memory, memory, level)
       run = @run_from(memory, source_memory, level, first)
-      proof idle_nodes_are_zeros(self, old memory, level, run.end, run.next)
-      proof idle_nodes_are_zeros(source, source_memory, level, run.end, run.next)
-      level_at = Int(@level_at[level])
-      (at, end) = (level_at + run.first * node_size, level_at + run.end * node_size)
-      memory[at..end].copy_from(source_memory[at..end])
-      first = run.next
+      proof idle_nodes_are_zeros(self, old memory, level, run.end, @idle_until(level, run))
+      proof idle_nodes_are_zeros(source, source_memory, level, run.end, @idle_until(level, run))
+      (from, to) = (level_at + run.first * node_size, level_at + run.end * node_size)
+      memory[from..to].copy_from(source_memory[from..to])
+      first = run.next else break
     }
   }
 
@@ -49,11 +51,14 @@ internal inline fn Tree.run_from(self, memory: [u8], other: [u8], level: Int, fi
   proved require 0 <= level < @depth
     and first < @node_count(level)
     and @guides(memory, other, level)
-  claim first == result.first < result.end <= result.next <= @node_count(level)
-  claim every skipped in result.end..result.next { not @is_busy(memory, other, level + 1, skipped) }
+  claim first == result.first < result.end <= @node_count(level)
+  claim if result.next is some(next) { result.end <= next < @node_count(level) }
+  claim every skipped in result.end..@idle_until(level, result) {
+    not @is_busy(memory, other, level + 1, skipped)
+  }
 
   last = @last_in_run(memory, other, level, first)
-  Run { first, end: last + 1, next: @next_busy(memory, other, level, last) else @nodes_on(level) }
+  Run { first, end: last + 1, next: @next_busy(memory, other, level, last) }
 }
 
 // Returns the last busy node that can be reached from `first` without passing an idle parent. It's
@@ -130,7 +135,7 @@ inline fn Tree.busy_children(self, memory: [u8], other: [u8], level: Int, node: 
   matches(memory, at, any_hole) | matches(other, at, any_hole)
 }
 
-internal inline fn Tree.nodes_on(self, level: Int) -> Size {
+inline fn Tree.nodes_on(self, level: Int) -> Size {
   proved require 0 <= level < @depth
   claim result == @node_count(level)
 

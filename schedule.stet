@@ -79,6 +79,8 @@ fn Heap.begin_audition(edit self) {
 }
 
 fn Heap.finish_trial(edit self) {
+  proved require @ghosts.is_done()
+
   trial = @ghosts.trial()
   edit zone = @zones[@auditioned]
   zone.last_trial = trial

@@ -14,7 +14,7 @@ spec fn table_in(memory: [u8], map_size: Size) -> [u8] {
 }
 
 pub spec fn Ghosts.is_new(self, size: Int) -> Bool {
-  @table_at + (@table_room + 1) * forwarding.slot_size <= size
+  maps_end(@map_size) + (@table_room + 1) * forwarding.slot_size <= size
     and @carried == 0
     and (every at: Int { not @blocks.covers(at) })
     and every ghost in @each {

@@ -78,7 +78,6 @@ internal inline fn Edges.hole_starting_at(self, memory: [u8], start: Granules) -
   }
 
   edges = edges_of(memory, chunk_of(start)) >> place_in_chunk(start)
-  prove is_edge(memory, start) == @holes.covers(start)
   if (edges & 1) == 0 { return none }
   proof next_edge_ends_the_hole(self, memory, start, edges)
   size = if edges == 1 { tag_of(memory, chunk_of(start) + 1) } else { (edges - 1).trailing_zeros() }

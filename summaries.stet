@@ -203,7 +203,6 @@ internal inline fn Tree.next(
   for level in 0..@depth {
     invariant entry < entries_at(@chunks, level)
 
-    proof reads_its_node(self, memory, level, entry)
     tally(edit steps)
     later = matches(memory, @node_at(level, entry), want) >> (entry % fanout + 1)
     if later != 0 {

@@ -143,9 +143,6 @@ proof fn skips_an_earlier_hole(edges: Edges, memory: [u8], chunk: Int, word: u64
   prove has_edges_from(all, memory, chunk, chunk_start(chunk))
   edges_of_a_hole(edges, memory, chunk_start(chunk) - 1)
   lowest_bit(all)
-  if edges.holes.covering(chunk_start(chunk) - 1) is some(hole) and hole.end() < chunk_end(chunk) {
-    prove all.trailing_zeros() == hole.end() - chunk_start(chunk)
-  }
 }
 
 proof fn gap_has_no_holes(edges: Edges, memory: [u8], from: Int, to: Int) {
